@@ -1,0 +1,24 @@
+// A grain is a disc. Everything is measured in the sand's own units, in which the average grain is
+// 1 wide and weighs 1, and gravity is 1.
+
+// Sizes vary, because equal discs would lock into a crystal.
+pub const min_radius: F32 = 0.425
+pub const max_radius: F32 = 0.575
+
+// The position is in F64 because, high in a large glass, one step's movement is too small to change
+// an F32.
+pub data Grain {
+  x: F64,
+  y: F64,
+  radius: F32,
+  vx: F32 = 0.0,
+  vy: F32 = 0.0,
+  spin: F32 = 0.0,  // in radians per unit of time, counterclockwise
+}
+
+// True if the grains overlap, by however little.
+pub fn Grain.touches(self, other: Grain) -> Bool {
+  (dx, dy) = (other.x - @x, other.y - @y)
+  reach = F64(@radius) + F64(other.radius)
+  dx * dx + dy * dy < reach * reach
+}
