@@ -29,6 +29,12 @@ pub fn Glass.new(neck: F64, grain_count: Size) -> Glass {
 // The distance from the middle to either side, at this height.
 pub fn Glass.half_width(self, y: F64) -> F64 { @half_neck + y.abs() * (slope_cos / slope_sin) }
 
+// The height at which a disc that's lowered at x meets the slope of the upper bulb. Over the neck,
+// the slopes are taken to go on down.
+pub fn Glass.resting_height(self, x: F64, radius: F64) -> F64 {
+  ((x.abs() - @half_neck) * slope_sin + radius) / slope_cos
+}
+
 // Calls `visit` for each wall that the grain overlaps.
 pub inline fn Glass.each_touch(self, grain: Grain, visit: fn(Wall, Touch)) {
   if @side_touch(grain, -1.0) is some(touch) { visit(:left, touch) }
