@@ -22,3 +22,6 @@ pub fn Grain.touches(self, other: Grain) -> Bool {
   reach = F64(@radius) + F64(other.radius)
   dx * dx + dy * dy < reach * reach
 }
+
+// In proportion to the grain's area.
+pub fn Grain.mass(self) -> F32 { 4.0 * @radius * @radius }

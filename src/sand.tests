@@ -1,0 +1,112 @@
+import random
+import ./bed
+
+const roomy = Glass { half_neck: 5.0, bulb_height: 20.0 }
+
+fn Sand.run_for(edit self, time: F32) {
+  for _ in 0..(time / @material.time_step).round().to_int_clamped() { @step() }
+}
+
+fn after(time: F32, grains: [Grain], friction: F32, glass: Glass = roomy) -> List<Grain> {
+  var sand = Sand.new(glass, copy grains, friction)
+  sand.run_for(time)
+  sand.grains.sorted_by(grain => grain.x)
+}
+
+test "a lone grain falls freely" {
+  grain = after(2.0, [Grain { x: 0.0, y: 1.0, radius: 0.45 }], 0.5)[0]
+  expect grain.x == 0.0 and grain.y.is_near(-1.0, 0.01) and grain.vy.is_near(-2.0, 0.01)
+}
+
+test "two grains rebound at about half the speed" {
+  grains = [
+    Grain { x: -0.6, y: 0.0, radius: 0.5, vx: 1.0 },
+    Grain { x: 0.6, y: 0.0, radius: 0.5, vx: -1.0 },
+  ]
+  [left, right] = after(0.5, grains, 0.5) else panic("there are two")
+  expect 0.4 < right.vx < 0.6 and left.vx == -right.vx
+}
+
+test "a glancing collision keeps the momentum, and sets both grains spinning" {
+  grains = [
+    Grain { x: -0.6, y: 0.5, radius: 0.43, vx: 2.0 },
+    Grain { x: 0.6, y: 0.0, radius: 0.57 },
+  ]
+  [a, b] = after(0.4, grains, 0.5) else panic("there are two")
+  expect (a.mass() * a.vx + b.mass() * b.vx).is_near(grains[0].mass() * 2.0, 1e-4)
+  expect b.vx > 0.5 and a.spin < -0.1 and b.spin < -0.1
+}
+
+// These are the textbook results for a uniform disc.
+test "a grain that skids along the bottom ends up rolling at two thirds of its speed" {
+  grain = after(3.0, [Grain { x: 0.0, y: -19.5, radius: 0.5, vx: 1.5 }], 0.5)[0]
+  expect grain.vx.is_near(1.0, 0.001) and grain.spin.is_near(-2.0, 0.002)
+}
+
+test "a grain on a side rolls down at two thirds of the rate at which it would slide" {
+  (friction, share): (F32, F32) = each((0.0, 1.0), (1.0, 2.0 / 3.0))
+  x = each(-10.0, 10.0)
+  grain = after(2.0, [Grain { x, y: roomy.resting_height(x, 0.5), radius: 0.5 }], friction)[0]
+  expect grain.vx.hypot(grain.vy).is_near(2.0 * share * F32(0.75).sqrt(), 0.01)
+}
+
+// Only static friction can hold this up. With none remembered between steps, it would creep apart.
+test "a pyramid of three stands still with friction, and collapses without" {
+  // It's moved across a cell, so that its grains are sorted in different orders.
+  x = each(0.0, 0.4, 0.8)
+  pyramid = [
+    Grain { x: x - 0.505, y: -19.5, radius: 0.5 },
+    Grain { x, y: -19.5 + F64(1.0 - 0.505 * 0.505).sqrt(), radius: 0.5 },
+    Grain { x: x + 0.505, y: -19.5, radius: 0.5 },
+  ]
+  top = after(10.0, pyramid, 0.5)[1]
+  expect top.y.is_near(pyramid[1].y, 0.002) and top.vy.abs() < 1e-5
+  expect after(10.0, pyramid, 0.0)[1].y.is_near(-19.5, 0.01)
+}
+
+// Falling freely changes nothing between two grains, but carries them through other buckets.
+test "a collision ends the same way however the sort reorders its grains" {
+  for speed in 1..40 {
+    spins = [F32(0), F32(-speed)].map(vy => {
+      grains = [
+        Grain { x: 0.04, y: 0.1, radius: 0.5, vx: 1.0, vy, spin: 0.5 },
+        Grain { x: 1.04, y: 0.05, radius: 0.5, vy },
+      ]
+      after(0.1, grains, 0.5)[1].spin
+    })
+
+    expect spins[0] < -0.1 and spins[1].is_near(spins[0], 1e-3)
+  }
+}
+
+// Leaves out what the springs hold, which is never negative, and is next to nothing at the start.
+fn Sand.energy(self) -> F64 {
+  var total = 0.0
+  for grain in @grains {
+    rim_speed = grain.spin * grain.radius
+    motion = (grain.vx * grain.vx + grain.vy * grain.vy) / 2.0 + rim_speed * rim_speed / 4.0
+    total += F64(grain.mass()) * (F64(motion) + grain.y)
+  }
+
+  total
+}
+
+test "a pour keeps its grains, stays inside the glass and gains no energy" {
+  set_time_limit(120s)
+  (neck, friction): (F64, F32) = each((0.5, 0.5), (2.5, 0.0), (4.0, 0.5), (12.0, 2.0))
+  glass = Glass.new(neck, 30)
+  var rng = random.new(1)
+  var sand = Sand.new(glass, bed.lay(glass, 30, edit rng), friction)
+  radii = sand.grains.map(grain => grain.radius).sorted()
+  preloaded = 30.0 * 0.01
+  most_energy = sand.energy() + preloaded
+
+  for _ in 0..100 {
+    sand.run_for(0.15)
+    expect sand.grains.map(grain => grain.radius).sorted() == radii
+    expect sand.energy() <= most_energy
+    expect sand.grains.all(
+      grain => grain.x.abs() < glass.half_width(grain.y) and grain.y.abs() < glass.bulb_height
+    )
+  }
+}
