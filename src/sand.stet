@@ -21,6 +21,7 @@ pub type Sand {
   pub readonly grains: List<Grain>,
   pub readonly glass: Glass,
   pub readonly material: Material,
+  pub readonly touching_pairs: Size = 0,
   // The last step's contacts, by index into `grains`.
   last: Shears,
   // The rest is scratch space for a step, by index into the grid's grains.
@@ -66,9 +67,9 @@ pub fn Sand.step(edit self) {
 }
 
 fn Sand.press_on_each_other(edit self) {
-  count = @grid.find_pairs(edit @pairs)
+  @touching_pairs = @grid.find_pairs(edit @pairs)
   @next.between_grains.clear()
-  for pair in @pairs[..count] {
+  for pair in @pairs[..@touching_pairs] {
     (a, b) = (@grid.grains[pair.first], @grid.grains[pair.second])
 
     // The two may have been the other way round. A shear is the same seen from either side.

@@ -1,0 +1,60 @@
+// One pour: a glass is filled, its neck is opened, and the sand runs until it jams or drains.
+import random
+import ./bed
+import ./flow { FlowWatch, Verdict }
+import ./glass { Glass }
+import ./sand { Sand }
+
+// The flow has stopped once no grain has got through for this long. In that time a grain could fall
+// over 100 times its width. Pauses from which the flow recovers seldom last a third as long.
+const jam_time: F64 = 15.0
+
+pub type Hundredths = Decimal(2)
+
+// In average grain widths. The upper limit keeps every cell's coordinates well within 32 bits.
+pub type Neck = Hundredths where 0 < it <= 1_000_000, "must be above 0, and at most 1000000"
+
+// With more grains, their contacts couldn't be numbered in 32 bits.
+pub type GrainCount = Int where 1 <= it <= 1_000_000_000
+
+pub type Friction = Hundredths where it >= 0, "can't be negative"
+
+// What all the pours of a sweep have in common.
+pub data Setup { grains: GrainCount, friction: Friction, seed: Int }
+
+pub type Pour {
+  sand: Sand,
+  watch: FlowWatch,
+  pub readonly verdict: Verdict = :flowing,
+  pub readonly above: Size,
+  pub readonly steps: Int = 0,
+}
+  claim (@verdict == :drained) == (@above == 0)
+
+// Each trial of a seed has its own bed.
+pub fn Pour.new(setup: Setup, neck: Neck, trial: Int) -> Pour {
+  glass = Glass.new(to_float(neck), setup.grains)
+  var rng = random.stream(setup.seed, trial)
+  sand = Sand.new(glass, bed.lay(glass, setup.grains, edit rng), F32(to_float(setup.friction)))
+  patience = (jam_time / F64(sand.material.time_step)).ceil().to_int(1, 1 << 40)
+    else panic("a time step is a small positive number")
+  Pour { sand, watch: FlowWatch.new(setup.grains, patience), above: setup.grains }
+}
+
+// Runs until there's a verdict, or until the pour has taken `max_steps`.
+pub fn Pour.run(edit self, max_steps: Int? = none) {
+  claim never allocates
+  claim @verdict != :flowing or (max_steps is some(limit) and @steps >= limit)
+
+  while @verdict == :flowing {
+    if max_steps is some(limit) and @steps >= limit { break }
+    @sand.step()
+    @steps += 1
+    @above = @sand.count_above()
+    @verdict = @watch.observe(@above)
+  }
+}
+
+pub fn Pour.touching_pairs(self) -> Size { @sand.touching_pairs }
+
+fn to_float(number: Hundredths) -> F64 { F64(number.units) / 100.0 }

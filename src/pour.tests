@@ -1,0 +1,35 @@
+fn finished(grains: GrainCount, neck: Neck, friction: Friction = 0.5, trial: Int = 1) -> Pour {
+  var pour = Pour.new(Setup { grains, friction, seed: 1 }, neck, trial)
+  pour.run()
+  pour
+}
+
+test "no grain gets through a neck that's narrower than the smallest" {
+  grains = each(1, 2, 20)
+  pour = finished(grains, each(0.01, 0.75), each(0, 0.5))
+  expect pour.verdict == :jammed and pour.above == grains
+}
+
+test "a wide neck drains" {
+  pour = finished(each(1, 2, 40), each(8, 500), each(0, 0.5, 100))
+  expect pour.verdict == :drained and pour.sand.grains.all(grain => grain.y <= 0.0)
+}
+
+test "an arch jams a neck that any one grain would fit through, and it stays up" {
+  set_time_limit(120s)
+  var pour = finished(30, 2, trial: each(1..4))
+  expect pour.verdict == :jammed
+
+  for _ in 0..2 * pour.steps { pour.sand.step() }
+  expect pour.sand.count_above() == pour.above
+  expect pour.sand.grains.all(grain => grain.y < 0.0 or grain.vx.hypot(grain.vy) < 0.02)
+}
+
+test "a pour that's paused goes on to the same end" {
+  var pour = Pour.new(Setup { grains: 20, friction: 0.5, seed: 1 }, 5, 1)
+  pour.run(100)
+  expect pour.steps == 100 and pour.verdict == :flowing
+
+  pour.run()
+  expect pour.sand.grains == finished(20, 5).sand.grains
+}
