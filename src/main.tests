@@ -1,0 +1,43 @@
+// These tests run the real main on a simulated machine.
+import server/scenarios { CommandResult, run_command }
+
+fn with_tool(scene: fn()) { scenarios.run(main, autostart: false, scene) }
+
+fn printed(lines: [Str]) -> CommandResult { CommandResult { stdout: lines.join("\n") + "\n" } }
+
+fn refused(message: Str) -> CommandResult {
+  CommandResult { exit_code: 2, stderr: "hourglass: {message} (see --help)\n" }
+}
+
+test "a pour says how it ended" with scenarios {
+  with_tool(() => {
+    expect run_command("pour --neck 5 --grains 12") == printed([
+      "12 grains, friction 0.50, seed 1, neck 5.00, trial 1",
+      "Drained after 510 steps",
+      "Grains above the neck: 0",
+      "Grains through: 12",
+      "Touching pairs: 0",
+    ])
+
+    expect run_command("pour --neck 0.5 --grains 1").stdout.contains("\nJammed after ")
+    expect run_command("pour --neck 5 --grains 12 --steps 1").stdout
+      .contains("\nStopped, with no verdict, after 1 step\nGrains above the neck: 12\n")
+  })
+}
+
+test "timing a pour leaves its report as it was" with scenarios {
+  with_tool(() => {
+    timed = run_command("pour --neck 5 --grains 3 --timing")
+    expect timed.stdout == run_command("pour --neck 5 --grains 3").stdout
+    expect timed.stderr.ends_with(" ns per grain\n")
+  })
+}
+
+test "a pour's numbers have to be in range" with scenarios {
+  with_tool(() => {
+    expect run_command("pour --neck 0") == refused("--neck: must be above 0, and at most 1000000")
+    expect run_command("pour --neck 3 --grains 0") == refused("--grains must be 1 to 1000000000")
+    expect run_command("pour --neck 3 --friction -1") == refused("--friction: can't be negative")
+    expect run_command("pour --neck 3 --steps 0") == refused("--steps: must be at least 1")
+  })
+}
