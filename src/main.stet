@@ -2,6 +2,7 @@ import cli
 import io
 import ./pour { Friction, GrainCount, Neck, Pour, Setup }
 import ./report
+import ./sweep
 
 const default_grains = 200
 const default_friction: Friction = 0.5
@@ -12,7 +13,18 @@ type Positive = Int where it >= 1, "must be at least 1"
 // Pours round grains through an hourglass, to find which necks jam. A neck's width is measured in
 // average grains.
 type Command =
-  | pour(PourOptions)  // run one pour
+  | sweep(SweepOptions)  // run several pours at each of a range of widths
+  | pour(PourOptions)    // run one pour
+
+data SweepOptions {
+  from: Neck = 2,                         // the narrowest neck
+  to: Neck = 6,                           // the widest neck
+  by: Neck = 0.5,                         // the gap between widths
+  trials: Positive = 10,                  // how many pours to run at each width
+  grains: GrainCount = default_grains,    // how many grains to pour
+  friction: Friction = default_friction,  // the coefficient of friction
+  seed: Int = default_seed,               // chooses the grains' sizes and places
+} where from <= to, "--from is above --to"
 
 data PourOptions {
   neck: Neck,                             // the neck's width
@@ -25,6 +37,12 @@ data PourOptions {
 }
 
 Command is cli.Cli
+
+fn run_sweep(options: SweepOptions) {
+  setup = Setup { grains: options.grains, friction: options.friction, seed: options.seed }
+  rows = sweep.run(setup, sweep.necks(options.from, options.to, options.by), options.trials)
+  Console.print(report.of_sweep(setup, options.trials, rows))
+}
 
 fn run_pour(options: PourOptions) {
   setup = Setup { grains: options.grains, friction: options.friction, seed: options.seed }
@@ -45,6 +63,7 @@ fn run_pour(options: PourOptions) {
 fn main() -> u8 {
   command = cli.read<Command>("hourglass") catch e { return cli.report(e) }
   match command {
+    :sweep(options) => run_sweep(options)
     :pour(options) => run_pour(options)
   }
 

@@ -41,3 +41,26 @@ test "a pour's numbers have to be in range" with scenarios {
     expect run_command("pour --neck 3 --steps 0") == refused("--steps: must be at least 1")
   })
 }
+
+test "a sweep reports which widths jam" with scenarios {
+  with_tool(() => {
+    expect run_command("sweep --from 0.5 --to 6 --by 5.5 --trials 2 --grains 4 --seed -7")
+      == printed([
+        "4 grains, friction 0.50, seed -7, 2 pours at each width",
+        "",
+        "  neck  sand through     jammed",
+        "  0.50            0%        2/2  ####################",
+        "  6.00          100%        0/2",
+        "",
+        "The widest neck that jammed was 0.50. From 6.00 up, every pour drained.",
+      ])
+  })
+}
+
+test "a sweep needs at least one width and one trial" with scenarios {
+  with_tool(() => {
+    expect run_command("sweep --from 3 --to 2") == refused("--from is above --to")
+    expect run_command("sweep --by 0") == refused("--by: must be above 0, and at most 1000000")
+    expect run_command("sweep --trials 0") == refused("--trials: must be at least 1")
+  })
+}

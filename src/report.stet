@@ -1,5 +1,8 @@
 // The text of the reports. Nothing here depends on the clock or the machine.
 import ./pour { Neck, Pour, Setup }
+import ./sweep { Row }
+
+const bar_width = 20
 
 pub fn of_pour(setup: Setup, neck: Neck, trial: Int, pour: Pour) -> Text {
   outcome = match pour.verdict {
@@ -15,6 +18,40 @@ pub fn of_pour(setup: Setup, neck: Neck, trial: Int, pour: Pour) -> Text {
     Grains through: {(setup.grains - pour.above).with_commas()}
     Touching pairs: {pour.touching_pairs().with_commas()}
     """
+}
+
+pub fn of_sweep(setup: Setup, trials: Int, rows: [Row]) -> Text {
+  var text = "{describe(setup)}, {counted(trials, "pour")} at each width\n\n"
+  text.add("{columns("neck", "sand through", "jammed")}\n")
+  for row in rows {
+    through = percent(row.grains_through, setup.grains * trials)
+    text.add(columns("{row.neck}", through, "{row.jams}/{trials}"))
+    if row.jams > 0 {
+      text.add("  {"#".repeat((bar_width * row.jams).ceil_div(trials))}")
+    }
+
+    text.add("\n")
+  }
+
+  "{text}\n{conclusion(rows)}"
+}
+
+fn columns(neck: Str, through: Str, jammed: Str) -> Text {
+  "{neck.pad_start(6)}  {through.pad_start(12)}  {jammed.pad_start(9)}"
+}
+
+// Rounds down, so that 100% means all of it.
+fn percent(part: Int, whole: Int) -> Text {
+  share = 100 * part / whole
+  if share == 0 and part > 0 { "<1%" } else { "{share}%" }
+}
+
+fn conclusion(rows: [Row]) -> Text {
+  clear = sweep.first_clear(rows)
+  if clear == 0 { return "No pour jammed." }
+  if clear == rows.size { return "Even the widest neck jammed. Try a larger --to." }
+  "The widest neck that jammed was {rows[clear - 1].neck}. "
+    + "From {rows[clear].neck} up, every pour drained."
 }
 
 fn describe(setup: Setup) -> Text {
