@@ -37,11 +37,16 @@ pub fn Material.new(glass_height: F64, friction: F32) -> Material {
 
 // `closing` is the speed at which the bodies approach, and `sliding` is the speed of the other's
 // surface past this one's. `shear` is from the last step, or 0 for a new contact.
-pub fn Material.force(self, overlap: F32, closing: F32, sliding: F32, shear: F32) -> Force {
-  push = max(@stiffness * overlap + @damping * closing, 0.0)  // Dry sand never pulls.
+pub inline fn Material.force(self, overlap: F32, closing: F32, sliding: F32, shear: F32) -> Force {
+  spring = @stiffness * overlap + @damping * closing
+  push = if spring > 0.0 { spring } else { 0.0 }  // Dry sand never pulls.
   limit = @friction * push
   stretched = within(shear + shear_ratio * @stiffness * @time_step * sliding, limit)
   Force { push, rub: within(stretched + shear_ratio * @damping * sliding, limit), shear: stretched }
 }
 
-fn within(force: F32, limit: F32) -> F32 { max(min(force, limit), -limit) }
+// Each `if` is one instruction, where `min` and `max` take several to allow for NaN.
+inline fn within(force: F32, limit: F32) -> F32 {
+  capped = if force < limit { force } else { limit }
+  if capped > -limit { capped } else { -limit }
+}

@@ -25,3 +25,5 @@ pub fn Grain.touches(self, other: Grain) -> Bool {
 
 // In proportion to the grain's area.
 pub fn Grain.mass(self) -> F32 { 4.0 * @radius * @radius }
+
+pub fn Grain.rim_speed(self) -> F32 { @spin * @radius }

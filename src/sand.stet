@@ -1,5 +1,5 @@
 // The sand in a glass, and the step that moves it on.
-import ./contact { Force, Material }
+import ./contact { Material }
 import ./glass { Glass, Touch, Wall }
 import ./grain { Grain }
 import ./grid { Grid, Pair }
@@ -9,6 +9,8 @@ const gravity: F32 = 1.0
 
 // Discs in a plane have fewer than three contacts for each disc, unless they're badly squashed.
 const max_pairs_per_grain = 4
+
+const batch_size = 64
 
 // The sum of the forces on a grain. `rub` acts at its rim, and so turns it.
 data Load { x: F32 = 0.0, y: F32 = 0.0, rub: F32 = 0.0 }
@@ -66,36 +68,58 @@ pub fn Sand.step(edit self) {
   swap(edit @last, edit @next)
 }
 
-fn Sand.press_on_each_other(edit self) {
+// Takes the pairs a batch at a time, so that the middle loop, which has the arithmetic, is
+// vectorized.
+simd fn Sand.press_on_each_other(edit self) {
   @touching_pairs = @grid.find_pairs(edit @pairs)
   @next.between_grains.clear()
-  for pair in @pairs[..@touching_pairs] {
-    (a, b) = (@grid.grains[pair.first], @grid.grains[pair.second])
 
-    // The two may have been the other way round. A shear is the same seen from either side.
-    (was_a, was_b) = (@grid.origins[pair.first], @grid.origins[pair.second])
-    shear = @last.between_grains.find(Pair { first: was_a, second: was_b })
-      else @last.between_grains.find(Pair { first: was_b, second: was_a })
-      else 0.0
+  // Lanes that a short batch doesn't fill are worked out too, and ignored.
+  var dx = zeros(), dy = zeros(), reach = zeros(), vx = zeros(), vy = zeros(), rims = zeros()
+  var shears = zeros(), fx = zeros(), fy = zeros(), rubs = zeros()
+  material = @material
+  for start in 0..@touching_pairs by batch_size {
+    batch = @pairs[start..min(start + batch_size, @touching_pairs)]
+    for k, pair in batch {
+      (a, b) = (@grid.grains[pair.first], @grid.grains[pair.second])
+      (dx[k], dy[k], reach[k]) = (F32(b.x - a.x), F32(b.y - a.y), a.radius + b.radius)
+      (vx[k], vy[k], rims[k]) = (b.vx - a.vx, b.vy - a.vy, a.rim_speed() + b.rim_speed())
+      shears[k] = @last.shear_between(@grid.origins[pair.first], @grid.origins[pair.second])
+    }
 
-    touch = touch_between(a, b)
-    force = force_between(@material, touch, a, b, shear)
-    @loads[pair.first].add(force, touch.nx, touch.ny)
-    @loads[pair.second].add(force, -touch.nx, -touch.ny)
-    @next.between_grains.add(pair, force.shear)
+    for k in 0..batch_size {
+      distance = (dx[k] * dx[k] + dy[k] * dy[k]).sqrt()
+      touch = Touch { nx: dx[k] / distance, ny: dy[k] / distance, overlap: reach[k] - distance }
+      (load, shear) = press(material, touch, vx[k], vy[k], rims[k], shears[k])
+      (fx[k], fy[k], rubs[k], shears[k]) = (load.x, load.y, load.rub, shear)
+    }
+
+    for k, pair in batch {
+      @loads[pair.first].add(Load { x: fx[k], y: fy[k], rub: rubs[k] })
+      @loads[pair.second].add(Load { x: -fx[k], y: -fy[k], rub: rubs[k] })
+      @next.between_grains.add(pair, shears[k])
+    }
   }
 }
 
+inline fn zeros() -> [F32; batch_size] { [0.0; batch_size] }
+
+// The two may have been the other way round. A shear is the same seen from either side.
+inline fn Shears.shear_between(self, a: u32, b: u32) -> F32 {
+  @between_grains.find(Pair { first: a, second: b })
+    else @between_grains.find(Pair { first: b, second: a })
+    else 0.0
+}
+
 fn Sand.press_on_walls(edit self) {
-  still = Grain { x: 0.0, y: 0.0, radius: 0.0 }
   @next.on_walls.clear()
   for i, grain in @grid.grains {
     @glass.each_touch(grain, (wall, touch) => {
       second = u32(Int(wall))
       shear = @last.on_walls.find(Pair { first: @grid.origins[i], second }) else 0.0
-      force = force_between(@material, touch, grain, still, shear)
-      @loads[i].add(force, touch.nx, touch.ny)
-      @next.on_walls.add(Pair { first: u32(i), second }, force.shear)
+      (load, next_shear) = press(@material, touch, -grain.vx, -grain.vy, grain.rim_speed(), shear)
+      @loads[i].add(load)
+      @next.on_walls.add(Pair { first: u32(i), second }, next_shear)
     })
   }
 }
@@ -119,23 +143,26 @@ fn Sand.move_grains(edit self) {
   }
 }
 
-fn touch_between(a: Grain, b: Grain) -> Touch {
-  (dx, dy) = (F32(b.x - a.x), F32(b.y - a.y))
-  distance = (dx * dx + dy * dy).sqrt()
-  Touch { nx: dx / distance, ny: dy / distance, overlap: a.radius + b.radius - distance }
+// Returns the load on a grain from one contact, and the contact's new shear. (vx, vy) is the other
+// body's velocity less the grain's, and `rims` is the sum of their rim speeds. Sliding is measured
+// along (-ny, nx), which is counterclockwise around the grain.
+inline fn press(
+  material: Material,
+  touch: Touch,
+  vx: F32,
+  vy: F32,
+  rims: F32,
+  shear: F32,
+) -> (Load, F32) {
+  (nx, ny) = (touch.nx, touch.ny)
+  force = material.force(touch.overlap, -(vx * nx + vy * ny), vy * nx - vx * ny - rims, shear)
+  x = -(force.push * nx + force.rub * ny)
+  y = force.rub * nx - force.push * ny
+  (Load { x, y, rub: force.rub }, force.shear)
 }
 
-// The force on `a`. Sliding is measured along (-ny, nx), which is counterclockwise around `a`.
-fn force_between(material: Material, touch: Touch, a: Grain, b: Grain, shear: F32) -> Force {
-  (vx, vy) = (b.vx - a.vx, b.vy - a.vy)
-  closing = -(vx * touch.nx + vy * touch.ny)
-  sliding = vy * touch.nx - vx * touch.ny - a.spin * a.radius - b.spin * b.radius
-  material.force(touch.overlap, closing, sliding, shear)
-}
-
-// (nx, ny) points from this grain toward what it touches.
-fn Load.add(edit self, force: Force, nx: F32, ny: F32) {
-  @x -= force.push * nx + force.rub * ny
-  @y -= force.push * ny - force.rub * nx
-  @rub += force.rub
+fn Load.add(edit self, other: Load) {
+  @x += other.x
+  @y += other.y
+  @rub += other.rub
 }

@@ -110,3 +110,64 @@ test "a pour keeps its grains, stays inside the glass and gains no energy" {
     )
   }
 }
+
+// The plain version of a step. Grains stay in order, every pair is checked, and shears are kept in
+// a Map, where a wall has a negative number.
+type PlainSand { grains: List<Grain>, shears: Map<(Int, Int), F32> = Map() }
+
+fn PlainSand.step(edit self, glass: Glass, material: Material) {
+  var moved = List<Grain>(), shears = Map<(Int, Int), F32>()
+  dt = material.time_step
+  for i, a in @grains {
+    var contacts = List<(Int, Touch, Grain)>()
+    fixed = Grain { x: 0.0, y: 0.0, radius: 0.0 }
+    glass.each_touch(a, (wall, touch) => contacts.push((-1 - Int(wall), touch, fixed)))
+    for j, b in @grains {
+      if j == i or not a.touches(b) { continue }
+      distance = (b.x - a.x).hypot(b.y - a.y)
+      (nx, ny) = (F32((b.x - a.x) / distance), F32((b.y - a.y) / distance))
+      contacts.push((j, Touch { nx, ny, overlap: a.radius + b.radius - F32(distance) }, b))
+    }
+
+    var grain = Grain { ..a, vy: a.vy - dt }
+    for (j, touch, b) in contacts {
+      (tx, ty) = (-touch.ny, touch.nx)
+      closing = (a.vx - b.vx) * touch.nx + (a.vy - b.vy) * touch.ny
+      own_surface = a.vx * tx + a.vy * ty + a.spin * a.radius
+      other_surface = b.vx * tx + b.vy * ty - b.spin * b.radius
+      shear = @shears.get((i, j)) else 0.0
+      force = material.force(touch.overlap, closing, other_surface - own_surface, shear)
+      shears[(i, j)] = force.shear
+      grain.vx += dt * (force.rub * tx - force.push * touch.nx) / a.mass()
+      grain.vy += dt * (force.rub * ty - force.push * touch.ny) / a.mass()
+      grain.spin += dt * force.rub * a.radius / (a.mass() * a.radius * a.radius / 2.0)
+    }
+
+    moved.push(Grain { ..grain, x: a.x + F64(dt * grain.vx), y: a.y + F64(dt * grain.vy) })
+  }
+
+  @grains = moved
+  @shears = shears
+}
+
+// The two round differently, and sand is chaotic, so they can only be compared for a short time.
+test "steps agree with the plain version, over several batches of pairs" {
+  glass = Glass.new(4.0, 120)
+  var rng = random.new(each(1..4))
+  grains = bed.lay(glass, 120, edit rng)
+    .map(grain => Grain { ..grain, vx: F32(rng.normal()), spin: F32(rng.normal()) })
+
+  var sand = Sand.new(glass, grains, 0.5), plain = PlainSand { grains }
+  for step in 0..40 {
+    sand.step()
+    plain.step(glass, sand.material)
+    if step == 0 { expect sand.touching_pairs > 3 * batch_size }
+  }
+
+  expected = plain.grains.sorted_by(grain => grain.radius)
+  for i, grain in sand.grains.sorted_by(grain => grain.radius) {
+    expect grain.x.is_near(expected[i].x, 1e-5) and grain.y.is_near(expected[i].y, 1e-5)
+    expect grain.vx.is_near(expected[i].vx, 1e-3) and grain.vy.is_near(expected[i].vy, 1e-3)
+    expect grain.spin.is_near(expected[i].spin, 1e-3)
+  }
+}
