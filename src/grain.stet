@@ -18,10 +18,10 @@ pub data Grain {
 
 // True if the grains overlap, by however little.
 pub fn Grain.touches(self, other: Grain) -> Bool {
-  (dx, dy) = (other.x - @x, other.y - @y)
-  reach = F64(@radius) + F64(other.radius)
-  dx * dx + dy * dy < reach * reach
+  is_within(other.x - @x, other.y - @y, F64(@radius) + F64(other.radius))
 }
+
+pub inline fn is_within(dx: F64, dy: F64, reach: F64) -> Bool { dx * dx + dy * dy < reach * reach }
 
 // In proportion to the grain's area.
 pub fn Grain.mass(self) -> F32 { 4.0 * @radius * @radius }

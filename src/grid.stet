@@ -3,7 +3,8 @@
 // The plane is divided into square cells, and the cell at (column, row) hashes to bucket
 // (column + row * stride) mod the number of buckets. So neighbors in a row have consecutive
 // buckets, and their grains are one run in memory. Cells that are far apart may share a bucket.
-import ./grain { Grain, max_radius }
+import hint
+import ./grain { Grain, is_within, max_radius }
 
 // A cell is a little wider than the largest grain, so that even with rounding, grains that touch
 // are in the same cell or in neighboring ones.
@@ -11,6 +12,12 @@ const cells_per_unit: F64 = 1.0 / (2.001 * F64(max_radius))
 
 // With fewer, two of a cell's neighbors could share a bucket, and a pair would be found twice.
 const min_buckets = 16
+
+// A grain is tested against this many at once. The three cells of a row seldom hold more.
+const block = 8
+
+// This many pairs are written for each grain, whether or not it has that many.
+pub const spare_pairs = 4
 
 // Two indexes into a grid's grains.
 pub data Pair { first: u32, second: u32 }
@@ -20,12 +27,19 @@ pub type Grid {
   pub readonly grains: List<Grain>,
   // For each of them, its index in the list that was sorted.
   pub readonly origins: List<u32>,
+  // For each of them, its bucket.
+  buckets: List<u32>,
+  outlines: Outlines,
   // Bucket b holds grains[starts[b]..starts[b + 1]].
   starts: List<u32>,
   // Scratch space, for the bucket of each grain that's being sorted.
-  buckets: List<u32>,
+  unsorted_buckets: List<u32>,
   hash: CellHash,
 }
+
+// The grains' positions and radii again, laid out for vectors, with a block of padding at the end.
+type Outlines { xs: List<F64>, ys: List<F64>, radii: List<F64> }
+  where ys.size == xs.size and radii.size == xs.size
 
 type CellHash { bucket_count: Size, stride: Size } where bucket_count.is_power_of_two()
 
@@ -49,11 +63,14 @@ fn cell_of(coordinate: F64) -> Int {
 // Allocates all that's needed to sort this many grains.
 pub fn Grid.new(grain_count: Size) -> Grid {
   hash = CellHash.new(grain_count)
+  padded = List.filled(grain_count + block, 0.0)
   Grid {
     grains: List.filled(grain_count, Grain { x: 0.0, y: 0.0, radius: 0.0 }),
     origins: List.filled(grain_count, u32(0)),
-    starts: List.filled(hash.bucket_count + 1, u32(0)),
     buckets: List.filled(grain_count, u32(0)),
+    outlines: Outlines { xs: padded, ys: padded, radii: padded },
+    starts: List.filled(hash.bucket_count + 1, u32(0)),
+    unsorted_buckets: List.filled(grain_count, u32(0)),
     hash,
   }
 }
@@ -66,7 +83,7 @@ pub fn Grid.sort(edit self, unsorted: [Grain]) {
   @starts.fill(0)
   for i, grain in unsorted {
     bucket = @hash.bucket_of(grain)
-    @buckets[i] = bucket
+    @unsorted_buckets[i] = bucket
     @starts[bucket] += 1
   }
 
@@ -78,31 +95,95 @@ pub fn Grid.sort(edit self, unsorted: [Grain]) {
   }
 
   for i in reverse 0..unsorted.size {
-    edit start = @starts[@buckets[i]]
-    start -= 1
-    @grains[start] = unsorted[i]
-    @origins[start] = u32(i)
+    (grain, bucket) = (unsorted[i], @unsorted_buckets[i])
+    at = @starts[bucket] - 1
+    @starts[bucket] = at
+    @grains[at] = grain
+    @origins[at] = u32(i)
+    @buckets[at] = bucket
+    @outlines.xs[at] = grain.x
+    @outlines.ys[at] = grain.y
+    @outlines.radii[at] = F64(grain.radius)
   }
 }
 
 // Writes each pair of touching grains once, in order of `first`, and returns how many there are.
-// `pairs` has to have room for one more than that.
+// `pairs` has to have room for `spare_pairs` more than that.
 //
 // A grain looks at only half of its neighbors: the rest of its own bucket, the next bucket, and the
 // three in the row above. The other half look at it. Grains that are only there because their cell
 // shares a bucket are too far away to touch.
-pub fn Grid.find_pairs(self, edit pairs: [Pair]) -> Size {
+pub simd fn Grid.find_pairs(self, edit pairs: [Pair]) -> Size {
   claim never allocates
 
   var count: Size = 0
-  for i, grain in @grains {
-    bucket = Int(@hash.bucket_of(grain))
-    above = (bucket + @hash.stride - 1) & (@hash.bucket_count - 1)
-    count = @add_pairs(i, i + 1, bucket + 2, edit pairs, count)
-    count = @add_pairs(i, @starts[above], above + 3, edit pairs, count)
+  for i, bucket in @buckets {
+    above = (Int(bucket) + @hash.stride - 1) & (@hash.bucket_count - 1)
+    count = @add_usual_neighbors(i, bucket, above, edit pairs, count)
+      else @add_any_neighbors(i, bucket, above, edit pairs, count)
   }
 
   count
+}
+
+// Adds grain i's pairs with no branch that's hard to predict, and returns the new count. Returns
+// none, and adds nothing, if its buckets wrap around or are crowded.
+inline fn Grid.add_usual_neighbors(
+  self,
+  i: Size,
+  bucket: Size,
+  above: Size,
+  edit pairs: [Pair],
+  count: Size,
+) -> Size? {
+  if max(bucket + 2, above + 3) > @hash.bucket_count { return none }
+  (own_from, above_from) = (i + 1, Int(@starts[above]))
+  own_size = Int(@starts[bucket + 2]) - own_from
+  above_size = Int(@starts[above + 3]) - above_from
+  if not ((0 <= own_size <= block) & (0 <= above_size <= block)) { return none }
+
+  own_hits = @outlines.touching(i, own_from) & ((u32(1) << own_size) - 1)
+  above_hits = @outlines.touching(i, above_from) & ((u32(1) << above_size) - 1)
+  var hits = own_hits | (above_hits << block)
+  found = hits.count_ones()
+  if found > spare_pairs { return none }
+
+  // Once the hits run out this writes nonsense, which the count leaves out.
+  edit slots = pairs[count..count + spare_pairs]
+  for k in 0..spare_pairs {
+    lane = hits.trailing_zeros()
+    second = lane + if lane < block { own_from } else { above_from - block }
+    slots[k] = Pair { first: u32(i), second: u32.wrap(second) }
+    hits &= hits -% 1
+  }
+
+  count + found
+}
+
+// Bit k of the result is set if grain i touches grain from + k.
+inline fn Outlines.touching(self, i: Size, from: Size) -> u32 {
+  (x, y, radius) = (@xs[i], @ys[i], @radii[i])
+  to = from + block
+  (xs, ys, radii) = (@xs[from..to], @ys[from..to], @radii[from..to])
+  var hits: u64 = 0
+  for k in 0..block {
+    hits |= if is_within(xs[k] - x, ys[k] - y, radii[k] + radius) { u64(1) << k } else { 0 }
+  }
+
+  u32(hits)
+}
+
+fn Grid.add_any_neighbors(
+  self,
+  i: Size,
+  bucket: Size,
+  above: Size,
+  edit pairs: [Pair],
+  count: Size,
+) -> Size {
+  hint.no_inline()
+  so_far = @add_pairs(i, i + 1, bucket + 2, edit pairs, count)
+  @add_pairs(i, @starts[above], above + 3, edit pairs, so_far)
 }
 
 // Tests grain i against the grains from index `from` up to the start of `end_bucket`, which may be

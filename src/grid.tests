@@ -78,7 +78,7 @@ fn check_every_pair(grains: [Grain]) -> List<(Int, Int)> {
 // The grid's pairs, as indexes into `grains`, in the plain version's order. Repeats are kept.
 fn ask_grid(grains: [Grain]) -> List<(Int, Int)> {
   grid = grid_of(grains)
-  var pairs = List.filled(grains.size * grains.size + 1, Pair { first: 0, second: 0 })
+  var pairs = List.filled(grains.size * grains.size + spare_pairs, Pair { first: 0, second: 0 })
   pairs.truncate(grid.find_pairs(edit pairs))
   expect pairs.map(pair => pair.first).is_sorted()
 

@@ -2,7 +2,7 @@
 import ./contact { Material }
 import ./glass { Glass, Touch, Wall }
 import ./grain { Grain }
-import ./grid { Grid, Pair }
+import ./grid { Grid, Pair, spare_pairs }
 import ./shear_log { ShearLog }
 
 const gravity: F32 = 1.0
@@ -49,7 +49,7 @@ pub fn Sand.new(glass: Glass, take grains: List<Grain>, friction: F32) -> Sand {
     last: Shears.new(count),
     next: Shears.new(count),
     grid: Grid.new(count),
-    pairs: List.filled(max_pairs_per_grain * count + 1, Pair { first: 0, second: 0 }),
+    pairs: List.filled(max_pairs_per_grain * count + spare_pairs, Pair { first: 0, second: 0 }),
     loads: List.filled(count, Load {}),
   }
 }
