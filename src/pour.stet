@@ -6,7 +6,7 @@ import ./glass { Glass }
 import ./sand { Sand }
 
 // The flow has stopped once no grain has got through for this long. In that time a grain could fall
-// over 100 times its width. Pauses from which the flow recovers seldom last a third as long.
+// over 100 times its width. Pauses from which the flow recovers seldom last half as long.
 const jam_time: F64 = 15.0
 
 pub type Hundredths = Decimal(2)
@@ -44,9 +44,12 @@ pub fn Pour.new(setup: Setup, neck: Neck, trial: Int) -> Pour {
 // Runs until there's a verdict, or until the pour has taken `max_steps`.
 pub fn Pour.run(edit self, max_steps: Int? = none) {
   claim never allocates
+  claim terminates
   claim @verdict != :flowing or (max_steps is some(limit) and @steps >= limit)
 
   while @verdict == :flowing {
+    decreases if @verdict == :flowing { @watch.steps_left() + 1 } else { 0 }
+
     if max_steps is some(limit) and @steps >= limit { break }
     @sand.step()
     @steps += 1

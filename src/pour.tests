@@ -33,3 +33,8 @@ test "a pour that's paused goes on to the same end" {
   pour.run()
   expect pour.sand.grains == finished(20, 5).sand.grains
 }
+
+test "a jam is declared after 15 units of time with no flow" {
+  pour = finished(3, 0.5)
+  expect (F64(pour.steps) * F64(pour.sand.material.time_step)).is_near(15.0, 0.01)
+}
