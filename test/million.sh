@@ -1,0 +1,27 @@
+#!/bin/sh
+# Steps a million grains through the built program, $PROGRAM. The limits on time are several times
+# what's needed, since the machine may be busy.
+set -eu
+
+# Prints the nanoseconds per grain in a step, and leaves the report in the file `report`.
+step_cost() {
+  timeout 120 "$PROGRAM" pour --neck "$1" --grains "$2" --steps "$3" --timing > report 2> timing
+  sed -E 's/.* ([0-9]+) ns per grain$/\1/' timing
+}
+
+small=$(step_cost 5 10000 1000)
+large=$(step_cost 5 1000000 48)
+echo "ns per grain: $small for 10,000 grains, and $large for a million"
+cat report
+grep -q 'after 48 steps$' report
+
+# The steps had real work to do, with nearly two contacts for each grain.
+test "$(sed -n 's/^Touching pairs: //p' report | tr -d ,)" -gt 1800000
+
+# If a step took time n^1.5, each grain would cost ten times as much.
+test "$large" -lt $((6 * small))
+
+# The widest neck spreads the sand in one long row, which the hash has to cope with too.
+flat=$(step_cost 1000000 1000000 12)
+echo "ns per grain: $flat for a million in a row"
+test "$flat" -lt $((6 * small))
