@@ -12,3 +12,16 @@ None. SPEC.md leaves the contact model, the glass and the jam threshold to the b
    drained only when none is left there. Every pour ends as one or the other.
 5. Sand stays inside the glass, and never gains energy from nowhere.
 6. A step allocates nothing, and its time grows in line with the number of grains.
+
+## Other rules that a user would notice
+- A grain is above the neck while its center is. Flow means a new low in the number of such grains,
+  so one that rattles in the neck doesn't count twice.
+- Widths and friction have at most two decimal places. A neck is above 0 and at most 1,000,000, and a
+  pour has 1 to 1,000,000,000 grains, if memory allows. The upper limits come from 32-bit indexes.
+- A sweep includes `--to` only if a whole number of `--by` steps reaches it.
+- A seed's trial has the same sequence of grain sizes at every width.
+- "Sand through" is rounded down, and shows as `<1%` if it's more than none.
+- Grains are stiffer in a taller glass, so a step of a larger pour covers less time.
+- A pour that reaches `--steps` first has no verdict.
+- `--timing` goes to standard error, so that the report is the same on every run.
+- The exit code is 0 whether or not anything jams, and 2 for a wrong option.
