@@ -3,7 +3,6 @@
 // The plane is divided into square cells, and the cell at (column, row) hashes to bucket
 // (column + row * stride) mod the number of buckets. So neighbors in a row have consecutive
 // buckets, and their grains are one run in memory. Cells that are far apart may share a bucket.
-import hint
 import ./grain { Grain, is_within, max_radius }
 
 // A cell is a little wider than the largest grain, so that even with rounding, grains that touch
@@ -181,7 +180,6 @@ fn Grid.add_any_neighbors(
   edit pairs: [Pair],
   count: Size,
 ) -> Size {
-  hint.no_inline()
   so_far = @add_pairs(i, i + 1, bucket + 2, edit pairs, count)
   @add_pairs(i, @starts[above], above + 3, edit pairs, so_far)
 }
