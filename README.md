@@ -45,11 +45,12 @@ from ten thousand grains to 16 million. Memory is about 200 bytes a grain.
 Proved:
 - A step allocates nothing.
 - No pour runs forever, and one without `--steps` ends as jammed or drained, unless a check below stops it.
-- A pour is called drained exactly when the count of grains above the neck is zero. It's called jammed
-  only when that count has gone the whole wait without a new low. The counting, and the length of the
-  wait, are only tested.
-- The sweep's last line picks the widest row with a jam. Adding up the rows and printing them are only
-  tested.
+- A pour is called drained exactly when its count of grains above the neck is zero. The counting is
+  only tested.
+- The jam rule says jammed only when that count is above zero, and has gone the whole wait without a
+  new low. The wait's length, and that a pour follows the rule, are only tested.
+- The search behind a sweep's last line finds the last row with a jam. Adding up the rows and printing
+  them are only tested.
 
 Only tested:
 - Sorting never loses or duplicates a grain.
