@@ -1,5 +1,6 @@
 import random
 import ./bed
+import ./plain { ExactSand }
 
 const roomy = Glass { half_neck: 5.0, bulb_height: 20.0 }
 
@@ -170,4 +171,39 @@ test "steps agree with the plain version, over several batches of pairs" {
     expect grain.vx.is_near(expected[i].vx, 1e-3) and grain.vy.is_near(expected[i].vy, 1e-3)
     expect grain.spin.is_near(expected[i].spin, 1e-3)
   }
+}
+
+fn expect_exact(glass: Glass, grains: [Grain], friction: F32, steps: Int) {
+  var sand = Sand.new(glass, copy grains, friction), exact = ExactSand.new(glass, grains, friction)
+  for _ in 0..steps {
+    sand.step()
+    exact.step()
+    expect sand.grains == exact.grains() and sand.touching_pairs == exact.touching_pairs
+    expect sand.count_above() == exact.grains().count(grain => grain.y > 0.0)
+  }
+}
+
+test "a real pour matches the exact plain version to the last bit" {
+  set_time_limit(120s)
+  (neck, count, steps) = each((6.0, 24, 1200), (2.5, 200, 100), (0.5, 1, 100), (1e6, 40, 300))
+  glass = Glass.new(neck, count)
+  var rng = random.new(1)
+  expect_exact(glass, bed.lay(glass, count, edit rng), 0.5, steps)
+}
+
+// A bed whose grains are thrown about, so that many change their cells and contacts at each step.
+fn shaken(glass: Glass, count: Size, seed: Int, speed: F32) -> List<Grain> {
+  var rng = random.new(seed)
+  bed.lay(glass, count, edit rng).map(grain => Grain {
+    ..grain,
+    vx: speed * F32(rng.normal()),
+    vy: speed * F32(rng.normal()),
+    spin: F32(rng.normal()),
+  })
+}
+
+test "so does a shaken bed" (seed: Int, count: u8, neck: u8, speed: u8, friction: u8) {
+  set_time_limit(120s)
+  glass = Glass.new(0.5 + F64(neck) / 8.0, count)
+  expect_exact(glass, shaken(glass, count, seed, F32(speed) / 16.0), F32(friction) / 100.0, 12)
 }

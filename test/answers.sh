@@ -1,0 +1,23 @@
+#!/bin/sh
+# Checks that the built program, $PROGRAM, gives the reports that it gave before it was tuned. Sand is
+# chaotic, so a change in how any force is rounded shows up here.
+set -eu
+
+# Takes the steps, the grains above the neck and the touching pairs, and then the options.
+check() {
+  expected=$1
+  shift
+  timeout 120 "$PROGRAM" "$@" > report
+  found=$(sed -nE 's/.* after (.*) steps$/\1/p; s/^(Grains above the neck|Touching pairs): //p' report | paste -sd ' ')
+  echo "$*: $found"
+  test "$found" = "$expected"
+}
+
+check '4,920 198 341' pour --neck 3.5 --trial 2
+check '4,864 197 338' pour --neck 4 --trial 7 --friction 1.25 --seed -3
+check '2,867 17 23' pour --neck 0.9 --grains 17 --friction 0
+check '178 0 74' pour --neck 1000000 --grains 300
+check '29,672 0 1,837' pour --neck 9 --grains 1500
+check '2,500 39,282 51,011' pour --neck 150 --grains 40000 --steps 2500
+check '300 79,980 1,718' pour --neck 20000 --grains 100000 --steps 300
+check '60 1,000,000 1,936,964' pour --neck 5 --grains 1000000 --steps 60
