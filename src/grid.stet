@@ -1,16 +1,7 @@
 // A spatial hash grid that's rebuilt by counting sort.
-//
-// The plane is divided into square cells, and the cell at (column, row) hashes to bucket
-// (column + row * stride) mod the number of buckets. So neighbors in a row have consecutive
-// buckets, and their grains are one run in memory. Cells that are far apart may share a bucket.
-import ./grain { Grain, is_within, max_radius }
-
-// A cell is a little wider than the largest grain, so that even with rounding, grains that touch
-// are in the same cell or in neighboring ones.
-const cells_per_unit: F64 = 1.0 / (2.001 * F64(max_radius))
-
-// With fewer, two of a cell's neighbors could share a bucket, and a pair would be found twice.
-const min_buckets = 16
+import ./cell_hash { CellHash }
+import ./grain { is_within }
+import ./grains { Grains }
 
 // A grain is tested against this many at once. The three cells of a row seldom hold more.
 const block = 8
@@ -22,69 +13,41 @@ pub const spare_pairs = 4
 pub data Pair { first: u32, second: u32 }
 
 pub type Grid {
-  // The grains, in order of bucket.
-  pub readonly grains: List<Grain>,
-  // For each of them, its index in the list that was sorted.
+  // For each of the sorted grains, its index in the list that was sorted.
   pub readonly origins: List<u32>,
   // For each of them, its bucket.
   buckets: List<u32>,
   outlines: Outlines,
   // Bucket b holds grains[starts[b]..starts[b + 1]].
   starts: List<u32>,
-  // Scratch space, for the bucket of each grain that's being sorted.
-  unsorted_buckets: List<u32>,
-  hash: CellHash,
+  pub readonly hash: CellHash,
 }
 
 // The grains' positions and radii again, laid out for vectors, with a block of padding at the end.
 type Outlines { xs: List<F64>, ys: List<F64>, radii: List<F64> }
   where ys.size == xs.size and radii.size == xs.size
 
-type CellHash { bucket_count: Size, stride: Size } where bucket_count.is_power_of_two()
-
-// The buckets tile the plane with a patch that's nearly square, so the grains of a heap seldom
-// share one unless they share a cell. The stride is odd so that a falling column doesn't either.
-fn CellHash.new(grain_count: Size) -> CellHash {
-  var bucket_count = min_buckets
-  while bucket_count < grain_count { bucket_count *= 2 }
-  CellHash { bucket_count, stride: bucket_count.isqrt() | 1 }
-}
-
-fn CellHash.bucket_of(self, grain: Grain) -> u32 {
-  u32((cell_of(grain.x) + cell_of(grain.y) * @stride) & (@bucket_count - 1))
-}
-
-fn cell_of(coordinate: F64) -> Int {
-  (coordinate * cells_per_unit).floor().to_int(-(1 << 31), 1 << 31)
-    else panic("a grain is never far from the glass")
-}
-
 // Allocates all that's needed to sort this many grains.
 pub fn Grid.new(grain_count: Size) -> Grid {
   hash = CellHash.new(grain_count)
   padded = List.filled(grain_count + block, 0.0)
   Grid {
-    grains: List.filled(grain_count, Grain { x: 0.0, y: 0.0, radius: 0.0 }),
     origins: List.filled(grain_count, u32(0)),
     buckets: List.filled(grain_count, u32(0)),
     outlines: Outlines { xs: padded, ys: padded, radii: padded },
     starts: List.filled(hash.bucket_count + 1, u32(0)),
-    unsorted_buckets: List.filled(grain_count, u32(0)),
     hash,
   }
 }
 
-// Replaces the grid's grains with these. Those that share a bucket stay in the same order.
-pub fn Grid.sort(edit self, unsorted: [Grain]) {
-  require unsorted.size == @grains.size
+// Sorts grains by the buckets that are given for them. Those that share a bucket stay in the same
+// order.
+pub fn Grid.sort(edit self, unsorted: Grains, buckets: [u32], edit sorted: Grains) {
+  require unsorted.size == @buckets.size
   claim never allocates
 
   @starts.fill(0)
-  for i, grain in unsorted {
-    bucket = @hash.bucket_of(grain)
-    @unsorted_buckets[i] = bucket
-    @starts[bucket] += 1
-  }
+  for bucket in buckets[..unsorted.size] { @starts[bucket] += 1 }
 
   // Each entry becomes the end of its bucket. Filling the bucket backward moves it to the start.
   var total: u32 = 0
@@ -94,10 +57,10 @@ pub fn Grid.sort(edit self, unsorted: [Grain]) {
   }
 
   for i in reverse 0..unsorted.size {
-    (grain, bucket) = (unsorted[i], @unsorted_buckets[i])
+    (grain, bucket) = (unsorted.get(i), buckets[i])
     at = @starts[bucket] - 1
     @starts[bucket] = at
-    @grains[at] = grain
+    sorted.set(at, grain)
     @origins[at] = u32(i)
     @buckets[at] = bucket
     @outlines.xs[at] = grain.x
@@ -198,7 +161,7 @@ inline fn Grid.add_pairs(
     return @add_run(i, from, @starts[end_bucket], edit pairs, count)
   }
 
-  so_far = @add_run(i, from, @grains.size, edit pairs, count)
+  so_far = @add_run(i, from, @buckets.size, edit pairs, count)
   @add_run(i, 0, @starts[end_bucket - @hash.bucket_count], edit pairs, so_far)
 }
 
@@ -210,12 +173,12 @@ inline fn Grid.add_run(
   edit pairs: [Pair],
   count: Size,
 ) -> Size {
-  grain = @grains[i]
+  (xs, ys, radii) = (@outlines.xs[..], @outlines.ys[..], @outlines.radii[..])
   var next = count
   for j in from..to {
     // Writing every pair, and keeping only some, saves a branch that's hard to predict.
     pairs[next] = Pair { first: u32(i), second: u32(j) }
-    next += Int(grain.touches(@grains[j]))
+    next += Int(is_within(xs[j] - xs[i], ys[j] - ys[i], radii[i] + radii[j]))
   }
 
   next

@@ -1,5 +1,6 @@
 import random
-import ./grain { min_radius }
+import ./cell_hash { cells_per_unit }
+import ./grain { Grain, max_radius, min_radius }
 
 // A grain on a fine lattice around the origin. The lattice is several times wider than a small
 // grid's patch of buckets, so different cells often share one.
@@ -23,41 +24,47 @@ fn scatter(seed: Int, count: Size, width: F64, height: F64) -> List<Grain> {
   })
 }
 
-fn grid_of(grains: [Grain]) -> Grid {
-  var grid = Grid.new(grains.size)
-  grid.sort(grains)
-  grid
+fn bucket_of(hash: CellHash, grain: Grain) -> u32 { hash.bucket_at(grain.x, grain.y) }
+
+fn Grid.sorted(edit self, grains: [Grain]) -> List<Grain> {
+  var unsorted = Grains.new(grains.size), sorted = Grains.new(grains.size)
+  for i, grain in grains { unsorted.set(i, grain) }
+  @sort(unsorted, grains.map(grain => bucket_of(@hash, grain)), edit sorted)
+  sorted.list()
 }
 
-fn expect_sorted(grid: Grid, grains: [Grain]) {
+fn expect_sorts(take grid: Grid, grains: [Grain]) {
+  sorted = grid.sorted(grains)
+
   // Each grain is there once, and is unchanged.
   expect grid.origins.sorted() == List.filled_by(grains.size, i => u32(i))
-  expect grid.grains == grid.origins.map(origin => grains[origin])
+  expect sorted == grid.origins.map(origin => grains[origin])
 
   // The buckets' runs cover all of the grains, and each holds only its own.
   expect grid.starts.is_sorted()
   expect grid.starts[0] == 0 and grid.starts[grid.hash.bucket_count] == grains.size
-  for i, grain in grid.grains {
-    bucket = grid.hash.bucket_of(grain)
+  for i, grain in sorted {
+    bucket = bucket_of(grid.hash, grain)
     expect grid.starts[bucket] <= i < grid.starts[bucket + 1]
   }
 }
 
 test "sorting keeps every grain once, with each bucket's together" (spots: List<Spot>) {
   grains = spots.map(spot => spot.grain())
-  expect_sorted(grid_of(grains), grains)
+  expect_sorts(Grid.new(grains.size), grains)
 }
 
 test "a grid that's used again keeps nothing from the last sort" (seed: Int, count: u8) {
-  var grid = grid_of(scatter(seed, count, 3.0, 3.0))
+  var grid = Grid.new(count)
+  _ = grid.sorted(scatter(seed, count, 3.0, 3.0))
   grains = scatter(seed, count, 60.0, 20.0)
-  grid.sort(grains)
-  expect_sorted(grid, grains)
+  expect_sorts(grid, grains)
 }
 
 test "grains that share a cell stay in order" {
   grains = List.filled_by(40, i => Grain { x: 0.5, y: 0.5, radius: 0.5, spin: F32(i) })
-  expect grid_of(grains).grains == grains
+  var grid = Grid.new(40)
+  expect grid.sorted(grains) == grains
 }
 
 // The plain version. It calls nothing of the grid's or the grain's.
@@ -77,7 +84,8 @@ fn check_every_pair(grains: [Grain]) -> List<(Int, Int)> {
 
 // The grid's pairs, as indexes into `grains`, in the plain version's order. Repeats are kept.
 fn ask_grid(grains: [Grain]) -> List<(Int, Int)> {
-  grid = grid_of(grains)
+  var grid = Grid.new(grains.size)
+  _ = grid.sorted(grains)
   var pairs = List.filled(grains.size * grains.size + spare_pairs, Pair { first: 0, second: 0 })
   pairs.truncate(grid.find_pairs(edit pairs))
   expect pairs.map(pair => pair.first).is_sorted()
@@ -116,7 +124,7 @@ test "it does so wherever a clump is, when another shares its buckets" {
   for shift in 0..hash.bucket_count {
     near = clump.map(grain => Grain { ..grain, x: grain.x + F64(shift) * cell_width })
     far = near.map(grain => Grain { ..grain, y: grain.y - F64(hash.bucket_count) * cell_width })
-    expect near.map(grain => hash.bucket_of(grain)) == far.map(grain => hash.bucket_of(grain))
+    expect near.map(grain => bucket_of(hash, grain)) == far.map(grain => bucket_of(hash, grain))
     expect ask_grid(near + far) == check_every_pair(near + far)
   }
 }

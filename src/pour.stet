@@ -53,7 +53,7 @@ pub fn Pour.run(edit self, max_steps: Int? = none) {
     if max_steps is some(limit) and @steps >= limit { break }
     @sand.step()
     @steps += 1
-    @above = @sand.count_above()
+    @above = @sand.above
     @verdict = @watch.observe(@above)
   }
 }

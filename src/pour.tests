@@ -12,7 +12,7 @@ test "no grain gets through a neck that's narrower than the smallest" {
 
 test "a wide neck drains" {
   pour = finished(each(1, 2, 40), each(8, 500), each(0, 0.5, 100))
-  expect pour.verdict == :drained and pour.sand.grains.all(grain => grain.y <= 0.0)
+  expect pour.verdict == :drained and pour.sand.grains.list().all(grain => grain.y <= 0.0)
 }
 
 test "an arch jams a neck that any one grain would fit through, and it stays up" {
@@ -21,8 +21,8 @@ test "an arch jams a neck that any one grain would fit through, and it stays up"
   expect pour.verdict == :jammed
 
   for _ in 0..2 * pour.steps { pour.sand.step() }
-  expect pour.sand.count_above() == pour.above
-  expect pour.sand.grains.all(grain => grain.y < 0.0 or grain.vx.hypot(grain.vy) < 0.02)
+  expect pour.sand.above == pour.above
+  expect pour.sand.grains.list().all(grain => grain.y < 0.0 or grain.vx.hypot(grain.vy) < 0.02)
 }
 
 test "a pour that's paused goes on to the same end" {
@@ -31,7 +31,7 @@ test "a pour that's paused goes on to the same end" {
   expect pour.steps == 100 and pour.verdict == :flowing
 
   pour.run()
-  expect pour.sand.grains == finished(20, 5).sand.grains
+  expect pour.sand.grains.list() == finished(20, 5).sand.grains.list()
 }
 
 test "a jam is declared after 15 units of time with no flow" {

@@ -2,31 +2,33 @@
 import ./contact { Material }
 import ./glass { Glass, Touch, Wall }
 import ./grain { Grain }
+import ./grains { Grains, average_radius }
+import ./motion { Load, move_grains }
 import ./grid { Grid, Pair, spare_pairs }
 import ./shear_log { ShearLog }
-
-const gravity: F32 = 1.0
 
 // Discs in a plane have fewer than three contacts for each disc, unless they're badly squashed.
 const max_pairs_per_grain = 4
 
 const batch_size = 64
 
-// The sum of the forces on a grain. `rub` acts at its rim, and so turns it.
-data Load { x: F32 = 0.0, y: F32 = 0.0, rub: F32 = 0.0 }
-
 // One step's contacts. In `on_walls`, a pair's `second` is a Wall.
 type Shears { between_grains: ShearLog, on_walls: ShearLog }
 
 pub type Sand {
   // Their order changes at each step.
-  pub readonly grains: List<Grain>,
+  pub readonly grains: Grains,
   pub readonly glass: Glass,
   pub readonly material: Material,
   pub readonly touching_pairs: Size = 0,
+  // The number of grains whose centers are above the neck.
+  pub readonly above: Size,
+  // For each grain, the bucket of the cell that it's in.
+  buckets: List<u32>,
   // The last step's contacts, by index into `grains`.
   last: Shears,
-  // The rest is scratch space for a step, by index into the grid's grains.
+  // The rest is scratch space for a step, by index into `sorted`.
+  sorted: Grains,
   next: Shears,
   grid: Grid,
   pairs: List<Pair>,
@@ -40,31 +42,48 @@ fn Shears.new(count: Size) -> Shears {
   }
 }
 
-pub fn Sand.new(glass: Glass, take grains: List<Grain>, friction: F32) -> Sand {
-  count = grains.size
+pub fn Sand.new(glass: Glass, laid: [Grain], friction: F32) -> Sand {
+  count = laid.size
+  grid = Grid.new(count)
+  var grains = Grains.new(count), buckets = List.filled(grains.spins.size, u32(0))
+  for i, grain in laid {
+    grains.set(i, grain)
+    buckets[i] = grid.hash.bucket_at(grain.x, grain.y)
+  }
+
   Sand {
+    loads: List.filled(buckets.size, [F32(0); 4]),
     grains,
+    above: laid.count(grain => grain.y > 0.0),
+    buckets,
+    sorted: Grains.new(count),
     glass,
     material: Material.new(glass.bulb_height, friction),
     last: Shears.new(count),
     next: Shears.new(count),
-    grid: Grid.new(count),
+    grid,
     pairs: List.filled(max_pairs_per_grain * count + spare_pairs, Pair { first: 0, second: 0 }),
-    loads: List.filled(count, Load {}),
   }
 }
-
-// The number of grains whose centers are above the neck.
-pub fn Sand.count_above(self) -> Size { @grains.count(grain => grain.y > 0.0) }
 
 pub fn Sand.step(edit self) {
   claim never allocates
 
-  @grid.sort(@grains)
-  @loads.fill(Load {})
+  @grid.sort(@grains, @buckets, edit @sorted)
+  @loads.fill([0.0; 4])
   @press_on_each_other()
   @press_on_walls()
-  @move_grains()
+  swap(edit @grains, edit @sorted)
+  @above = move_grains(
+    edit @grains.centers,
+    edit @grains.motions,
+    edit @grains.spins,
+    edit @buckets,
+    @loads,
+    @grains.size,
+    @material.time_step,
+    @grid.hash,
+  )
   swap(edit @last, edit @next)
 }
 
@@ -81,9 +100,11 @@ simd fn Sand.press_on_each_other(edit self) {
   for start in 0..@touching_pairs by batch_size {
     batch = @pairs[start..min(start + batch_size, @touching_pairs)]
     for k, pair in batch {
-      (a, b) = (@grid.grains[pair.first], @grid.grains[pair.second])
-      (dx[k], dy[k], reach[k]) = (F32(b.x - a.x), F32(b.y - a.y), a.radius + b.radius)
-      (vx[k], vy[k], rims[k]) = (b.vx - a.vx, b.vy - a.vy, a.rim_speed() + b.rim_speed())
+      (from, to) = (@sorted.centers[pair.first], @sorted.centers[pair.second])
+      (a, b) = (@sorted.motions[pair.first], @sorted.motions[pair.second])
+      (dx[k], dy[k]) = (F32(to[0] - from[0]), F32(to[1] - from[1]))
+      (vx[k], vy[k], rims[k]) = (b[0] - a[0], b[1] - a[1], a[2] + b[2])
+      reach[k] = a[3] + b[3] + 2.0 * average_radius
       shears[k] = @last.shear_between(@grid.origins[pair.first], @grid.origins[pair.second])
     }
 
@@ -91,12 +112,12 @@ simd fn Sand.press_on_each_other(edit self) {
       distance = (dx[k] * dx[k] + dy[k] * dy[k]).sqrt()
       touch = Touch { nx: dx[k] / distance, ny: dy[k] / distance, overlap: reach[k] - distance }
       (load, shear) = press(material, touch, vx[k], vy[k], rims[k], shears[k])
-      (fx[k], fy[k], rubs[k], shears[k]) = (load.x, load.y, load.rub, shear)
+      (fx[k], fy[k], rubs[k], shears[k]) = (load[0], load[1], load[2], shear)
     }
 
     for k, pair in batch {
-      @loads[pair.first].add(Load { x: fx[k], y: fy[k], rub: rubs[k] })
-      @loads[pair.second].add(Load { x: -fx[k], y: -fy[k], rub: rubs[k] })
+      add(edit @loads[pair.first], [fx[k], fy[k], rubs[k], 0.0])
+      add(edit @loads[pair.second], [-fx[k], -fy[k], rubs[k], 0.0])
       @next.between_grains.add(pair, shears[k])
     }
   }
@@ -113,33 +134,15 @@ inline fn Shears.shear_between(self, a: u32, b: u32) -> F32 {
 
 fn Sand.press_on_walls(edit self) {
   @next.on_walls.clear()
-  for i, grain in @grid.grains {
+  for i in 0..@sorted.size {
+    grain = @sorted.get(i)
     @glass.each_touch(grain, (wall, touch) => {
       second = u32(Int(wall))
       shear = @last.on_walls.find(Pair { first: @grid.origins[i], second }) else 0.0
       (load, next_shear) = press(@material, touch, -grain.vx, -grain.vy, grain.rim_speed(), shear)
-      @loads[i].add(load)
+      add(edit @loads[i], load)
       @next.on_walls.add(Pair { first: u32(i), second }, next_shear)
     })
-  }
-}
-
-// This is the semi-implicit Euler method, which moves a grain at its new velocity.
-fn Sand.move_grains(edit self) {
-  dt = @material.time_step
-  for i, grain in @grid.grains {
-    load = @loads[i]
-    kick = dt / grain.mass()
-    vx = grain.vx + kick * load.x
-    vy = grain.vy + kick * load.y - dt * gravity
-    @grains[i] = Grain {
-      x: grain.x + F64(dt * vx),
-      y: grain.y + F64(dt * vy),
-      radius: grain.radius,
-      vx,
-      vy,
-      spin: grain.spin + 2.0 * kick * load.rub / grain.radius,
-    }
   }
 }
 
@@ -158,11 +161,9 @@ inline fn press(
   force = material.force(touch.overlap, -(vx * nx + vy * ny), vy * nx - vx * ny - rims, shear)
   x = -(force.push * nx + force.rub * ny)
   y = force.rub * nx - force.push * ny
-  (Load { x, y, rub: force.rub }, force.shear)
+  ([x, y, force.rub, 0.0], force.shear)
 }
 
-fn Load.add(edit self, other: Load) {
-  @x += other.x
-  @y += other.y
-  @rub += other.rub
+inline fn add(edit load: Load, other: Load) {
+  for k in 0..4 { load[k] += other[k] }
 }

@@ -9,9 +9,9 @@ fn Sand.run_for(edit self, time: F32) {
 }
 
 fn after(time: F32, grains: [Grain], friction: F32, glass: Glass = roomy) -> List<Grain> {
-  var sand = Sand.new(glass, copy grains, friction)
+  var sand = Sand.new(glass, grains, friction)
   sand.run_for(time)
-  sand.grains.sorted_by(grain => grain.x)
+  sand.grains.list().sorted_by(grain => grain.x)
 }
 
 test "a lone grain falls freely" {
@@ -83,7 +83,7 @@ test "a collision ends the same way however the sort reorders its grains" {
 // Leaves out what the springs hold, which is never negative, and is next to nothing at the start.
 fn Sand.energy(self) -> F64 {
   var total = 0.0
-  for grain in @grains {
+  for grain in @grains.list() {
     rim_speed = grain.spin * grain.radius
     motion = (grain.vx * grain.vx + grain.vy * grain.vy) / 2.0 + rim_speed * rim_speed / 4.0
     total += F64(grain.mass()) * (F64(motion) + grain.y)
@@ -98,17 +98,16 @@ test "a pour keeps its grains, stays inside the glass and gains no energy" {
   glass = Glass.new(neck, 30)
   var rng = random.new(1)
   var sand = Sand.new(glass, bed.lay(glass, 30, edit rng), friction)
-  radii = sand.grains.map(grain => grain.radius).sorted()
+  radii = sand.grains.list().map(grain => grain.radius).sorted()
   preloaded = 30.0 * 0.01
   most_energy = sand.energy() + preloaded
 
   for _ in 0..100 {
     sand.run_for(0.15)
-    expect sand.grains.map(grain => grain.radius).sorted() == radii
+    expect sand.grains.list().map(grain => grain.radius).sorted() == radii
     expect sand.energy() <= most_energy
-    expect sand.grains.all(
-      grain => grain.x.abs() < glass.half_width(grain.y) and grain.y.abs() < glass.bulb_height
-    )
+    expect sand.grains.list()
+      .all(grain => grain.x.abs() < glass.half_width(grain.y) and grain.y.abs() < glass.bulb_height)
   }
 }
 
@@ -166,7 +165,7 @@ test "steps agree with the plain version, over several batches of pairs" {
   }
 
   expected = plain.grains.sorted_by(grain => grain.radius)
-  for i, grain in sand.grains.sorted_by(grain => grain.radius) {
+  for i, grain in sand.grains.list().sorted_by(grain => grain.radius) {
     expect grain.x.is_near(expected[i].x, 1e-5) and grain.y.is_near(expected[i].y, 1e-5)
     expect grain.vx.is_near(expected[i].vx, 1e-3) and grain.vy.is_near(expected[i].vy, 1e-3)
     expect grain.spin.is_near(expected[i].spin, 1e-3)
@@ -174,12 +173,12 @@ test "steps agree with the plain version, over several batches of pairs" {
 }
 
 fn expect_exact(glass: Glass, grains: [Grain], friction: F32, steps: Int) {
-  var sand = Sand.new(glass, copy grains, friction), exact = ExactSand.new(glass, grains, friction)
+  var sand = Sand.new(glass, grains, friction), exact = ExactSand.new(glass, grains, friction)
   for _ in 0..steps {
     sand.step()
     exact.step()
-    expect sand.grains == exact.grains() and sand.touching_pairs == exact.touching_pairs
-    expect sand.count_above() == exact.grains().count(grain => grain.y > 0.0)
+    expect sand.grains.list() == exact.grains() and sand.touching_pairs == exact.touching_pairs
+    expect sand.above == exact.grains().count(grain => grain.y > 0.0)
   }
 }
 
