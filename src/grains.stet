@@ -6,11 +6,11 @@ pub const lanes = 16
 
 pub type Row = [F32; lanes]
 
-pub type Center = [F64; 2]
+pub data Center { x: F64 = 0.0, y: F64 = 0.0 }
 
-// All that a contact needs besides the centers: vx, vy, the rim's speed, and the radius less the
-// average. Unlike the radii themselves, any two of those last add up with no rounding.
-pub type Motion = [F32; 4]
+// All that a contact needs besides the centers. `rim` is the speed of the grain's rim, and `excess`
+// is its radius less the average. Unlike two radii, two of those add up with no rounding.
+pub data Motion { vx: F32 = 0.0, vy: F32 = 0.0, rim: F32 = 0.0, excess: F32 = 0.0 }
 
 pub const average_radius: F32 = 0.5
 
@@ -21,24 +21,38 @@ pub fn Grains.new(size: Size) -> Grains {
   padded = size.round_up(lanes)
   Grains {
     size,
-    centers: List.filled(padded, [0.0; 2]),
-    motions: List.filled(padded, [F32(0); 4]),
+    centers: List.filled(padded, Center {}),
+    motions: List.filled(padded, Motion {}),
     spins: List.filled(padded, F32(0)),
   }
 }
 
 pub fn Grains.get(self, i: Size) -> Grain {
-  ([x, y], [vx, vy, _, excess]) = (@centers[i], @motions[i])
+  (Center { x, y }, Motion { vx, vy, excess, .. }) = (@centers[i], @motions[i])
   Grain { x, y, radius: average_radius + excess, vx, vy, spin: @spins[i] }
 }
 
 pub fn Grains.set(edit self, i: Size, grain: Grain) {
-  @centers[i] = [grain.x, grain.y]
-  @motions[i] = [grain.vx, grain.vy, grain.rim_speed(), grain.radius - average_radius]
+  @centers[i] = Center { x: grain.x, y: grain.y }
+  @motions[i] = Motion {
+    vx: grain.vx,
+    vy: grain.vy,
+    rim: grain.rim_speed(),
+    excess: grain.radius - average_radius,
+  }
+
   @spins[i] = grain.spin
 }
 
 pub fn Grains.list(self) -> List<Grain> { List.filled_by(@size, i => @get(i)) }
+
+// Borrows the grains from index `first` on. `total` is the number of grains in the glass.
+pub data View { first: Size, total: Size, centers: [Center], motions: [Motion] }
+  where motions.size == centers.size
+
+pub fn Grains.view(self) -> View {
+  View { first: 0, total: @size, centers: @centers, motions: @motions }
+}
 
 pub inline fn zeros() -> Row { [0.0; lanes] }
 

@@ -1,13 +1,10 @@
 // Moves grains under their loads, and hashes their new cells.
 import masks
 import ./cell_hash { CellHash, is_in_range }
+import ./forces { Load }
 import ./grains { Center, Motion, average_radius, first_lanes, lanes, zeros }
 
 const gravity: F32 = 1.0
-
-// The sum of the forces on a grain: along x, along y, and along its rim, which turns it. The fourth
-// number only fills out a vector.
-pub type Load = [F32; 4]
 
 // Moves the first `count` grains, and returns how many of them are then above the neck. The slices
 // are of whole blocks.
@@ -37,12 +34,10 @@ pub simd fn move_grains(
 
     var fx = zeros(), fy = zeros(), rub = zeros()
     var vx = zeros(), vy = zeros(), rim = zeros(), excess = zeros(), turn = zeros()
-    for k in 0..lanes {
-      (fx[k], fy[k], rub[k]) = (load[k][0], load[k][1], load[k][2])
-    }
+    for k in 0..lanes { (fx[k], fy[k], rub[k]) = (load[k].x, load[k].y, load[k].rub) }
 
     for k in 0..lanes {
-      (vx[k], vy[k], excess[k]) = (motion[k][0], motion[k][1], motion[k][3])
+      (vx[k], vy[k], excess[k]) = (motion[k].vx, motion[k].vy, motion[k].excess)
     }
 
     for k in 0..lanes {
@@ -55,14 +50,16 @@ pub simd fn move_grains(
     }
 
     for k in 0..lanes { spin[k] = turn[k] }
-    for k in 0..lanes { motion[k] = [vx[k], vy[k], rim[k], excess[k]] }
+    for k in 0..lanes {
+      motion[k] = Motion { vx: vx[k], vy: vy[k], rim: rim[k], excess: excess[k] }
+    }
 
     var x = [0.0; lanes], y = [0.0; lanes]
     for k in 0..lanes {
-      (x[k], y[k]) = (center[k][0] + F64(dt * vx[k]), center[k][1] + F64(dt * vy[k]))
+      (x[k], y[k]) = (center[k].x + F64(dt * vx[k]), center[k].y + F64(dt * vy[k]))
     }
 
-    for k in 0..lanes { center[k] = [x[k], y[k]] }
+    for k in 0..lanes { center[k] = Center { x: x[k], y: y[k] } }
     for k in 0..lanes { bucket[k] = hash.bucket_at(x[k], y[k]) }
 
     real = first_lanes(count - at)

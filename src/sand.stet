@@ -1,16 +1,20 @@
 // The sand in a glass, and the step that moves it on.
 import ./contact { Material }
-import ./glass { Glass, Touch, Wall }
+import ./contacts { Contacts }
+import ./forces { Gathered, Load, add_forces, press, press_pairs }
+import ./glass { Glass, Wall }
 import ./grain { Grain }
-import ./grains { Grains, average_radius }
-import ./motion { Load, move_grains }
-import ./grid { Grid, Pair, spare_pairs }
-import ./shear_log { ShearLog }
+import ./grains { Grains, lanes }
+import ./grid { Grid }
+import ./motion { move_grains }
+import ./search { Search, tile_size }
+import ./shear_log { Pair, ShearLog }
 
 // Discs in a plane have fewer than three contacts for each disc, unless they're badly squashed.
 const max_pairs_per_grain = 4
 
-const batch_size = 64
+// One grain can have more than its share.
+const max_pairs_per_tile = 8 * tile_size
 
 // One step's contacts. In `on_walls`, a pair's `second` is a Wall.
 type Shears { between_grains: ShearLog, on_walls: ShearLog }
@@ -31,7 +35,10 @@ pub type Sand {
   sorted: Grains,
   next: Shears,
   grid: Grid,
-  pairs: List<Pair>,
+  search: Search,
+  pairs: Contacts,
+  gathered: Gathered,
+  forces: List<Load>,
   loads: List<Load>,
 }
 
@@ -52,7 +59,7 @@ pub fn Sand.new(glass: Glass, laid: [Grain], friction: F32) -> Sand {
   }
 
   Sand {
-    loads: List.filled(buckets.size, [F32(0); 4]),
+    loads: List.filled(buckets.size, Load {}),
     grains,
     above: laid.count(grain => grain.y > 0.0),
     buckets,
@@ -62,7 +69,10 @@ pub fn Sand.new(glass: Glass, laid: [Grain], friction: F32) -> Sand {
     last: Shears.new(count),
     next: Shears.new(count),
     grid,
-    pairs: List.filled(max_pairs_per_grain * count + spare_pairs, Pair { first: 0, second: 0 }),
+    search: Search.new(),
+    pairs: Contacts.new(max_pairs_per_tile),
+    gathered: Gathered.new(),
+    forces: List.filled(max_pairs_per_tile + lanes, Load {}),
   }
 }
 
@@ -70,7 +80,7 @@ pub fn Sand.step(edit self) {
   claim never allocates
 
   @grid.sort(@grains, @buckets, edit @sorted)
-  @loads.fill([0.0; 4])
+  @loads.fill(Load {})
   @press_on_each_other()
   @press_on_walls()
   swap(edit @grains, edit @sorted)
@@ -87,43 +97,28 @@ pub fn Sand.step(edit self) {
   swap(edit @last, edit @next)
 }
 
-// Takes the pairs a batch at a time, so that the middle loop, which has the arithmetic, is
-// vectorized.
-simd fn Sand.press_on_each_other(edit self) {
-  @touching_pairs = @grid.find_pairs(edit @pairs)
+fn Sand.press_on_each_other(edit self) {
   @next.between_grains.clear()
-
-  // Lanes that a short batch doesn't fill are worked out too, and ignored.
-  var dx = zeros(), dy = zeros(), reach = zeros(), vx = zeros(), vy = zeros(), rims = zeros()
-  var shears = zeros(), fx = zeros(), fy = zeros(), rubs = zeros()
-  material = @material
-  for start in 0..@touching_pairs by batch_size {
-    batch = @pairs[start..min(start + batch_size, @touching_pairs)]
-    for k, pair in batch {
-      (from, to) = (@sorted.centers[pair.first], @sorted.centers[pair.second])
-      (a, b) = (@sorted.motions[pair.first], @sorted.motions[pair.second])
-      (dx[k], dy[k]) = (F32(to[0] - from[0]), F32(to[1] - from[1]))
-      (vx[k], vy[k], rims[k]) = (b[0] - a[0], b[1] - a[1], a[2] + b[2])
-      reach[k] = a[3] + b[3] + 2.0 * average_radius
-      shears[k] = @last.shear_between(@grid.origins[pair.first], @grid.origins[pair.second])
+  @touching_pairs = 0
+  grains = @sorted.view()
+  for from in 0..grains.total by tile_size {
+    @pairs.count = 0
+    @search.find_pairs(@grid, grains, from, min(from + tile_size, grains.total), edit @pairs)
+    for k in 0..@pairs.count {
+      @pairs.shears[k] =
+        @last.shear_between(@grid.origins[@pairs.firsts[k]], @grid.origins[@pairs.seconds[k]])
     }
 
-    for k in 0..batch_size {
-      distance = (dx[k] * dx[k] + dy[k] * dy[k]).sqrt()
-      touch = Touch { nx: dx[k] / distance, ny: dy[k] / distance, overlap: reach[k] - distance }
-      (load, shear) = press(material, touch, vx[k], vy[k], rims[k], shears[k])
-      (fx[k], fy[k], rubs[k], shears[k]) = (load[0], load[1], load[2], shear)
-    }
-
-    for k, pair in batch {
-      add(edit @loads[pair.first], [fx[k], fy[k], rubs[k], 0.0])
-      add(edit @loads[pair.second], [-fx[k], -fy[k], rubs[k], 0.0])
-      @next.between_grains.add(pair, shears[k])
+    @touching_pairs += press_pairs(grains, @material, edit @pairs, edit @gathered, edit @forces)
+    add_forces(@pairs, @forces, 0, edit @loads)
+    for k in 0..@pairs.count {
+      @next.between_grains.add(
+        Pair { first: @pairs.firsts[k], second: @pairs.seconds[k] },
+        @pairs.shears[k],
+      )
     }
   }
 }
-
-inline fn zeros() -> [F32; batch_size] { [0.0; batch_size] }
 
 // The two may have been the other way round. A shear is the same seen from either side.
 inline fn Shears.shear_between(self, a: u32, b: u32) -> F32 {
@@ -140,30 +135,8 @@ fn Sand.press_on_walls(edit self) {
       second = u32(Int(wall))
       shear = @last.on_walls.find(Pair { first: @grid.origins[i], second }) else 0.0
       (load, next_shear) = press(@material, touch, -grain.vx, -grain.vy, grain.rim_speed(), shear)
-      add(edit @loads[i], load)
+      @loads[i].add(load)
       @next.on_walls.add(Pair { first: u32(i), second }, next_shear)
     })
   }
-}
-
-// Returns the load on a grain from one contact, and the contact's new shear. (vx, vy) is the other
-// body's velocity less the grain's, and `rims` is the sum of their rim speeds. Sliding is measured
-// along (-ny, nx), which is counterclockwise around the grain.
-inline fn press(
-  material: Material,
-  touch: Touch,
-  vx: F32,
-  vy: F32,
-  rims: F32,
-  shear: F32,
-) -> (Load, F32) {
-  (nx, ny) = (touch.nx, touch.ny)
-  force = material.force(touch.overlap, -(vx * nx + vy * ny), vy * nx - vx * ny - rims, shear)
-  x = -(force.push * nx + force.rub * ny)
-  y = force.rub * nx - force.push * ny
-  ([x, y, force.rub, 0.0], force.shear)
-}
-
-inline fn add(edit load: Load, other: Load) {
-  for k in 0..4 { load[k] += other[k] }
 }

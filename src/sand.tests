@@ -1,5 +1,6 @@
 import random
 import ./bed
+import ./glass { Touch }
 import ./plain { ExactSand }
 
 const roomy = Glass { half_neck: 5.0, bulb_height: 20.0 }
@@ -161,7 +162,7 @@ test "steps agree with the plain version, over several batches of pairs" {
   for step in 0..40 {
     sand.step()
     plain.step(glass, sand.material)
-    if step == 0 { expect sand.touching_pairs > 3 * batch_size }
+    if step == 0 { expect sand.touching_pairs > 192 }
   }
 
   expected = plain.grains.sorted_by(grain => grain.radius)

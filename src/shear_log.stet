@@ -1,5 +1,7 @@
 // Remembers the shear of each contact from one step to the next.
-import ./grid { Pair }
+
+// Two indexes into the sorted grains.
+pub data Pair { first: u32, second: u32 }
 
 data Entry { pair: Pair, shear: F32 }
 

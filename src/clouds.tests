@@ -1,0 +1,37 @@
+// Grains for the tests of the grid and the search.
+import random
+import ./cell_hash { CellHash }
+import ./grain { Grain, max_radius, min_radius }
+import ./grains { Grains }
+import ./grid { Grid }
+
+// A grain on a fine lattice around the origin. The lattice is several times wider than a small
+// grid's patch of buckets, so different cells often share one.
+pub data Spot { column: i8, row: i8, is_large: Bool }
+
+pub fn Spot.grain(self) -> Grain {
+  radius = if @is_large { max_radius } else { min_radius }
+  Grain { x: F64(@column) / 16.0, y: F64(@row) / 16.0, radius }
+}
+
+// Scatters grains of every size over a rectangle that's centered on the origin.
+pub fn scatter(seed: Int, count: Size, width: F64, height: F64) -> List<Grain> {
+  var rng = random.new(seed)
+  List.filled_by(count, _ => Grain {
+    x: (rng.float() - 0.5) * width,
+    y: (rng.float() - 0.5) * height,
+    radius: min_radius + F32(rng.float()) * (max_radius - min_radius),
+    vx: F32(rng.normal()),
+    vy: F32(rng.normal()),
+    spin: F32(rng.normal()),
+  })
+}
+
+pub fn bucket_of(hash: CellHash, grain: Grain) -> u32 { hash.bucket_at(grain.x, grain.y) }
+
+pub fn sort_into(edit grid: Grid, grains: [Grain]) -> Grains {
+  var unsorted = Grains.new(grains.size), sorted = Grains.new(grains.size)
+  for i, grain in grains { unsorted.set(i, grain) }
+  grid.sort(unsorted, grains.map(grain => bucket_of(grid.hash, grain)), edit sorted)
+  sorted
+}

@@ -1,0 +1,20 @@
+// A list of contacts, laid out for vector code.
+import ./grains { lanes }
+
+// Contact k is between the grains firsts[k] and seconds[k], and shears[k] is what its sideways
+// spring holds. Vector code may read and write up to a block past `count`.
+pub data Contacts { firsts: List<u32>, seconds: List<u32>, shears: List<F32>, count: Size = 0 }
+  where seconds.size == firsts.size and shears.size == firsts.size
+
+pub fn Contacts.new(capacity: Size) -> Contacts {
+  Contacts {
+    firsts: List.filled(capacity + lanes, u32(0)),
+    seconds: List.filled(capacity + lanes, u32(0)),
+    shears: List.filled(capacity + lanes, F32(0)),
+  }
+}
+
+pub inline fn Contacts.add(edit self, first: u32, second: u32) {
+  (@firsts[@count], @seconds[@count]) = (first, second)
+  @count += 1
+}

@@ -1,0 +1,164 @@
+// Works out the forces between grains, for a block of pairs at once.
+import masks
+import ./contact { Material }
+import ./contacts { Contacts }
+import ./glass { Touch }
+import ./grain { is_within }
+import ./grains { Center, Motion, View, average_radius, first_lanes, lanes, zeros }
+
+// The force on a grain from one contact, or from several. `rub` acts at its rim, and so turns it.
+// `spare` only fills out a vector, and may hold anything.
+pub data Load { x: F32 = 0.0, y: F32 = 0.0, rub: F32 = 0.0, spare: F32 = 0.0 }
+
+pub inline fn Load.add(edit self, other: Load) {
+  self = Load {
+    x: @x + other.x,
+    y: @y + other.y,
+    rub: @rub + other.rub,
+    spare: @spare + other.spare,
+  }
+}
+
+// Adds what a contact does to its second grain, given what it does to its first. Multiplying by 1
+// or
+// -1 rounds nothing, and makes this one instruction.
+pub inline fn Load.add_reaction(edit self, other: Load) {
+  self = Load {
+    x: other.x.mul_add(-1.0, @x),
+    y: other.y.mul_add(-1.0, @y),
+    rub: other.rub.mul_add(1.0, @rub),
+    spare: other.spare.mul_add(1.0, @spare),
+  }
+}
+
+// The second body's velocity less the first's, with the sums of their rim speeds and excesses.
+inline fn relative(a: Motion, b: Motion) -> Motion {
+  Motion {
+    vx: a.vx.mul_add(-1.0, b.vx),
+    vy: a.vy.mul_add(-1.0, b.vy),
+    rim: a.rim.mul_add(1.0, b.rim),
+    excess: a.excess.mul_add(1.0, b.excess),
+  }
+}
+
+const batch_size = 8 * lanes
+
+// Scratch space, for how each pair's second grain lies and moves as seen from its first.
+pub type Gathered {
+  ways: [Center; batch_size] = [Center {}; batch_size],
+  motions: [Motion; batch_size] = [Motion {}; batch_size],
+}
+
+pub fn Gathered.new() -> Gathered { Gathered {} }
+
+// Sets each pair's force on its first grain, and brings its shear up to date. Both are zero if the
+// grains don't touch. Returns the number of pairs that do.
+pub simd fn press_pairs(
+  grains: View,
+  material: Material,
+  edit pairs: Contacts,
+  edit gathered: Gathered,
+  edit forces: [Load],
+) -> Size {
+  claim never allocates
+
+  var touching: Size = 0
+  for start in 0..pairs.count by batch_size {
+    count = min(batch_size, pairs.count - start)
+    (firsts, seconds) = (pairs.firsts[start..start + count], pairs.seconds[start..start + count])
+    for k in 0..count {
+      (i, j) = (Int(firsts[k]) - grains.first, Int(seconds[k]) - grains.first)
+      (a, b) = (grains.centers[i], grains.centers[j])
+      gathered.ways[k] = Center { x: b.x - a.x, y: b.y - a.y }
+      gathered.motions[k] = relative(grains.motions[i], grains.motions[j])
+    }
+
+    // Lanes that the last block doesn't fill are worked out too, and ignored.
+    for at in 0..count by lanes {
+      touches = press_block(
+        material,
+        gathered.ways[at..at + lanes],
+        gathered.motions[at..at + lanes],
+        edit pairs.shears[start + at..start + at + lanes],
+        edit forces[start + at..start + at + lanes],
+      )
+      touching += (first_lanes(count - at) & touches).count_ones()
+    }
+  }
+
+  touching
+}
+
+// Returns a bit for each pair that touches.
+inline fn press_block(
+  material: Material,
+  ways: [Center],
+  motions: [Motion],
+  edit shears: [F32],
+  edit forces: [Load],
+) -> u32 {
+  require ways.size == lanes, motions.size == lanes, shears.size == lanes, forces.size == lanes
+
+  var dx = [0.0; lanes]
+  var dy = [0.0; lanes]
+  var vx = zeros()
+  var vy = zeros()
+  var rims = zeros()
+  var excess = zeros()
+  for k in 0..lanes { (dx[k], dy[k]) = (ways[k].x, ways[k].y) }
+  for k in 0..lanes {
+    (vx[k], vy[k], rims[k], excess[k]) =
+      (motions[k].vx, motions[k].vy, motions[k].rim, motions[k].excess)
+  }
+
+  touches =
+    masks.bitmask_x16(k => is_within(dx[k], dy[k], F64(excess[k]) + F64(2.0 * average_radius)))
+  var fx = zeros(), fy = zeros(), rubs = zeros()
+  for k in 0..lanes {
+    (x, y) = (F32(dx[k]), F32(dy[k]))
+    distance = (x * x + y * y).sqrt()
+    overlap = excess[k] + 2.0 * average_radius - distance
+    touch = Touch { nx: x / distance, ny: y / distance, overlap }
+    (load, shear) = press(material, touch, vx[k], vy[k], rims[k], shears[k])
+    is_touching = (touches >> k) & 1 != 0
+    fx[k] = if is_touching { load.x } else { 0.0 }
+    fy[k] = if is_touching { load.y } else { 0.0 }
+    rubs[k] = if is_touching { load.rub } else { 0.0 }
+    shears[k] = if is_touching { shear } else { 0.0 }
+  }
+
+  for k in 0..lanes {
+    forces[k] = Load { x: fx[k], y: fy[k], rub: rubs[k], spare: rubs[k] }
+  }
+
+  touches
+}
+
+// Adds each pair's force to the loads of its two grains. loads[0] is for grain `first`.
+pub simd fn add_forces(pairs: Contacts, forces: [Load], first: Size, edit loads: [Load]) {
+  claim never allocates
+
+  (firsts, seconds) = (pairs.firsts[..pairs.count], pairs.seconds[..pairs.count])
+  for k, force in forces[..pairs.count] {
+    loads[firsts[k] - first].add(force)
+    loads[seconds[k] - first].add_reaction(force)
+  }
+}
+
+// Returns the load on a grain from one contact, and the contact's new shear. (vx, vy) is the other
+// body's velocity less the grain's, and `rims` is the sum of their rim speeds. Sliding is measured
+// along (-ny, nx), which is counterclockwise around the grain.
+pub inline fn press(
+  material: Material,
+  touch: Touch,
+  vx: F32,
+  vy: F32,
+  rims: F32,
+  shear: F32,
+) -> (Load, F32) {
+  (nx, ny) = (touch.nx, touch.ny)
+  force = material.force(touch.overlap, -(vx * nx + vy * ny), vy * nx - vx * ny - rims, shear)
+  x = -(force.push * nx + force.rub * ny)
+  y = force.rub * nx - force.push * ny
+  (Load { x, y, rub: force.rub }, force.shear)
+}

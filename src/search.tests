@@ -1,0 +1,108 @@
+import ./cell_hash { CellHash, cells_per_unit }
+import ./clouds { Spot, bucket_of, scatter, sort_into }
+import ./contact { Material }
+import ./forces { Gathered, Load, press_pairs }
+import ./grain { Grain, max_radius }
+
+// The plain version. It calls nothing of the grid's or the grain's.
+fn check_every_pair(grains: [Grain]) -> List<(Int, Int)> {
+  var touching = List<(Int, Int)>()
+  for i, a in grains {
+    for j in i + 1..grains.size {
+      b = grains[j]
+      distance_squared = (a.x - b.x) * (a.x - b.x) + (a.y - b.y) * (a.y - b.y)
+      radii = F64(a.radius) + F64(b.radius)
+      if distance_squared < radii * radii { touching.push((i, j)) }
+    }
+  }
+
+  touching
+}
+
+// The pairs that the search finds and the forces take as touching, as indexes into `grains`, in the
+// plain version's order. Repeats are kept.
+fn ask_grid(grains: [Grain]) -> List<(Int, Int)> {
+  var grid = Grid.new(grains.size), search = Search.new()
+  sorted = sort_into(edit grid, grains)
+  var found = Contacts.new(grains.size * grains.size + slots * lanes)
+  for from in 0..grains.size by tile_size {
+    search.find_pairs(grid, sorted.view(), from, min(from + tile_size, grains.size), edit found)
+  }
+
+  expect found.firsts[..found.count].is_sorted()
+
+  var touching = List<(Int, Int)>()
+  for k in 0..found.count {
+    (i, j) = (found.firsts[k], found.seconds[k])
+    if sorted.get(i).touches(sorted.get(j)) {
+      (a, b) = (Int(grid.origins[i]), Int(grid.origins[j]))
+      touching.push((min(a, b), max(a, b)))
+    }
+  }
+
+  var gathered = Gathered.new(), forces = List.filled(found.count + lanes, Load {})
+  material = Material.new(20.0, 0.5)
+  expect press_pairs(sorted.view(), material, edit found, edit gathered, edit forces)
+    == touching.size
+  touching.sorted()
+}
+
+test "the grid finds the pairs that checking every pair does" (spots: List<Spot>) {
+  grains = spots.map(spot => spot.grain())
+  expect ask_grid(grains) == check_every_pair(grains)
+}
+
+table Cloud | width: F64 | height: F64 {
+  crushed   | 1.5        | 1.5
+  dense     | 12.0       | 12.0
+  sparse    | 50.0       | 50.0
+  row       | 200.0      | 1.5
+  column    | 1.5        | 200.0
+}
+
+test "it does so in clouds of every shape" (seed: Int, count: u8, cloud: Cloud) {
+  grains = scatter(seed, count, cloud.width, cloud.height)
+  expect ask_grid(grains) == check_every_pair(grains)
+}
+
+// Moving the clump through a whole patch puts it in every bucket, including those that wrap around.
+test "it does so wherever a clump is, when another shares its buckets" {
+  hash = CellHash.new(each(16, 32, 64))
+  cell_width = 1.0 / cells_per_unit
+  clump = scatter(1, hash.bucket_count / 2, 3.0, 3.0)
+  for shift in 0..hash.bucket_count {
+    near = clump.map(grain => Grain { ..grain, x: grain.x + F64(shift) * cell_width })
+    far = near.map(grain => Grain { ..grain, y: grain.y - F64(hash.bucket_count) * cell_width })
+    expect near.map(grain => bucket_of(hash, grain)) == far.map(grain => bucket_of(hash, grain))
+    expect ask_grid(near + far) == check_every_pair(near + far)
+  }
+}
+
+test "the largest grains are found when they barely touch, across any edge of a cell" {
+  edge = F64(each(-1_000_000, -1, 0, 1, 1_000_000)) / cells_per_unit
+  at = edge + each(-1e-9, 0.0, 1e-9)
+  (right, up) = each((1.0, 0.0), (-1.0, 0.0), (0.0, 1.0), (0.0, -1.0), (0.6, 0.8), (-0.6, 0.8))
+  gap = each(-1e-8, 1e-8)
+  distance = 2.0 * F64(max_radius) + gap
+  grains = [
+    Grain { x: at, y: at, radius: max_radius },
+    Grain { x: at + right * distance, y: at + up * distance, radius: max_radius },
+  ]
+  expect ask_grid(grains).size == Int(gap < 0.0)
+}
+
+test "it does so over several tiles, near the origin or far from it" {
+  set_time_limit(120s)
+  (width, height) = each((32.0, 32.0), (900.0, 1.5), (1.5, 900.0), (11.0, 11.0), (150.0, 150.0))
+  far = each(0.0, 5e5)
+  grains = scatter(1, 1100, width, height).map(grain => Grain { ..grain, x: grain.x + far })
+  expect ask_grid(grains) == check_every_pair(grains)
+}
+
+test "it does so when a tile has more neighbors than there's room to trace" {
+  set_time_limit(120s)
+  lone = scatter(1, tile_size, 2.0, 0.5).map(grain => Grain { ..grain, x: grain.x + 9.0, y: 0.8 })
+  crowd = scatter(2, max_outlines, 3.0, 0.5)
+    .map(grain => Grain { ..grain, x: grain.x + 9.0, y: grain.y + 1.9 })
+  expect ask_grid(lone + crowd) == check_every_pair(lone + crowd)
+}
