@@ -2,8 +2,6 @@
 import random
 import ./cell_hash { CellHash }
 import ./grain { Grain, max_radius, min_radius }
-import ./grains { Grains }
-import ./grid { Grid }
 
 // A grain on a fine lattice around the origin. The lattice is several times wider than a small
 // grid's patch of buckets, so different cells often share one.
@@ -28,10 +26,3 @@ pub fn scatter(seed: Int, count: Size, width: F64, height: F64) -> List<Grain> {
 }
 
 pub fn bucket_of(hash: CellHash, grain: Grain) -> u32 { hash.bucket_at(grain.x, grain.y) }
-
-pub fn sort_into(edit grid: Grid, grains: [Grain]) -> Grains {
-  var unsorted = Grains.new(grains.size), sorted = Grains.new(grains.size)
-  for i, grain in grains { unsorted.set(i, grain) }
-  grid.sort(unsorted, grains.map(grain => bucket_of(grid.hash, grain)), edit sorted)
-  sorted
-}

@@ -14,8 +14,15 @@ pub data Motion { vx: F32 = 0.0, vy: F32 = 0.0, rim: F32 = 0.0, excess: F32 = 0.
 
 pub const average_radius: F32 = 0.5
 
-// The lists are filled out to whole blocks with dummies, which touch nothing.
-pub data Grains { size: Size, centers: List<Center>, motions: List<Motion>, spins: List<F32> }
+// `buckets` has the bucket of the cell that each grain is in. The lists are filled out to whole
+// blocks with dummies, which touch nothing.
+pub data Grains {
+  size: Size,
+  centers: List<Center>,
+  motions: List<Motion>,
+  spins: List<F32>,
+  buckets: List<u32>,
+}
 
 pub fn Grains.new(size: Size) -> Grains {
   padded = size.round_up(lanes)
@@ -24,6 +31,7 @@ pub fn Grains.new(size: Size) -> Grains {
     centers: List.filled(padded, Center {}),
     motions: List.filled(padded, Motion {}),
     spins: List.filled(padded, F32(0)),
+    buckets: List.filled(padded, u32(0)),
   }
 }
 
@@ -32,7 +40,7 @@ pub fn Grains.get(self, i: Size) -> Grain {
   Grain { x, y, radius: average_radius + excess, vx, vy, spin: @spins[i] }
 }
 
-pub fn Grains.set(edit self, i: Size, grain: Grain) {
+pub fn Grains.set(edit self, i: Size, grain: Grain, bucket: u32) {
   @centers[i] = Center { x: grain.x, y: grain.y }
   @motions[i] = Motion {
     vx: grain.vx,
@@ -42,19 +50,22 @@ pub fn Grains.set(edit self, i: Size, grain: Grain) {
   }
 
   @spins[i] = grain.spin
+  @buckets[i] = bucket
 }
 
 pub fn Grains.list(self) -> List<Grain> { List.filled_by(@size, i => @get(i)) }
 
 // Borrows the grains from index `first` on. `total` is the number of grains in the glass.
-pub data View { first: Size, total: Size, centers: [Center], motions: [Motion] }
-  where motions.size == centers.size
+pub data View { first: Size, total: Size, centers: [Center], motions: [Motion], buckets: [u32] }
+  where motions.size == centers.size and buckets.size == centers.size
 
 pub fn Grains.view(self) -> View {
-  View { first: 0, total: @size, centers: @centers, motions: @motions }
+  View { first: 0, total: @size, centers: @centers, motions: @motions, buckets: @buckets }
 }
 
 pub inline fn zeros() -> Row { [0.0; lanes] }
 
 // A bit for each of a block's first `count` lanes.
 pub inline fn first_lanes(count: Size) -> u32 { (u32(1) << min(count, lanes)) - 1 }
+
+pub inline fn View.bucket(self, i: Size) -> u32 { @buckets[i - @first] }

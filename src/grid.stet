@@ -1,67 +1,170 @@
 // A spatial hash grid that's rebuilt by counting sort.
-import ./cell_hash { CellHash }
+//
+// Each sort counts the grains in every bucket afresh, and adds up the counts to find where the
+// buckets start. Few grains change bucket in one step, so the rest then go to their new places in
+// long runs, and a run that's in place already isn't copied.
+import sorted
+import ./cell_hash { CellHash, is_in_range }
+import ./grain { Grain }
 import ./grains { Grains, lanes }
+import ./runs { Runs }
+
+// A grain that has changed its bucket. It's rising if the new one is the higher.
+pub data Mover { index: u32 = 0, bucket: u32 = 0, is_rising: Bool = false }
+
+// Movers in order of index.
+pub data Movers { list: List<Mover>, count: Size = 0 }
+
+pub fn Movers.new(capacity: Size) -> Movers { Movers { list: List.filled(capacity, Mover {}) } }
+
+pub fn Movers.add(edit self, mover: Mover) {
+  @list[@count] = mover
+  @count += 1
+}
 
 pub type Grid {
   pub readonly hash: CellHash,
-  // For each of the sorted grains, its index in the list that was sorted.
-  pub readonly origins: List<u32>,
-  // For each of them, its bucket. This is filled out to whole blocks.
-  pub readonly buckets: List<u32>,
   // Bucket b holds the grains in starts[b]..starts[b + 1]. This runs on into a second lap, as if
   // the grains were there twice, for as far as a cell's neighbors do. Two blocks of padding follow.
   pub readonly starts: List<u32>,
+  // How the last sort reordered the grains.
+  pub readonly runs: Runs,
+  // Scratch space: the movers' numbers in order of their new buckets, and each one's new index.
+  arrivals: List<u32>,
+  places: List<u32>,
 }
 
-// Allocates all that's needed to sort this many grains.
-pub fn Grid.new(grain_count: Size) -> Grid {
-  hash = CellHash.new(grain_count)
-  Grid {
-    hash,
-    origins: List.filled(grain_count, u32(0)),
-    buckets: List.filled(grain_count.round_up(lanes), u32(0)),
-    starts: List.filled(hash.bucket_count + hash.stride + 2 + 2 * lanes, u32(0)),
+// Sorts grains that are in any order, and allocates all that's needed to sort them again. Those
+// that share a bucket stay in the same order, now and in later sorts.
+pub fn Grid.new(unsorted: [Grain]) -> (Grid, Grains) {
+  hash = CellHash.new(unsorted.size)
+  var starts = List.filled(hash.bucket_count + hash.stride + 2 + 2 * lanes, u32(0))
+  for grain in unsorted {
+    if not is_in_range(grain.x, grain.y) { panic("a grain is never far from the glass") }
+    starts[hash.bucket_at(grain.x, grain.y) + 1] += 1
   }
+
+  // Each bucket is filled from the entry after its own, which so becomes the next one's start.
+  add_up(edit starts[1..hash.bucket_count + 1], 0)
+  var grains = Grains.new(unsorted.size)
+  for grain in unsorted {
+    bucket = hash.bucket_at(grain.x, grain.y)
+    grains.set(starts[bucket + 1], grain, bucket)
+    starts[bucket + 1] += 1
+  }
+
+  var grid = Grid {
+    hash,
+    starts,
+    runs: Runs.new(grains.size),
+    arrivals: List.filled(grains.size, u32(0)),
+    places: List.filled(grains.size, u32(0)),
+  }
+
+  grid.start_second_lap(grains.size)
+  (grid, grains)
 }
 
-// Sorts grains by the buckets that are given for them. Those that share a bucket stay in the same
-// order.
-pub fn Grid.sort(edit self, unsorted: Grains, buckets: [u32], edit sorted: Grains) {
-  require unsorted.size == @origins.size
+// Works out where each grain belongs, and leaves that in `runs`. `buckets` has each one's bucket,
+// and is in order but for the movers.
+pub fn Grid.sort(edit self, buckets: [u32], movers: [Mover]) {
   claim never allocates
 
-  @starts.fill(0)
-  for bucket in buckets[..unsorted.size] { @starts[bucket] += 1 }
+  edit arrivals = @arrivals[..movers.size]
+  for number, edit arrival in arrivals { arrival = u32(number) }
+  sorted.sort_unstable(edit arrivals, (a, b) => (movers[a].bucket, a) < (movers[b].bucket, b))
 
-  // Each entry becomes the end of its bucket. Filling the bucket backward moves it to the start.
-  var total: u32 = 0
-  for edit entry in @starts[..@hash.bucket_count] {
-    total += entry
-    entry = total
-  }
+  edit starts = @starts[..@hash.bucket_count]
+  starts.fill(0)
+  for bucket in buckets { starts[bucket] += 1 }
+  add_up(edit starts, 0)
+  @start_second_lap(buckets.size)
+  @place(movers, buckets.size)
+}
 
-  for i in reverse 0..unsorted.size {
-    at = @starts[buckets[i]] - 1
-    @starts[buckets[i]] = at
-    sorted.set(at, unsorted.get(i))
-    @origins[at] = u32(i)
-    @buckets[at] = buckets[i]
-  }
+// Replaces each count with `total` plus all the counts before it.
+simd fn add_up(edit counts: [u32], total: u32) {
+  require counts.size % lanes == 0
 
-  for bucket in 0..@hash.stride + 2 {
-    @starts[@hash.bucket_count + bucket] = total + @starts[bucket]
+  // There are fewer than 2^32 grains, so no sum wraps.
+  var before = [total; lanes]
+  for at in 0..counts.size by lanes {
+    edit block = counts[at..at + lanes]
+    var sums = [u32(0); lanes]
+    for k in 0..lanes { sums[k] = block[k] }
+    sums = plus_earlier<8>(plus_earlier<4>(plus_earlier<2>(plus_earlier<1>(sums))))
+    for k in 0..lanes { block[k] = before[k] +% sums[k] -% block[k] }
+    for k in 0..lanes { before[k] +%= sums[lanes - 1] }
   }
 }
 
-// The grains that grain i is tested against are two runs: from i + 1 up to `own_end`, and from
+inline fn plus_earlier<distance>(row: [u32; lanes]) -> [u32; lanes] {
+  var sums = [u32(0); lanes]
+  for k in 0..lanes {
+    sums[k] = row[k] +% if k >= distance { row[k - distance] } else { 0 }
+  }
+
+  sums
+}
+
+fn Grid.start_second_lap(edit self, grain_count: Size) {
+  (lap, size) = (Int(@hash.bucket_count), @hash.stride + 2)
+  add_to_each(@starts[..lap], u32(grain_count), edit @starts[lap..][..size])
+}
+
+simd fn add_to_each(from: [u32], amount: u32, edit to: [u32]) {
+  require to.size <= from.size
+
+  for k, edit sum in to { sum = from[k] + amount }
+}
+
+// In each bucket, the movers that rose into it come first, then the grains that stayed, and then
+// the movers that fell into it. So the movers' places follow from the starts, and the others fill
+// the rest.
+fn Grid.place(edit self, movers: [Mover], grain_count: Size) {
+  arrivals = @arrivals[..movers.size]
+  var first: Size = 0
+  while first < arrivals.size {
+    bucket = movers[arrivals[first]].bucket
+    var end = first + 1
+    while end < arrivals.size and movers[arrivals[end]].bucket == bucket { end += 1 }
+    for k in first..end {
+      @places[arrivals[k]] = if movers[arrivals[k]].is_rising {
+        u32(@starts[bucket] + (k - first))
+      } else {
+        u32(@starts[bucket + 1] - (end - k))
+      }
+    }
+
+    first = end
+  }
+
+  @runs.clear()
+  var from: Size = 0, to: Size = 0, left: Size = 0, arrived: Size = 0
+  while from < grain_count {
+    next_leaving = if left < movers.size { Int(movers[left].index) } else { grain_count }
+    next_taken = if arrived < movers.size { Int(@places[arrivals[arrived]]) } else { grain_count }
+    if from == next_leaving {
+      @runs.add(1, @places[left], is_mover: true)
+      (from, left) = (from + 1, left + 1)
+    } else if to == next_taken {
+      (to, arrived) = (to + 1, arrived + 1)
+    } else {
+      size = min(next_leaving - from, next_taken - to)
+      @runs.add(size, to, is_mover: false)
+      (from, to) = (from + size, to + size)
+    }
+  }
+}
+
+// A grain is tested against two runs of others: from the one after it up to `own_end`, and from
 // `above_start` up to `above_end`. Any of these may be in the second lap.
 pub data Neighbors { own_end: u32, above_start: u32, above_end: u32 }
 
 // A grain looks at only half of its neighbors: the rest of its own bucket, the next bucket, and the
 // three in the row above. The other half look at it. Grains that are only there because their cell
 // shares a bucket are too far away to touch.
-pub inline fn Grid.neighbors(self, i: Size) -> Neighbors {
-  bucket = Int(@buckets[i])
+pub inline fn Grid.neighbors(self, bucket: Size) -> Neighbors {
   above = bucket + @hash.stride
   Neighbors {
     own_end: @starts[bucket + 2],

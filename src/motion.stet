@@ -2,12 +2,13 @@
 import masks
 import ./cell_hash { CellHash, is_in_range }
 import ./forces { Load }
+import ./grid { Mover, Movers }
 import ./grains { Center, Motion, average_radius, first_lanes, lanes, zeros }
 
 const gravity: F32 = 1.0
 
-// Moves the first `count` grains, and returns how many of them are then above the neck. The slices
-// are of whole blocks.
+// Moves `count` grains from index `first` on, and returns how many of them are then above the neck.
+// The slices start at that grain, and are of whole blocks.
 //
 // This is the semi-implicit Euler method, which moves a grain at its new velocity.
 pub simd fn move_grains(
@@ -16,9 +17,11 @@ pub simd fn move_grains(
   edit spins: [F32],
   edit buckets: [u32],
   loads: [Load],
+  first: Size,
   count: Size,
   dt: F32,
   hash: CellHash,
+  edit movers: Movers,
 ) -> Size {
   require motions.size == centers.size, spins.size == centers.size
   require buckets.size == centers.size, loads.size == centers.size
@@ -60,12 +63,22 @@ pub simd fn move_grains(
     }
 
     for k in 0..lanes { center[k] = Center { x: x[k], y: y[k] } }
-    for k in 0..lanes { bucket[k] = hash.bucket_at(x[k], y[k]) }
+    var hashed = [u32(0); lanes]
+    for k in 0..lanes { hashed[k] = hash.bucket_at(x[k], y[k]) }
 
     real = first_lanes(count - at)
     in_range = masks.bitmask_x16(k => is_in_range(x[k], y[k]))
     if real & ~u32(in_range) != 0 { panic("a grain is never far from the glass") }
     above += (real & masks.bitmask_x16(k => y[k] > 0.0)).count_ones()
+
+    var changed = u64(real & masks.bitmask_x16(k => hashed[k] != bucket[k]))
+    while changed != 0 {
+      k = masks.first_set_bit(changed)
+      now = hash.bucket_at(center[k].x, center[k].y)
+      movers.add(Mover { index: u32(first + at + k), bucket: now, is_rising: now > bucket[k] })
+      bucket[k] = now
+      changed = masks.clear_first_set_bit(changed)
+    }
   }
 
   above

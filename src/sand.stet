@@ -5,7 +5,8 @@ import ./forces { Gathered, Load, add_forces, press, press_pairs }
 import ./glass { Glass, Wall }
 import ./grain { Grain }
 import ./grains { Grains, lanes }
-import ./grid { Grid }
+import ./grid { Grid, Movers }
+import ./runs { Inbox }
 import ./motion { move_grains }
 import ./search { Search, tile_size }
 import ./shear_log { Pair, ShearLog }
@@ -27,12 +28,14 @@ pub type Sand {
   pub readonly touching_pairs: Size = 0,
   // The number of grains whose centers are above the neck.
   pub readonly above: Size,
-  // For each grain, the bucket of the cell that it's in.
-  buckets: List<u32>,
+  // The grains that changed bucket in the last step.
+  movers: Movers,
   // The last step's contacts, by index into `grains`.
   last: Shears,
-  // The rest is scratch space for a step, by index into `sorted`.
-  sorted: Grains,
+  // The rest is scratch space for a step.
+  inbox: Inbox,
+  // For each grain, its index before the sort.
+  origins: List<u32>,
   next: Shears,
   grid: Grid,
   search: Search,
@@ -51,19 +54,14 @@ fn Shears.new(count: Size) -> Shears {
 
 pub fn Sand.new(glass: Glass, laid: [Grain], friction: F32) -> Sand {
   count = laid.size
-  grid = Grid.new(count)
-  var grains = Grains.new(count), buckets = List.filled(grains.spins.size, u32(0))
-  for i, grain in laid {
-    grains.set(i, grain)
-    buckets[i] = grid.hash.bucket_at(grain.x, grain.y)
-  }
-
+  (grid, grains) = Grid.new(laid)
   Sand {
-    loads: List.filled(buckets.size, Load {}),
+    loads: List.filled(grains.buckets.size, Load {}),
     grains,
     above: laid.count(grain => grain.y > 0.0),
-    buckets,
-    sorted: Grains.new(count),
+    movers: Movers.new(count),
+    inbox: Inbox.new(0, count),
+    origins: List.filled(count, u32(0)),
     glass,
     material: Material.new(glass.bulb_height, friction),
     last: Shears.new(count),
@@ -79,34 +77,51 @@ pub fn Sand.new(glass: Glass, laid: [Grain], friction: F32) -> Sand {
 pub fn Sand.step(edit self) {
   claim never allocates
 
-  @grid.sort(@grains, @buckets, edit @sorted)
+  @sort()
   @loads.fill(Load {})
   @press_on_each_other()
   @press_on_walls()
-  swap(edit @grains, edit @sorted)
+  @movers.count = 0
   @above = move_grains(
     edit @grains.centers,
     edit @grains.motions,
     edit @grains.spins,
-    edit @buckets,
+    edit @grains.buckets,
     @loads,
+    0,
     @grains.size,
     @material.time_step,
     @grid.hash,
+    edit @movers,
   )
   swap(edit @last, edit @next)
+}
+
+fn Sand.sort(edit self) {
+  @grid.sort(@grains.buckets[..@grains.size], @movers.list[..@movers.count])
+  @inbox.collect(@grid.runs, @grains)
+  @inbox.deliver(
+    @grid.runs,
+    edit @grains.centers,
+    edit @grains.motions,
+    edit @grains.spins,
+    edit @grains.buckets,
+  )
+  for run in @grid.runs.all() {
+    for i in run.from..run.end { @origins[Int(i) + run.shift] = i }
+  }
 }
 
 fn Sand.press_on_each_other(edit self) {
   @next.between_grains.clear()
   @touching_pairs = 0
-  grains = @sorted.view()
+  grains = @grains.view()
   for from in 0..grains.total by tile_size {
     @pairs.count = 0
     @search.find_pairs(@grid, grains, from, min(from + tile_size, grains.total), edit @pairs)
     for k in 0..@pairs.count {
       @pairs.shears[k] =
-        @last.shear_between(@grid.origins[@pairs.firsts[k]], @grid.origins[@pairs.seconds[k]])
+        @last.shear_between(@origins[@pairs.firsts[k]], @origins[@pairs.seconds[k]])
     }
 
     @touching_pairs += press_pairs(grains, @material, edit @pairs, edit @gathered, edit @forces)
@@ -129,11 +144,11 @@ inline fn Shears.shear_between(self, a: u32, b: u32) -> F32 {
 
 fn Sand.press_on_walls(edit self) {
   @next.on_walls.clear()
-  for i in 0..@sorted.size {
-    grain = @sorted.get(i)
+  for i in 0..@grains.size {
+    grain = @grains.get(i)
     @glass.each_touch(grain, (wall, touch) => {
       second = u32(Int(wall))
-      shear = @last.on_walls.find(Pair { first: @grid.origins[i], second }) else 0.0
+      shear = @last.on_walls.find(Pair { first: @origins[i], second }) else 0.0
       (load, next_shear) = press(@material, touch, -grain.vx, -grain.vy, grain.rim_speed(), shear)
       @loads[i].add(load)
       @next.on_walls.add(Pair { first: u32(i), second }, next_shear)

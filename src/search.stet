@@ -80,7 +80,7 @@ pub fn Search.find_pairs(
   }
 
   edit blocks = @blocks[..(to - from).ceil_div(lanes)]
-  measure(grid, from, to, edit blocks)
+  measure(grid, grains, from, to, edit blocks)
   test_blocks(@outlines, left_out, edit blocks)
 
   var next: Size = 0
@@ -97,9 +97,9 @@ pub fn Search.find_pairs(
 // how many grains between the two were left out, or none if there's no room.
 fn Outlines.trace_tile(edit self, grid: Grid, grains: View, from: Size, to: Size) -> Int? {
   // A lane may be tested against grains up to a block away from its own neighbors.
-  last = grid.neighbors(to - 1)
+  last = grid.neighbors(grains.bucket(to - 1))
   (own_end, end) = (Int(last.own_end) + lanes, Int(last.above_end))
-  above_start = Int(grid.neighbors(from).above_start) - lanes
+  above_start = Int(grid.neighbors(grains.bucket(from)).above_start) - lanes
   lap = if above_start >= grains.total { grains.total } else { 0 }
   start = above_start - ((above_start - lap) & (lanes - 1))
   left_out = max(start - own_end, 0)
@@ -142,12 +142,12 @@ simd fn Outlines.trace(edit self, grains: View, from: Int, to: Int, at: Int) {
 }
 
 // Works out the offsets of each block of the tile from..to.
-simd fn measure(grid: Grid, from: Size, to: Size, edit blocks: [Block]) {
+simd fn measure(grid: Grid, grains: View, from: Size, to: Size, edit blocks: [Block]) {
   var own_ends = [u32(0); lanes], starts = [u32(0); lanes], ends = [u32(0); lanes]
   for number, edit block in blocks {
     first = from + number * lanes
     count = min(lanes, to - first)
-    buckets = grid.buckets[first..first + lanes]
+    buckets = grains.buckets[first - grains.first..][..lanes]
     lowest = buckets[0]
     if buckets[count - 1] - lowest < 2 * lanes {
       var steps = [u32(0); lanes]
@@ -157,7 +157,7 @@ simd fn measure(grid: Grid, from: Size, to: Size, edit blocks: [Block]) {
       starts = look_up(grid.starts, above - 1, steps)
       ends = look_up(grid.starts, above + 2, steps)
     } else {
-      (own_ends, starts, ends) = scattered_neighbors(grid, first, count)
+      (own_ends, starts, ends) = scattered_neighbors(grid, buckets[..count])
     }
 
     // Only a dummy's offsets can wrap.
@@ -186,10 +186,10 @@ inline fn look_up(starts: [u32], from: Int, steps: Indexes) -> Indexes {
   found
 }
 
-fn scattered_neighbors(grid: Grid, first: Size, count: Size) -> (Indexes, Indexes, Indexes) {
+fn scattered_neighbors(grid: Grid, buckets: [u32]) -> (Indexes, Indexes, Indexes) {
   var own_ends = [u32(0); lanes], starts = [u32(0); lanes], ends = [u32(0); lanes]
-  for k in 0..count {
-    near = grid.neighbors(first + k)
+  for k, bucket in buckets {
+    near = grid.neighbors(bucket)
     (own_ends[k], starts[k], ends[k]) = (near.own_end, near.above_start, near.above_end)
   }
 
@@ -312,7 +312,7 @@ simd fn add_noted(notes: [u32], count: Size, tile_start: u32, total: u32, edit f
 // Takes one pair at a time, for grains that the vector code can't.
 fn add_pairs_singly(grid: Grid, grains: View, from: Size, to: Size, edit found: Contacts) {
   for i in from..to {
-    near = grid.neighbors(i)
+    near = grid.neighbors(grains.bucket(i))
     add_run(grains, i, i + 1, near.own_end, edit found)
     add_run(grains, i, near.above_start, near.above_end, edit found)
   }

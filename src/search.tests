@@ -1,5 +1,5 @@
 import ./cell_hash { CellHash, cells_per_unit }
-import ./clouds { Spot, bucket_of, scatter, sort_into }
+import ./clouds { Spot, bucket_of, scatter }
 import ./contact { Material }
 import ./forces { Gathered, Load, press_pairs }
 import ./grain { Grain, max_radius }
@@ -22,8 +22,9 @@ fn check_every_pair(grains: [Grain]) -> List<(Int, Int)> {
 // The pairs that the search finds and the forces take as touching, as indexes into `grains`, in the
 // plain version's order. Repeats are kept.
 fn ask_grid(grains: [Grain]) -> List<(Int, Int)> {
-  var grid = Grid.new(grains.size), search = Search.new()
-  sorted = sort_into(edit grid, grains)
+  // Each grain's index is kept in its spin.
+  (grid, sorted) = Grid.new(List.filled_by(grains.size, i => Grain { ..grains[i], spin: F32(i) }))
+  var search = Search.new()
   var found = Contacts.new(grains.size * grains.size + slots * lanes)
   for from in 0..grains.size by tile_size {
     search.find_pairs(grid, sorted.view(), from, min(from + tile_size, grains.size), edit found)
@@ -35,7 +36,7 @@ fn ask_grid(grains: [Grain]) -> List<(Int, Int)> {
   for k in 0..found.count {
     (i, j) = (found.firsts[k], found.seconds[k])
     if sorted.get(i).touches(sorted.get(j)) {
-      (a, b) = (Int(grid.origins[i]), Int(grid.origins[j]))
+      (a, b) = (sorted.spins[i].to_int_clamped(), sorted.spins[j].to_int_clamped())
       touching.push((min(a, b), max(a, b)))
     }
   }
