@@ -1,6 +1,9 @@
 // A list of contacts, laid out for vector code.
 import ./grains { lanes }
 
+// A contact's second body is a wall if its number is this plus the wall's.
+pub const first_wall: u32 = 1 << 31
+
 // Contact k is between the grains firsts[k] and seconds[k], and shears[k] is what its sideways
 // spring holds. Vector code may read and write up to a block past `count`.
 pub data Contacts { firsts: List<u32>, seconds: List<u32>, shears: List<F32>, count: Size = 0 }

@@ -35,6 +35,12 @@ pub fn Glass.resting_height(self, x: F64, radius: F64) -> F64 {
   ((x.abs() - @half_neck) * slope_sin + radius) / slope_cos
 }
 
+// True of every place where a grain of up to this radius would touch a wall, and of few others.
+pub inline fn Glass.is_near_wall(self, x: F64, y: F64, radius: F64) -> Bool {
+  clearance = y.abs() * slope_cos - (x.abs() - @half_neck) * slope_sin
+  (clearance < radius) | (y.abs() + radius > @bulb_height)
+}
+
 // Calls `visit` for each wall that the grain overlaps.
 pub inline fn Glass.each_touch(self, grain: Grain, visit: fn(Wall, Touch)) {
   if @side_touch(grain, -1.0) is some(touch) { visit(:left, touch) }

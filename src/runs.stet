@@ -6,9 +6,21 @@ import ./grains { Center, Grains, Motion }
 pub data Run { from: u32 = 0, end: u32 = 0, shift: i32 = 0, is_mover: Bool = false }
 
 // The runs are in order of `from`, and each starts where the last ends.
-pub type Runs { list: List<Run>, count: Size = 0 }
+pub type Runs {
+  list: List<Run>,
+  count: Size = 0,
+  // The number of the run that holds every `sample_gap`th grain.
+  samples: List<u32>,
+}
 
-pub fn Runs.new(grain_count: Size) -> Runs { Runs { list: List.filled(grain_count, Run {}) } }
+const sample_gap = 64
+
+pub fn Runs.new(grain_count: Size) -> Runs {
+  Runs {
+    list: List.filled(grain_count, Run {}),
+    samples: List.filled(grain_count.ceil_div(sample_gap), u32(0)),
+  }
+}
 
 pub fn Runs.all(self) -> [Run] { @list[..@count] }
 
@@ -18,7 +30,15 @@ pub fn Runs.clear(edit self) { @count = 0 }
 pub fn Runs.add(edit self, size: Size, to: Size, is_mover: Bool) {
   from = if @count == 0 { 0 } else { Int(@list[@count - 1].end) }
   @list[@count] = Run { from: u32(from), end: u32(from + size), shift: i32(to - from), is_mover }
+  @samples[from.ceil_div(sample_gap)..(from + size).ceil_div(sample_gap)].fill(u32(@count))
   @count += 1
+}
+
+// The run that holds the grain that was at this index.
+pub inline fn Runs.holding(self, index: u32) -> Run {
+  var number: Size = @samples[index / sample_gap]
+  while @list[number].end <= index { number += 1 }
+  @list[number]
 }
 
 data Incomer {

@@ -1,41 +1,205 @@
 // Remembers the shear of each contact from one step to the next.
+//
+// Contacts are listed in the same order at each step, and few come or go. So the last step's list
+// is read alongside the new one, a block at a time, and the new one is written over it.
+import masks
+import sorted
+import ./contacts { Contacts, first_wall }
+import ./grains { lanes }
+import ./runs { Run, Runs }
 
-// Two indexes into the sorted grains.
-pub data Pair { first: u32, second: u32 }
+data Stray { bodies: u64 = 0, shear: F32 = 0.0 }
 
-data Entry { pair: Pair, shear: F32 }
+// The contacts that a sort has taken out of their turn.
+pub type Strays { list: List<Stray>, count: Size = 0 }
 
-pub type ShearLog {
-  entries: List<Entry>,
-  count: Size = 0,
-  // For each grain, where its last entry ends. These aren't cleared, since `find` checks the entry.
-  ends: List<u32>,
+pub fn Strays.new(capacity: Size) -> Strays { Strays { list: List.filled(capacity, Stray {}) } }
+
+pub fn Strays.clear(edit self) { @count = 0 }
+
+// The two may be the other way round next time. A shear is the same seen from either side.
+inline fn bodies_of(first: u32, second: u32) -> u64 {
+  (u64(min(first, second)) << 32) | max(first, second)
 }
 
-pub fn ShearLog.new(grain_count: Size, capacity: Size) -> ShearLog {
-  ShearLog {
-    entries: List.filled(capacity, Entry { pair: Pair { first: 0, second: 0 }, shear: 0.0 }),
-    ends: List.filled(grain_count, u32(0)),
-  }
-}
-
-pub fn ShearLog.clear(edit self) { @count = 0 }
-
-// Pairs have to be added in order of `first`.
-pub fn ShearLog.add(edit self, pair: Pair, shear: F32) {
-  @entries[@count] = Entry { pair, shear }
+fn Strays.add(edit self, first: u32, second: u32, shear: F32) {
+  @list[@count] = Stray { bodies: bodies_of(first, second), shear }
   @count += 1
-  @ends[pair.first] = u32(@count)
 }
 
-pub fn ShearLog.find(self, pair: Pair) -> F32? {
-  end = Int(@ends[pair.first])
-  if end > @count { return none }
+// Call this after the last is added, and before a log looks any up.
+pub fn Strays.sort(edit self) {
+  sorted.sort_unstable(edit @list[..@count], (a, b) => a.bodies < b.bodies)
+}
 
-  for entry in reverse @entries[..end] {
-    if entry.pair.first != pair.first { break }
-    if entry.pair.second == pair.second { return entry.shear }
+// A contact that isn't here is a new one, which has no shear.
+inline fn Strays.shear_of(self, first: u32, second: u32) -> F32 {
+  (all, bodies) = (@list[..@count], bodies_of(first, second))
+  at = all.partition_point(stray => stray.bodies < bodies)
+  if at < all.size and all[at].bodies == bodies { all[at].shear } else { 0.0 }
+}
+
+// Contacts are in order of this, which goes by the first grain and then by how far ahead the second
+// is. One that's behind is in the second lap, so it's meant to wrap.
+inline fn turn_of(first: u32, second: u32) -> u64 { (u64(first) << 32) | (second -% first) }
+
+// Between steps, the contacts are those in start..end of the list. During one, the new contacts are
+// in start..written, and the old ones that haven't been read are in next..end.
+pub type ShearLog {
+  list: Contacts,
+  start: Size = 0,
+  written: Size = 0,
+  next: Size = 0,
+  end: Size = 0,
+  // No contact's second grain is farther ahead of its first than this.
+  longest: u32 = 0,
+}
+
+// Each step writes the list a little lower, so that it can grow with no need to move the rest.
+// After this many steps it's lifted back up.
+const steps_per_lift = 16
+
+// A short list is quicker to move when it has to be.
+fn slack_for(count: Size) -> Size {
+  if count < 1024 { 0 } else { 2 * lanes + count / 256 }
+}
+
+// While a step is half done, the list has some new contacts on top of the old, so `capacity` has to
+// allow for those.
+pub fn ShearLog.new(capacity: Size) -> ShearLog {
+  ShearLog { list: Contacts.new(capacity + (steps_per_lift + 1) * slack_for(capacity) + lanes) }
+}
+
+// Follows the grains to where a sort has put them. A contact becomes a stray if either grain has
+// changed its bucket, or if its first has left first..end.
+pub fn ShearLog.renumber(edit self, runs: Runs, first: Size, end: Size, edit strays: Strays) {
+  claim never allocates
+
+  edit firsts = @list.firsts[@start..@end]
+  edit seconds = @list.seconds[@start..@end]
+  longest = Int(@longest)
+  var k: Size = 0
+  while k < firsts.size {
+    own = runs.holding(firsts[k])
+    if own.shift == 0 and not own.is_mover and firsts[k] + longest < own.end {
+      k += 1 + firsts[k + 1..].partition_point(grain => grain + longest < own.end)
+      continue
+    }
+
+    other = if seconds[k] >= first_wall { Run {} } else { runs.holding(seconds[k]) }
+    (a, b) = (u32(Int(firsts[k]) + own.shift), u32(Int(seconds[k]) + other.shift))
+    if not own.is_mover and not other.is_mover and first <= a < end {
+      (firsts[k], seconds[k]) = (a, b)
+    } else {
+      shear = @list.shears[@start + k]
+      if shear != 0.0 { strays.add(a, b, shear) }
+
+      // The gap is filled with a grain's contact with itself, which is in order and matches
+      // nothing.
+      filler = if k == 0 { 0 } else { firsts[k - 1] }
+      (firsts[k], seconds[k]) = (filler, filler)
+    }
+
+    k += 1
+  }
+}
+
+pub fn ShearLog.begin_step(edit self) {
+  slack = slack_for(@end - @start)
+  @next = @start
+  if @start < slack { @lift(steps_per_lift * slack) }
+  @start = if slack == 0 { 0 } else { @next - slack }
+  (@written, @longest) = (@start, 0)
+}
+
+// Sets the shears of the step's next contacts.
+pub fn ShearLog.recall(edit self, strays: Strays, edit batch: Contacts) {
+  claim never allocates
+
+  @next = match_up(@list, @next, @end, strays, edit batch)
+}
+
+// Sets each shear from the same contact in old[from..end], or else from the strays. Returns how far
+// it read.
+simd fn match_up(
+  last: Contacts,
+  from: Size,
+  end: Size,
+  strays: Strays,
+  edit batch: Contacts,
+) -> Size {
+  var k: Size = 0, at = from
+  while k < batch.count {
+    (firsts, seconds) = (batch.firsts[k..k + lanes], batch.seconds[k..k + lanes])
+    (last_firsts, last_seconds) = (last.firsts[at..at + lanes], last.seconds[at..at + lanes])
+    differ = masks.bitmask_x16(
+      lane => (firsts[lane] != last_firsts[lane]) | (seconds[lane] != last_seconds[lane])
+    )
+
+    // Those from the first that differs on will be set again.
+    batch.shears[k..k + lanes].copy_from(last.shears[at..at + lanes])
+    left = min(batch.count - k, end - at)
+    if differ == 0 and left >= lanes {
+      (k, at) = (k + lanes, at + lanes)
+      continue
+    }
+
+    same = min(masks.first_set_bit(differ), left)
+    (k, at) = (k + same, at + same)
+    if k == batch.count { break }
+
+    (first, second) = (batch.firsts[k], batch.seconds[k])
+    if at < end and turn_of(last.firsts[at], last.seconds[at]) < turn_of(first, second) {
+      at += 1
+    } else {
+      batch.shears[k] = strays.shear_of(first, second)
+      k += 1
+    }
   }
 
-  none
+  at
+}
+
+// Keeps the contacts that were recalled last, with their new shears. `total` is the number of
+// grains.
+pub simd fn ShearLog.record(edit self, batch: Contacts, total: u32) {
+  claim never allocates
+
+  room_end = @written + batch.count + lanes
+  if @next < @end and @next < room_end { @lift(room_end - @next + slack_for(@end - @next)) }
+
+  var longest = [u32(0); lanes]
+  for at in 0..batch.count by lanes {
+    (firsts, seconds) = (batch.firsts[at..at + lanes], batch.seconds[at..at + lanes])
+    left = u32.wrap(batch.count - at)
+    for k in 0..lanes {
+      ahead = (seconds[k] -% firsts[k]) +% if seconds[k] < firsts[k] { total } else { 0 }
+      longest[k] = if (u32(k) < left) & (seconds[k] < first_wall) {
+        max(longest[k], ahead)
+      } else {
+        longest[k]
+      }
+    }
+
+    to = @written + at
+    @list.firsts[to..to + lanes].copy_from(firsts)
+    @list.seconds[to..to + lanes].copy_from(seconds)
+    @list.shears[to..to + lanes].copy_from(batch.shears[at..at + lanes])
+  }
+
+  var most = @longest
+  for k in 0..lanes { most = max(most, longest[k]) }
+  (@written, @longest) = (@written + batch.count, most)
+}
+
+// Forgets the old contacts.
+pub fn ShearLog.end_step(edit self) { @end = @written }
+
+// Moves the old contacts that haven't been read higher up the list.
+fn ShearLog.lift(edit self, by_count: Size) {
+  (from, to, count) = (@next, @next + by_count, @end - @next)
+  @list.firsts.copy_items(from, to, count)
+  @list.seconds.copy_items(from, to, count)
+  @list.shears.copy_items(from, to, count)
+  (@next, @end) = (to, to + count)
 }
