@@ -1,5 +1,6 @@
 // A list of contacts, laid out for vector code.
 import ./grains { lanes }
+import ./spare { spare_list }
 
 // A contact's second body is a wall if its number is this plus the wall's.
 pub const first_wall: u32 = 1 << 31
@@ -11,9 +12,9 @@ pub data Contacts { firsts: List<u32>, seconds: List<u32>, shears: List<F32>, co
 
 pub fn Contacts.new(capacity: Size) -> Contacts {
   Contacts {
-    firsts: List.filled(capacity + lanes, u32(0)),
-    seconds: List.filled(capacity + lanes, u32(0)),
-    shears: List.filled(capacity + lanes, F32(0)),
+    firsts: spare_list(capacity + lanes, u32(0), item_bytes: 4),
+    seconds: spare_list(capacity + lanes, u32(0), item_bytes: 4),
+    shears: spare_list(capacity + lanes, F32(0), item_bytes: 4),
   }
 }
 

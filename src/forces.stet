@@ -145,6 +145,18 @@ pub simd fn add_forces(pairs: Contacts, forces: [Load], first: Size, edit loads:
   }
 }
 
+// The same, for only those of the grains that have a load here.
+pub simd fn add_some_forces(pairs: Contacts, forces: [Load], first: Size, edit loads: [Load]) {
+  claim never allocates
+
+  (firsts, seconds) = (pairs.firsts[..pairs.count], pairs.seconds[..pairs.count])
+  for k, force in forces[..pairs.count] {
+    (i, j) = (firsts[k] - first, seconds[k] - first)
+    if 0 <= i < loads.size { loads[i].add(force) }
+    if 0 <= j < loads.size { loads[j].add_reaction(force) }
+  }
+}
+
 // Returns the load on a grain from one contact, and the contact's new shear. (vx, vy) is the other
 // body's velocity less the grain's, and `rims` is the sum of their rim speeds. Sliding is measured
 // along (-ny, nx), which is counterclockwise around the grain.

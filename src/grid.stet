@@ -3,11 +3,13 @@
 // Each sort counts the grains in every bucket afresh, and adds up the counts to find where the
 // buckets start. Few grains change bucket in one step, so the rest then go to their new places in
 // long runs, and a run that's in place already isn't copied.
+import parallel
 import sorted
 import ./cell_hash { CellHash, is_in_range }
 import ./grain { Grain }
 import ./grains { Grains, lanes }
 import ./runs { Runs }
+import ./spare { spare_list }
 
 // A grain that has changed its bucket. It's rising if the new one is the higher.
 pub data Mover { index: u32 = 0, bucket: u32 = 0, is_rising: Bool = false }
@@ -15,12 +17,24 @@ pub data Mover { index: u32 = 0, bucket: u32 = 0, is_rising: Bool = false }
 // Movers in order of index.
 pub data Movers { list: List<Mover>, count: Size = 0 }
 
-pub fn Movers.new(capacity: Size) -> Movers { Movers { list: List.filled(capacity, Mover {}) } }
+pub fn Movers.new(capacity: Size) -> Movers {
+  Movers { list: spare_list(capacity, Mover {}, item_bytes: 12) }
+}
 
 pub fn Movers.add(edit self, mover: Mover) {
   @list[@count] = mover
   @count += 1
 }
+
+pub fn Movers.add_all(edit self, more: Movers) {
+  @list[@count..@count + more.count].copy_from(more.all())
+  @count += more.count
+}
+
+pub fn Movers.all(self) -> [Mover] { @list[..@count] }
+
+// Several cores count this many bands of buckets. Each band is of whole blocks.
+const max_bands = 16
 
 pub type Grid {
   pub readonly hash: CellHash,
@@ -57,8 +71,8 @@ pub fn Grid.new(unsorted: [Grain]) -> (Grid, Grains) {
     hash,
     starts,
     runs: Runs.new(grains.size),
-    arrivals: List.filled(grains.size, u32(0)),
-    places: List.filled(grains.size, u32(0)),
+    arrivals: spare_list(grains.size, u32(0), item_bytes: 4),
+    places: spare_list(grains.size, u32(0), item_bytes: 4),
   }
 
   grid.start_second_lap(grains.size)
@@ -70,16 +84,62 @@ pub fn Grid.new(unsorted: [Grain]) -> (Grid, Grains) {
 pub fn Grid.sort(edit self, buckets: [u32], movers: [Mover]) {
   claim never allocates
 
+  @order_arrivals(movers)
+  count_band(buckets, movers, [], 0, 0, buckets.size, edit @starts[..@hash.bucket_count])
+  @place(movers, buckets.size)
+}
+
+// The same, on all cores.
+pub fn Grid.sort_in_bands(edit self, buckets: [u32], movers: [Mover]) {
+  @order_arrivals(movers)
+  width = max(Int(@hash.bucket_count) / max_bands, lanes)
+  bands = @hash.bucket_count / width
+  var bounds = [0; max_bands + 1]
+  for band in 0..=bands { bounds[band] = @starts[band * width] }
+
+  arrivals = @arrivals[..movers.size]
+  edit starts = @starts[..@hash.bucket_count]
+  parallel.each_index(bands, band => {
+    (from, to) = (bounds[band], bounds[band + 1])
+    count_band(buckets, movers, arrivals, band * width, from, to, edit starts.chunk(band, width))
+  })
+
+  @place(movers, buckets.size)
+}
+
+fn Grid.order_arrivals(edit self, movers: [Mover]) {
   edit arrivals = @arrivals[..movers.size]
   for number, edit arrival in arrivals { arrival = u32(number) }
   sorted.sort_unstable(edit arrivals, (a, b) => (movers[a].bucket, a) < (movers[b].bucket, b))
+}
 
-  edit starts = @starts[..@hash.bucket_count]
+// Works out the starts of the buckets from `lowest` on. They held the grains in from..to after the
+// last sort, and `arrivals` has to include any others that are in them now.
+fn count_band(
+  buckets: [u32],
+  movers: [Mover],
+  arrivals: [u32],
+  lowest: Size,
+  from: Size,
+  to: Size,
+  edit starts: [u32],
+) {
+  claim never allocates
+
   starts.fill(0)
-  for bucket in buckets { starts[bucket] += 1 }
-  add_up(edit starts, 0)
-  @start_second_lap(buckets.size)
-  @place(movers, buckets.size)
+  for bucket in buckets[from..to] {
+    if 0 <= bucket - lowest < starts.size { starts[bucket - lowest] += 1 }
+  }
+
+  arrived_below = arrivals.partition_point(number => movers[number].bucket < lowest)
+  for number in arrivals[arrived_below..] {
+    mover = movers[number]
+    if mover.bucket - lowest >= starts.size { break }
+    if not (from <= mover.index < to) { starts[mover.bucket - lowest] += 1 }
+  }
+
+  left_below = movers.partition_point(mover => mover.index < from)
+  add_up(edit starts, u32(from - left_below + arrived_below))
 }
 
 // Replaces each count with `total` plus all the counts before it.
@@ -122,6 +182,7 @@ simd fn add_to_each(from: [u32], amount: u32, edit to: [u32]) {
 // the movers that fell into it. So the movers' places follow from the starts, and the others fill
 // the rest.
 fn Grid.place(edit self, movers: [Mover], grain_count: Size) {
+  @start_second_lap(grain_count)
   arrivals = @arrivals[..movers.size]
   var first: Size = 0
   while first < arrivals.size {

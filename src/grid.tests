@@ -40,7 +40,13 @@ fn sort_again(edit grid: Grid, edit grains: Grains, moved: [Grain], range_size: 
     grains.set(i, grain, bucket)
   }
 
-  grid.sort(grains.buckets[..moved.size], movers)
+  buckets = grains.buckets[..moved.size]
+  if range_size >= moved.size {
+    grid.sort(buckets, movers)
+  } else {
+    grid.sort_in_bands(buckets, movers)
+  }
+
   var inboxes = List<(Int, Inbox)>()
   for first in 0..moved.size by range_size {
     var inbox = Inbox.new(first, min(first + range_size, moved.size))

@@ -43,7 +43,6 @@ pub fn Pour.new(setup: Setup, neck: Neck, trial: Int) -> Pour {
 
 // Runs until there's a verdict, or until the pour has taken `max_steps`.
 pub fn Pour.run(edit self, max_steps: Int? = none) {
-  claim never allocates
   claim terminates
   claim @verdict != :flowing or (max_steps is some(limit) and @steps >= limit)
 

@@ -1,5 +1,6 @@
 // A new order for the grains, as runs that each move in one piece.
 import ./grains { Center, Grains, Motion }
+import ./spare { spare_list }
 
 // The grains in from..end go to the indexes that are `shift` higher. A mover is a run by itself,
 // and the other runs keep their order.
@@ -17,7 +18,7 @@ const sample_gap = 64
 
 pub fn Runs.new(grain_count: Size) -> Runs {
   Runs {
-    list: List.filled(grain_count, Run {}),
+    list: spare_list(grain_count, Run {}, item_bytes: 16),
     samples: List.filled(grain_count.ceil_div(sample_gap), u32(0)),
   }
 }
@@ -54,7 +55,7 @@ data Incomer {
 pub type Inbox { first: Size, end: Size, list: List<Incomer>, count: Size = 0 }
 
 pub fn Inbox.new(first: Size, end: Size) -> Inbox {
-  Inbox { first, end, list: List.filled(end - first, Incomer {}) }
+  Inbox { first, end, list: spare_list(end - first, Incomer {}, item_bytes: 48) }
 }
 
 pub fn Inbox.collect(edit self, runs: Runs, grains: Grains) {

@@ -1,22 +1,16 @@
 // The sand in a glass, and the step that moves it on.
+import parallel
 import ./contact { Material }
-import ./contacts { Contacts }
-import ./forces { Gathered, Load, add_forces, press_pairs }
-import ./glass { Glass, Wall }
+import ./glass { Glass }
 import ./grain { Grain }
 import ./grains { Grains, lanes }
 import ./grid { Grid, Movers }
-import ./runs { Inbox }
-import ./motion { move_grains }
-import ./search { Search, tile_size }
-import ./shear_log { ShearLog, Strays }
-import ./walls { WallBatch }
+import ./part { Border, Part, Scene, max_contacts }
+import ./shear_log { Strays }
 
-// Discs in a plane have fewer than three contacts for each disc, unless they're badly squashed.
-const max_pairs_per_grain = 4
-
-// One grain can have more than its share.
-const max_pairs_per_tile = 8 * tile_size
+// More parts would share the cores out more evenly, but each has its border and its scratch space.
+const max_parts = 16
+const min_part_size = 4096
 
 pub type Sand {
   // Their order changes at each step.
@@ -26,109 +20,155 @@ pub type Sand {
   pub readonly touching_pairs: Size = 0,
   // The number of grains whose centers are above the neck.
   pub readonly above: Size,
-  // The grains that changed bucket in the last step.
-  movers: Movers,
-  pair_log: ShearLog,
-  wall_log: ShearLog,
-  // The rest is scratch space for a step.
-  inbox: Inbox,
-  strays: Strays,
-  walls: WallBatch,
   grid: Grid,
-  search: Search,
-  pairs: Contacts,
-  gathered: Gathered,
-  forces: List<Load>,
-  loads: List<Load>,
+  part_size: Size,
+  parts: List<Part>,
+  // The rest is scratch space for a step. All but `strays` is empty if there's only one part.
+  strays: Strays,
+  movers: Movers,
+  borders: List<Border>,
+  strays_by_part: List<Strays>,
 }
 
 pub fn Sand.new(glass: Glass, laid: [Grain], friction: F32) -> Sand {
+  Sand.in_parts(glass, laid, friction, (laid.size / min_part_size).clamp(1, max_parts))
+}
+
+fn Sand.in_parts(glass: Glass, laid: [Grain], friction: F32, most_parts: Size) -> Sand {
   count = laid.size
+  part_size = max(count.ceil_div(most_parts).round_up(lanes), lanes)
+  part_count = max(count.ceil_div(part_size), 1)
+  shared_parts = if part_count == 1 { 0 } else { part_count }
   (grid, grains) = Grid.new(laid)
   Sand {
-    loads: List.filled(grains.buckets.size, Load {}),
     grains,
-    above: laid.count(grain => grain.y > 0.0),
-    movers: Movers.new(count),
-    inbox: Inbox.new(0, count),
     glass,
     material: Material.new(glass.bulb_height, friction),
-    pair_log: ShearLog.new(max_pairs_per_grain * count + max_pairs_per_tile),
-    wall_log: ShearLog.new(Wall.all.size * (count + tile_size)),
-    strays: Strays.new((max_pairs_per_grain + Wall.all.size) * count),
-    walls: WallBatch.new(tile_size),
+    above: laid.count(grain => grain.y > 0.0),
     grid,
-    search: Search.new(),
-    pairs: Contacts.new(max_pairs_per_tile),
-    gathered: Gathered.new(),
-    forces: List.filled(max_pairs_per_tile + lanes, Load {}),
+    part_size,
+    parts: List.filled_by(
+      part_count,
+      k => Part.new(k * part_size, min((k + 1) * part_size, count)),
+    ),
+    strays: Strays.new(max_contacts(count)),
+    movers: Movers.new(if part_count == 1 { 0 } else { count }),
+    borders: List.filled_by(shared_parts, _ => Border.new(part_size)),
+    strays_by_part: List.filled_by(shared_parts, _ => Strays.new(max_contacts(part_size))),
   }
 }
 
 pub fn Sand.step(edit self) {
+  if @parts.size == 1 { @step_whole() } else { @step_in_parts() }
+}
+
+fn Sand.step_whole(edit self) {
   claim never allocates
 
-  @sort()
-  @loads.fill(Load {})
-  @press_on_each_other()
-  @press_on_walls()
-  @movers.count = 0
-  @above = move_grains(
-    edit @grains.centers,
-    edit @grains.motions,
-    edit @grains.spins,
-    edit @grains.buckets,
-    @loads,
+  edit part = @parts[0]
+  edit grains = @grains
+  @grid.sort(grains.buckets[..grains.size], part.movers.all())
+  @strays.clear()
+  if part.movers.count > 0 {
+    part.follow(@grid.runs, grains, edit @strays)
+    @strays.sort()
+    part.inbox.deliver(
+      @grid.runs,
+      edit grains.centers,
+      edit grains.motions,
+      edit grains.spins,
+      edit grains.buckets,
+    )
+  }
+
+  scene = Scene {
+    glass: @glass,
+    material: @material,
+    grid: @grid,
+    strays: @strays,
+    total: grains.size,
+  }
+
+  part.step(
+    scene,
+    [],
     0,
-    @grains.size,
-    @material.time_step,
-    @grid.hash,
-    edit @movers,
+    edit grains.centers,
+    edit grains.motions,
+    edit grains.spins,
+    edit grains.buckets,
   )
+  (@above, @touching_pairs) = (part.above, part.touching)
 }
 
-fn Sand.sort(edit self) {
-  @grid.sort(@grains.buckets[..@grains.size], @movers.list[..@movers.count])
-  @inbox.collect(@grid.runs, @grains)
-  @inbox.deliver(
-    @grid.runs,
-    edit @grains.centers,
-    edit @grains.motions,
-    edit @grains.spins,
-    edit @grains.buckets,
+// The same step, on all cores.
+fn Sand.step_in_parts(edit self) {
+  @sort_in_parts()
+  scene = Scene {
+    glass: @glass,
+    material: @material,
+    grid: @grid,
+    strays: @strays,
+    total: @grains.size,
+  }
+
+  edit parts = @parts[..]
+  edit borders = @borders[..]
+  grains = @grains.view()
+  parallel.each_index(parts.size, k => parts[k].press_border(scene, grains, edit borders[k]))
+
+  size = @part_size
+  edit centers = @grains.centers[..]
+  edit motions = @grains.motions[..]
+  edit spins = @grains.spins[..]
+  edit buckets = @grains.buckets[..]
+  parallel.each_index(
+    parts.size,
+    k => parts[k].step(
+      scene,
+      borders,
+      k,
+      edit centers.chunk_up_to(k, size),
+      edit motions.chunk_up_to(k, size),
+      edit spins.chunk_up_to(k, size),
+      edit buckets.chunk_up_to(k, size),
+    ),
   )
+
+  @above = parts.sum(part => part.above)
+  @touching_pairs = parts.sum(part => part.touching)
+}
+
+fn Sand.sort_in_parts(edit self) {
+  @movers.count = 0
+  for part in @parts { @movers.add_all(part.movers) }
+  @grid.sort_in_bands(@grains.buckets[..@grains.size], @movers.all())
+
+  runs = @grid.runs
+  edit parts = @parts[..]
+  edit strays = @strays_by_part[..]
+  parallel.each_index(parts.size, k => {
+    strays[k].clear()
+    parts[k].follow(runs, @grains, edit strays[k])
+  })
 
   @strays.clear()
-  @pair_log.renumber(@grid.runs, 0, @grains.size, edit @strays)
-  @wall_log.renumber(@grid.runs, 0, @grains.size, edit @strays)
+  for some_strays in strays { @strays.add_all(some_strays) }
   @strays.sort()
-}
 
-fn Sand.press_on_each_other(edit self) {
-  @pair_log.begin_step()
-  @touching_pairs = 0
-  grains = @grains.view()
-  for from in 0..grains.total by tile_size {
-    @pairs.count = 0
-    @search.find_pairs(@grid, grains, from, min(from + tile_size, grains.total), edit @pairs)
-    @pair_log.recall(@strays, edit @pairs)
-    @touching_pairs += press_pairs(grains, @material, edit @pairs, edit @gathered, edit @forces)
-    add_forces(@pairs, @forces, 0, edit @loads)
-    @pair_log.record(@pairs, u32(grains.total))
-  }
-
-  @pair_log.end_step()
-}
-
-fn Sand.press_on_walls(edit self) {
-  @wall_log.begin_step()
-  grains = @grains.view()
-  for from in 0..grains.total by tile_size {
-    @walls.find(@glass, grains, from, min(from + tile_size, grains.total))
-    @wall_log.recall(@strays, edit @walls.contacts)
-    @walls.press(@material, 0, edit @loads)
-    @wall_log.record(@walls.contacts, u32(grains.total))
-  }
-
-  @wall_log.end_step()
+  size = @part_size
+  edit centers = @grains.centers[..]
+  edit motions = @grains.motions[..]
+  edit spins = @grains.spins[..]
+  edit buckets = @grains.buckets[..]
+  parallel.each_index(
+    parts.size,
+    k => parts[k].inbox.deliver(
+      runs,
+      edit centers.chunk_up_to(k, size),
+      edit motions.chunk_up_to(k, size),
+      edit spins.chunk_up_to(k, size),
+      edit buckets.chunk_up_to(k, size),
+    ),
+  )
 }

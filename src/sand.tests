@@ -1,4 +1,5 @@
 import random
+import sim
 import ./bed
 import ./glass { Touch }
 import ./plain { ExactSand }
@@ -173,8 +174,9 @@ test "steps agree with the plain version, over several batches of pairs" {
   }
 }
 
-fn expect_exact(glass: Glass, grains: [Grain], friction: F32, steps: Int) {
-  var sand = Sand.new(glass, grains, friction), exact = ExactSand.new(glass, grains, friction)
+fn expect_exact(glass: Glass, grains: [Grain], friction: F32, steps: Int, parts: Size = 1) {
+  var sand = Sand.in_parts(glass, grains, friction, parts)
+  var exact = ExactSand.new(glass, grains, friction)
   for _ in 0..steps {
     sand.step()
     exact.step()
@@ -206,4 +208,23 @@ test "so does a shaken bed" (seed: Int, count: u8, neck: u8, speed: u8, friction
   set_time_limit(120s)
   glass = Glass.new(0.5 + F64(neck) / 8.0, count)
   expect_exact(glass, shaken(glass, count, seed, F32(speed) / 16.0), F32(friction) / 100.0, 12)
+}
+
+test "and so does one that's divided into parts" (seed: Int, count: u8, neck: u8, parts: u8) {
+  set_time_limit(120s)
+  glass = Glass.new(0.5 + F64(neck), count)
+  expect_exact(glass, shaken(glass, count, seed, 12.0), 0.5, 12, 2 + parts % 15)
+}
+
+test "and one whose parts have several tiles" {
+  set_time_limit(120s)
+  (neck, parts) = each((5.0, 1), (5.0, 3), (300.0, 2), (1e6, 2))
+  glass = Glass.new(neck, 2100)
+  expect_exact(glass, shaken(glass, 2100, 1, 6.0), 0.5, 20, parts)
+}
+
+test "a step allocates nothing, whole or in parts" {
+  glass = Glass.new(4.0, 150)
+  var sand = Sand.in_parts(glass, shaken(glass, 150, 1, 12.0), 0.5, each(1, 4))
+  for _ in 0..10 { expect sim.bytes_allocated(() => sand.step()) == 0 }
 }

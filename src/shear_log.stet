@@ -7,13 +7,16 @@ import sorted
 import ./contacts { Contacts, first_wall }
 import ./grains { lanes }
 import ./runs { Run, Runs }
+import ./spare { spare_list }
 
 data Stray { bodies: u64 = 0, shear: F32 = 0.0 }
 
 // The contacts that a sort has taken out of their turn.
 pub type Strays { list: List<Stray>, count: Size = 0 }
 
-pub fn Strays.new(capacity: Size) -> Strays { Strays { list: List.filled(capacity, Stray {}) } }
+pub fn Strays.new(capacity: Size) -> Strays {
+  Strays { list: spare_list(capacity, Stray {}, item_bytes: 16) }
+}
 
 pub fn Strays.clear(edit self) { @count = 0 }
 
@@ -25,6 +28,11 @@ inline fn bodies_of(first: u32, second: u32) -> u64 {
 fn Strays.add(edit self, first: u32, second: u32, shear: F32) {
   @list[@count] = Stray { bodies: bodies_of(first, second), shear }
   @count += 1
+}
+
+pub fn Strays.add_all(edit self, more: Strays) {
+  @list[@count..@count + more.count].copy_from(more.list[..more.count])
+  @count += more.count
 }
 
 // Call this after the last is added, and before a log looks any up.
@@ -119,8 +127,22 @@ pub fn ShearLog.recall(edit self, strays: Strays, edit batch: Contacts) {
   @next = match_up(@list, @next, @end, strays, edit batch)
 }
 
-// Sets each shear from the same contact in old[from..end], or else from the strays. Returns how far
-// it read.
+// Sets the shears of contacts whose first grains are from `first` on, ahead of their turn.
+pub fn ShearLog.look_ahead(self, first: Size, strays: Strays, edit batch: Contacts) {
+  claim never allocates
+
+  skipped = @list.firsts[@start..@end].partition_point(grain => grain < first)
+  _ = match_up(@list, @start + skipped, @end, strays, edit batch)
+}
+
+// Keeps those, as the last of the step.
+pub fn ShearLog.record_last(edit self, batch: Contacts, total: u32) {
+  @next = @end
+  @record(batch, total)
+}
+
+// Sets each shear from the same contact in last[from..end], or else from the strays. Returns how
+// far it read.
 simd fn match_up(
   last: Contacts,
   from: Size,
