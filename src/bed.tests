@@ -1,3 +1,6 @@
+import ./pile { preload }
+import ./plain_bed { plain_lay }
+
 table Neck | width: F64 {
   pinhole  | 0.01
   narrow   | 1.0
@@ -42,4 +45,21 @@ test "each seed lays its own bed" {
   glass = Glass.new(3.0, 20)
   expect laid(glass, 20, 1) == laid(glass, 20, 1)
   expect laid(glass, 20, 1) != laid(glass, 20, 2)
+}
+
+fn expect_plain(neck: F64, count: Size, seed: Int) {
+  glass = Glass.new(neck, count)
+  var rng = random.new(seed)
+  expect laid(glass, count, seed) == plain_lay(glass, count, edit rng)
+}
+
+test "the bed matches the plain version to the last bit" (seed: Int, count: u8, hundredths: u16) {
+  set_time_limit(120s)
+  expect_plain(F64(hundredths % 4000 + 1) / 100.0, 2 * Int(count), seed)
+}
+
+test "so does a large one" {
+  set_time_limit(120s)
+  (neck, count) = each((5.0, 30_000), (1000.0, 5000), (1e6, 1000))
+  expect_plain(neck, count, 1)
 }

@@ -69,3 +69,13 @@ pub inline fn zeros() -> Row { [0.0; lanes] }
 pub inline fn first_lanes(count: Size) -> u32 { (u32(1) << min(count, lanes)) - 1 }
 
 pub inline fn View.bucket(self, i: Size) -> u32 { @buckets[i - @first] }
+
+// A `simd fn` that calls this gets a version for AVX-512. Left to itself, the compiler passes over
+// one that has some scalar loops too.
+pub inline fn prefer_avx512() -> ignorable Bool {
+  claim result == true
+  claim never panics
+  claim terminates
+
+  has_avx512() or true
+}
