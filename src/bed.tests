@@ -1,5 +1,6 @@
 import ./pile { preload }
 import ./plain_bed { plain_lay }
+import ./plain_glass { each_touch }
 
 table Neck | width: F64 {
   pinhole  | 0.01
@@ -26,7 +27,7 @@ test "every grain is laid in the upper bulb, clear of the others" (
   for i, grain in grains {
     expect min_radius <= grain.radius <= max_radius
     expect grain.y >= F64(grain.radius) - most_overlap
-    glass.each_touch(grain, (_, touch) => { expect F64(touch.overlap) <= most_overlap })
+    each_touch(glass, grain, (_, touch) => { expect F64(touch.overlap) <= most_overlap })
     expect grains[..i].all(
       other => (grain.x - other.x).hypot(grain.y - other.y)
         >= F64(grain.radius + other.radius) - most_overlap

@@ -4,7 +4,7 @@ import ./contact { Material }
 import ./contacts { Contacts }
 import ./glass { Touch }
 import ./grain { is_within }
-import ./grains { Center, Motion, View, average_radius, first_lanes, lanes, zeros }
+import ./grains { Center, Motion, View, average_radius, first_lanes, lanes, unrolled, zeros }
 
 // The force on a grain from one contact, or from several. `rub` acts at its rim, and so turns it.
 // `spare` only fills out a vector, and may hold anything.
@@ -41,7 +41,13 @@ inline fn relative(a: Motion, b: Motion) -> Motion {
   }
 }
 
-const batch_size = 8 * lanes
+// This is more than rounding to F32 can change an overlap by.
+const overlap_doubt: F32 = 1e-6
+
+// With this as its overlap, a contact has no force and no shear, however fast it's closing.
+pub const far_apart: F32 = -F32.infinity()
+
+const batch_size = 16 * lanes
 
 // Scratch space, for how each pair's second grain lies and moves as seen from its first.
 pub type Gathered {
@@ -53,7 +59,7 @@ pub fn Gathered.new() -> Gathered { Gathered {} }
 
 // Sets each pair's force on its first grain, and brings its shear up to date. Both are zero if the
 // grains don't touch. Returns the number of pairs that do.
-pub simd fn press_pairs(
+pub fn press_pairs(
   grains: View,
   material: Material,
   edit pairs: Contacts,
@@ -65,25 +71,69 @@ pub simd fn press_pairs(
   var touching: Size = 0
   for start in 0..pairs.count by batch_size {
     count = min(batch_size, pairs.count - start)
-    (firsts, seconds) = (pairs.firsts[start..start + count], pairs.seconds[start..start + count])
-    for k in 0..count {
-      (i, j) = (Int(firsts[k]) - grains.first, Int(seconds[k]) - grains.first)
-      (a, b) = (grains.centers[i], grains.centers[j])
-      gathered.ways[k] = Center { x: b.x - a.x, y: b.y - a.y }
-      gathered.motions[k] = relative(grains.motions[i], grains.motions[j])
-    }
+    (end, padded) = (start + count, count.round_up(lanes))
+    edit ways = gathered.ways[..padded]
+    edit motions = gathered.motions[..padded]
+    gather(
+      grains,
+      pairs.firsts[start..end],
+      pairs.seconds[start..end],
+      edit ways[..count],
+      edit motions[..count],
+    )
+    touching += press_blocks(
+      material,
+      ways,
+      motions,
+      count,
+      edit pairs.shears[start..][..padded],
+      edit forces[start..][..padded],
+    )
+  }
 
-    // Lanes that the last block doesn't fill are worked out too, and ignored.
-    for at in 0..count by lanes {
-      touches = press_block(
-        material,
-        gathered.ways[at..at + lanes],
-        gathered.motions[at..at + lanes],
-        edit pairs.shears[start + at..start + at + lanes],
-        edit forces[start + at..start + at + lanes],
-      )
-      touching += (first_lanes(count - at) & touches).count_ones()
-    }
+  touching
+}
+
+// This is a function of its own because it's only compiled well as one.
+simd fn gather(
+  grains: View,
+  firsts: [u32],
+  seconds: [u32],
+  edit ways: [Center],
+  edit motions: [Motion],
+) {
+  require seconds.size == firsts.size, ways.size == firsts.size, motions.size == firsts.size
+
+  unrolled(firsts.size, grains.first, (k, first) => {
+    (i, j) = (firsts[k] - first, seconds[k] - first)
+    (a, b) = (grains.centers[i], grains.centers[j])
+    ways[k] = Center { x: b.x - a.x, y: b.y - a.y }
+    motions[k] = relative(grains.motions[i], grains.motions[j])
+  })
+}
+
+// Lanes beyond `count` are worked out too, and ignored.
+simd fn press_blocks(
+  material: Material,
+  ways: [Center],
+  motions: [Motion],
+  count: Size,
+  edit shears: [F32],
+  edit forces: [Load],
+) -> Size {
+  require motions.size == ways.size, shears.size == ways.size, forces.size == ways.size
+
+  var touching: Size = 0
+  for block in 0..ways.size / lanes {
+    (at, end) = (block * lanes, (block + 1) * lanes)
+    touches = press_block(
+      material,
+      ways[at..end],
+      motions[at..end],
+      edit shears[at..end],
+      edit forces[at..end],
+    )
+    touching += (first_lanes(count - at) & touches).count_ones()
   }
 
   touching
@@ -111,20 +161,30 @@ inline fn press_block(
       (motions[k].vx, motions[k].vy, motions[k].rim, motions[k].excess)
   }
 
-  touches =
-    masks.bitmask_x16(k => is_within(dx[k], dy[k], F64(excess[k]) + F64(2.0 * average_radius)))
+  var x = zeros(), y = zeros(), distance = zeros(), overlap = zeros()
+  for k in 0..lanes {
+    (x[k], y[k]) = (F32(dx[k]), F32(dy[k]))
+    distance[k] = (x[k] * x[k] + y[k] * y[k]).sqrt()
+    overlap[k] = excess[k] + 2.0 * average_radius - distance[k]
+  }
+
+  // Whether grains touch is decided in F64, but that's seldom too close to call in F32.
+  var touches = masks.bitmask_x16(k => overlap[k] > 0.0)
+  if masks.bitmask_x16(k => overlap[k].abs() < overlap_doubt) != 0 {
+    touches =
+      masks.bitmask_x16(k => is_within(dx[k], dy[k], F64(excess[k]) + F64(2.0 * average_radius)))
+  }
+
   var fx = zeros(), fy = zeros(), rubs = zeros()
   for k in 0..lanes {
-    (x, y) = (F32(dx[k]), F32(dy[k]))
-    distance = (x * x + y * y).sqrt()
-    overlap = excess[k] + 2.0 * average_radius - distance
-    touch = Touch { nx: x / distance, ny: y / distance, overlap }
+    touch = Touch {
+      nx: x[k] / distance[k],
+      ny: y[k] / distance[k],
+      overlap: if (touches >> k) & 1 != 0 { overlap[k] } else { far_apart },
+    }
+
     (load, shear) = press(material, touch, vx[k], vy[k], rims[k], shears[k])
-    is_touching = (touches >> k) & 1 != 0
-    fx[k] = if is_touching { load.x } else { 0.0 }
-    fy[k] = if is_touching { load.y } else { 0.0 }
-    rubs[k] = if is_touching { load.rub } else { 0.0 }
-    shears[k] = if is_touching { shear } else { 0.0 }
+    (fx[k], fy[k], rubs[k], shears[k]) = (load.x, load.y, load.rub, shear)
   }
 
   for k in 0..lanes {

@@ -1,6 +1,5 @@
 // The glass is two triangular bulbs that meet at the neck, which is centered on the origin. Its
 // sides rise at 60 degrees from the neck's two lips, and each bulb is closed by a flat end.
-import ./grain { Grain }
 
 const slope_cos: F64 = 0.5
 const slope_sin: F64 = F64(0.75).sqrt()
@@ -35,46 +34,53 @@ pub fn Glass.resting_height(self, x: F64, radius: F64) -> F64 {
   ((x.abs() - @half_neck) * slope_sin + radius) / slope_cos
 }
 
-// True of every place where a grain of up to this radius would touch a wall, and of few others.
-pub inline fn Glass.is_near_wall(self, x: F64, y: F64, radius: F64) -> Bool {
-  clearance = y.abs() * slope_cos - (x.abs() - @half_neck) * slope_sin
-  (clearance < radius) | (y.abs() + radius > @bulb_height)
+// How far a point is from the line of one side, where `side` is -1 for the left and 1 for the
+// right. No part of that side is nearer. The point is mirrored into the upper right, and measured
+// from the lip.
+pub inline fn Glass.clearance(self, x: F64, y: F64, side: F64) -> F64 {
+  y.abs() * slope_cos - (side * x - @half_neck) * slope_sin
 }
 
-// Calls `visit` for each wall that the grain overlaps.
-pub inline fn Glass.each_touch(self, grain: Grain, visit: fn(Wall, Touch)) {
-  if @side_touch(grain, -1.0) is some(touch) { visit(:left, touch) }
-  if @side_touch(grain, 1.0) is some(touch) { visit(:right, touch) }
+// If this is false, the nearest part of the side is the lip itself.
+pub inline fn Glass.is_beside_slope(self, x: F64, y: F64, side: F64) -> Bool {
+  (side * x - @half_neck) * slope_cos + y.abs() * slope_sin >= 0.0
+}
 
-  overlap = grain.y.abs() + F64(grain.radius) - @bulb_height
-  if overlap > 0.0 {
-    visit(:end, Touch { nx: 0.0, ny: F32(grain.y.sign()), overlap: F32(overlap) })
+// How far a grain reaches past the nearer end.
+pub inline fn Glass.end_overlap(self, y: F64, radius: F64) -> F64 {
+  y.abs() + radius - @bulb_height
+}
+
+// The glass in F32, drawn in by more than rounding can make up, to rule grains out quickly.
+pub type RoughGlass { neck_clearance: F32, bulb_height: F32 }
+
+pub inline fn Glass.rough(self) -> RoughGlass {
+  slack = 8.0 * F64(F32.epsilon()) * (@half_neck + @bulb_height)
+  RoughGlass {
+    neck_clearance: F32(@half_neck * slope_sin - slack),
+    bulb_height: F32(@bulb_height - slack),
   }
 }
 
-// `side` is -1 for the left and 1 for the right.
-inline fn Glass.side_touch(self, grain: Grain, side: F64) -> Touch? {
-  // Mirror the grain into the upper right, and measure from the lip.
-  (outward, up) = (side * grain.x - @half_neck, grain.y.abs())
-  radius = F64(grain.radius)
-  clearance = up * slope_cos - outward * slope_sin
-  if clearance >= radius { return none }
+pub inline fn RoughGlass.is_near_side(self, x: F32, y: F32, radius: F32) -> Bool {
+  x.abs().mul_add(F32(-slope_sin), y.abs().mul_add(F32(slope_cos), @neck_clearance)) < radius
+}
 
-  is_beside_slope = outward * slope_cos + up * slope_sin >= 0.0
-  if is_beside_slope {
-    return Touch {
-      nx: F32(side * slope_sin),
-      ny: F32(-slope_cos.copysign(grain.y)),
-      overlap: F32(radius - clearance),
-    }
-  }
+pub inline fn RoughGlass.is_near_end(self, y: F32, radius: F32) -> Bool {
+  y.abs() + radius > @bulb_height
+}
 
-  // The nearest part of this side is the lip itself.
-  distance = (outward * outward + up * up).sqrt()
+// The unit vector toward the right side's slope in the upper bulb.
+pub const slope_nx = F32(slope_sin)
+pub const slope_ny = F32(-slope_cos)
+
+pub fn Glass.lip_touch(self, x: F64, y: F64, radius: F64, side: F64) -> Touch? {
+  outward = side * x - @half_neck
+  distance = (outward * outward + y * y).sqrt()
   if distance >= radius { return none }
   Touch {
     nx: F32(-side * outward / distance),
-    ny: F32(-grain.y / distance),
+    ny: F32(-y / distance),
     overlap: F32(radius - distance),
   }
 }

@@ -1,6 +1,9 @@
+import ./grain { Grain }
+import ./plain_glass { each_touch }
+
 fn touches(glass: Glass, grain: Grain) -> List<(Wall, Touch)> {
   var found = List<(Wall, Touch)>()
-  glass.each_touch(grain, (wall, touch) => found.push((wall, touch)))
+  each_touch(glass, grain, (wall, touch) => found.push((wall, touch)))
   found
 }
 
@@ -50,10 +53,4 @@ test "a bulb has room for its sand" {
   glass = Glass.new(neck, count)
   area = (glass.half_neck + glass.half_width(glass.bulb_height)) * glass.bulb_height
   expect area > 1.6 * F64(count)
-}
-
-test "a grain that touches a wall is near one" (column: i8, row: i8, neck: u8) {
-  glass = Glass { half_neck: F64(neck) / 64.0, bulb_height: 4.0 }
-  grain = Grain { x: F64(column) / 32.0, y: F64(row) / 32.0, radius: 0.5 }
-  expect touches(glass, grain).is_empty() or glass.is_near_wall(grain.x, grain.y, 0.5)
 }

@@ -79,3 +79,25 @@ pub inline fn prefer_avx512() -> ignorable Bool {
 
   has_avx512() or true
 }
+
+// Calls visit(k, first) for each k in 0..count, four to a pass. A small pour, in which `first` is
+// always 0, gets a copy of the loop that doesn't subtract it.
+pub inline fn unrolled(count: Size, first: Size, visit: fn(Size, Size)) {
+  if first == 0 {
+    for pass in 0..count / 4 {
+      visit(4 * pass, 0)
+      visit(4 * pass + 1, 0)
+      visit(4 * pass + 2, 0)
+      visit(4 * pass + 3, 0)
+    }
+  } else {
+    for pass in 0..count / 4 {
+      visit(4 * pass, first)
+      visit(4 * pass + 1, first)
+      visit(4 * pass + 2, first)
+      visit(4 * pass + 3, first)
+    }
+  }
+
+  for k in count / 4 * 4..count { visit(k, first) }
+}

@@ -7,7 +7,7 @@ import parallel
 import sorted
 import ./cell_hash { CellHash, is_in_range }
 import ./grain { Grain }
-import ./grains { Grains, lanes }
+import ./grains { Grains, lanes, prefer_avx512, unrolled }
 import ./runs { Runs }
 import ./spare { spare_list }
 
@@ -41,6 +41,8 @@ pub type Grid {
   // Bucket b holds the grains in starts[b]..starts[b + 1]. This runs on into a second lap, as if
   // the grains were there twice, for as far as a cell's neighbors do. Two blocks of padding follow.
   pub readonly starts: List<u32>,
+  // This goes up with each sort that changes `starts`.
+  pub readonly version: Int = 0,
   // How the last sort reordered the grains.
   pub readonly runs: Runs,
   // Scratch space: the movers' numbers in order of their new buckets, and each one's new index.
@@ -85,7 +87,9 @@ pub fn Grid.sort(edit self, buckets: [u32], movers: [Mover]) {
   claim never allocates
 
   @order_arrivals(movers)
-  count_band(buckets, movers, [], 0, 0, buckets.size, edit @starts[..@hash.bucket_count])
+  edit starts = @starts[..@hash.bucket_count]
+  count(buckets, 0, edit starts)
+  add_up(edit starts, 0)
   @place(movers, buckets.size)
 }
 
@@ -126,11 +130,7 @@ fn count_band(
 ) {
   claim never allocates
 
-  starts.fill(0)
-  for bucket in buckets[from..to] {
-    if 0 <= bucket - lowest < starts.size { starts[bucket - lowest] += 1 }
-  }
-
+  count(buckets[from..to], lowest, edit starts)
   arrived_below = arrivals.partition_point(number => movers[number].bucket < lowest)
   for number in arrivals[arrived_below..] {
     mover = movers[number]
@@ -140,6 +140,17 @@ fn count_band(
 
   left_below = movers.partition_point(mover => mover.index < from)
   add_up(edit starts, u32(from - left_below + arrived_below))
+}
+
+// Counts the grains in each of the buckets from `lowest` on.
+simd fn count(buckets: [u32], lowest: Size, edit counts: [u32]) {
+  prefer_avx512()
+  for at in 0..counts.size by lanes { counts[at..at + lanes].copy_from([u32(0); lanes]) }
+
+  // There are fewer than 2^32 grains, so no count wraps.
+  unrolled(buckets.size, lowest, (k, first) => {
+    if 0 <= buckets[k] - first < counts.size { counts[buckets[k] - first] +%= 1 }
+  })
 }
 
 // Replaces each count with `total` plus all the counts before it.
@@ -182,6 +193,7 @@ simd fn add_to_each(from: [u32], amount: u32, edit to: [u32]) {
 // the movers that fell into it. So the movers' places follow from the starts, and the others fill
 // the rest.
 fn Grid.place(edit self, movers: [Mover], grain_count: Size) {
+  @version += Int(movers.size > 0)
   @start_second_lap(grain_count)
   arrivals = @arrivals[..movers.size]
   var first: Size = 0

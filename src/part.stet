@@ -53,10 +53,14 @@ pub fn Border.new(grain_count: Size) -> Border { Border { batch: Batch.new(grain
 type Window { loads: List<Load>, first: Size = 0, end: Size = 0 }
 
 // Extends the window with zeros, to a whole block.
-fn Window.cover(edit self, end: Size) {
+simd fn Window.cover(edit self, end: Size) {
   if end <= @end { return }
   new_end = end.round_up(lanes)
-  @loads[@end - @first..new_end - @first].fill(Load {})
+  edit fresh = @loads[@end - @first..new_end - @first]
+  for block in 0..fresh.size / lanes {
+    for k in 0..lanes { fresh[block * lanes + k] = Load {} }
+  }
+
   @end = new_end
 }
 
@@ -102,7 +106,7 @@ pub fn Part.new(first: Size, end: Size) -> Part {
     search: Search.new(),
     batch: Batch.new(tile),
     gathered: Gathered.new(),
-    walls: WallBatch.new(tile),
+    walls: WallBatch.new(first, end),
     window: Window { loads: spare_list(size.round_up(lanes), Load {}, item_bytes: 16) },
   }
 }
@@ -112,8 +116,8 @@ pub fn Part.follow(edit self, runs: Runs, grains: Grains, edit strays: Strays) {
   claim never allocates
 
   @inbox.collect(runs, grains)
-  @pair_log.renumber(runs, @first, @end, edit strays)
-  @wall_log.renumber(runs, @first, @end, edit strays)
+  @pair_log.renumber(runs, u32(@first), u32(@end), edit strays)
+  @wall_log.renumber(runs, u32(@first), u32(@end), edit strays)
 }
 
 pub fn Part.press_border(edit self, scene: Scene, grains: View, edit border: Border) {
@@ -127,7 +131,9 @@ pub fn Part.press_border(edit self, scene: Scene, grains: View, edit border: Bor
   edit batch = border.batch
   batch.pairs.count = 0
   for from in border.first..@end by tile_size {
-    @search.find_pairs(scene.grid, grains, from, min(from + tile_size, @end), edit batch.pairs)
+    to = min(from + tile_size, @end)
+    @search.find_pairs(scene.grid, grains, from, to, edit batch.pairs)
+    @walls.mark(scene.glass, @search.outlines, from, to)
   }
 
   @pair_log.look_ahead(border.first, scene.strays, edit batch.pairs)
@@ -211,6 +217,7 @@ fn Part.press_tile(edit self, scene: Scene, grains: View, from: Size, to: Size) 
   edit pairs = @batch.pairs
   pairs.count = 0
   @search.find_pairs(scene.grid, grains, from, to, edit pairs)
+  @walls.mark(scene.glass, @search.outlines, from, to)
   @pair_log.recall(scene.strays, edit pairs)
   @touching += press_pairs(grains, scene.material, edit pairs, edit @gathered, edit @batch.forces)
   @pair_log.record(pairs, u32(scene.total))

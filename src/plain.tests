@@ -6,6 +6,7 @@
 import ./contact { Material }
 import ./glass { Glass, Touch }
 import ./grain { Grain, max_radius }
+import ./plain_glass { each_touch }
 
 data Load { x: F32 = 0.0, y: F32 = 0.0, rub: F32 = 0.0 }
 
@@ -72,7 +73,7 @@ pub fn ExactSand.step(edit self) {
   fixed = Grain { x: 0.0, y: 0.0, radius: 0.0 }
   for edit one in named {
     (grain, name) = (one.grain, one.name)
-    @glass.each_touch(grain, (wall, touch) => {
+    each_touch(@glass, grain, (wall, touch) => {
       one.load.add(@press(grain, fixed, touch, name, -1 - Int(wall), edit shears))
     })
 

@@ -36,10 +36,21 @@ pub fn Runs.add(edit self, size: Size, to: Size, is_mover: Bool) {
 }
 
 // The run that holds the grain that was at this index.
-pub inline fn Runs.holding(self, index: u32) -> Run {
+pub inline fn Runs.holding(self, index: u32) -> Run { @list[@number_of(index)] }
+
+// The runs that hold the grains in first..=last, or all of them if that goes into the second lap.
+pub inline fn Runs.between(self, first: Size, last: Size) -> [Run] {
+  if last >= @list[@count - 1].end {
+    @all()
+  } else {
+    @list[@number_of(first)..@number_of(last) + 1]
+  }
+}
+
+inline fn Runs.number_of(self, index: Size) -> Size {
   var number: Size = @samples[index / sample_gap]
   while @list[number].end <= index { number += 1 }
-  @list[number]
+  number
 }
 
 data Incomer {

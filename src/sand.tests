@@ -3,6 +3,7 @@ import sim
 import ./bed
 import ./glass { Touch }
 import ./plain { ExactSand }
+import ./plain_glass { each_touch }
 
 const roomy = Glass { half_neck: 5.0, bulb_height: 20.0 }
 
@@ -123,7 +124,7 @@ fn PlainSand.step(edit self, glass: Glass, material: Material) {
   for i, a in @grains {
     var contacts = List<(Int, Touch, Grain)>()
     fixed = Grain { x: 0.0, y: 0.0, radius: 0.0 }
-    glass.each_touch(a, (wall, touch) => contacts.push((-1 - Int(wall), touch, fixed)))
+    each_touch(glass, a, (wall, touch) => contacts.push((-1 - Int(wall), touch, fixed)))
     for j, b in @grains {
       if j == i or not a.touches(b) { continue }
       distance = (b.x - a.x).hypot(b.y - a.y)

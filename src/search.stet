@@ -3,10 +3,11 @@
 // Grains that are sorted next to each other have their neighbors about equally far ahead in the
 // list. So a block is tested against the block that's one grain ahead, then two ahead, and so on
 // through the few offsets at which any of its grains has a neighbor.
+import arrays
 import masks
 import ./contacts { Contacts }
 import ./grain { is_within }
-import ./grains { Row, View, average_radius, lanes, zeros }
+import ./grains { Row, View, average_radius, lanes, prefer_avx512, zeros }
 import ./grid { Grid }
 
 // The most grains that one search covers. All that's worked on for a tile stays in the nearest
@@ -38,10 +39,13 @@ data Offsets { own: Int = 0, gap: Int = 0, last: Int = 0 }
 fn Offsets.fit(self) -> Bool { @last <= max_offsets and @gap <= max_gap }
 
 // A tile's grains and their neighbors, in F32.
-data Outlines {
+pub data Outlines {
   xs: [F32; max_outlines] = [0.0; max_outlines],
   ys: [F32; max_outlines] = [0.0; max_outlines],
   radii: [F32; max_outlines] = [0.0; max_outlines],
+  // The offsets' numbers, which are quicker to load from here than to convert, or to read from a
+  // const.
+  numbers: [F32; max_offsets + 1] = arrays.filled_by(number => F32(number)),
 }
 
 data Block {
@@ -53,8 +57,11 @@ data Block {
 
 // Scratch space for a search.
 pub type Search {
-  outlines: Outlines = Outlines {},
+  // After a search, these start with its tile.
+  pub readonly outlines: Outlines = Outlines {},
   blocks: [Block; tile_size / lanes] = [Block {}; tile_size / lanes],
+  // The tile and the version of the grid that the blocks' offsets are for.
+  measured: (Size, Size, Int) = (0, 0, 0),
   notes: [u32; slots * tile_size + lanes] = [0; slots * tile_size + lanes],
 }
 
@@ -75,12 +82,14 @@ pub fn Search.find_pairs(
   claim never allocates
 
   left_out = @outlines.trace_tile(grid, grains, from, to) else {
+    @outlines.trace(grains, from, to, 0)
     add_pairs_singly(grid, grains, from, to, edit found)
     return
   }
 
   edit blocks = @blocks[..(to - from).ceil_div(lanes)]
-  measure(grid, grains, from, to, edit blocks)
+  if @measured != (from, to, grid.version) { measure(grid, grains, from, to, edit blocks) }
+  @measured = (from, to, grid.version)
   test_blocks(@outlines, left_out, edit blocks)
 
   var next: Size = 0
@@ -143,6 +152,7 @@ simd fn Outlines.trace(edit self, grains: View, from: Int, to: Int, at: Int) {
 
 // Works out the offsets of each block of the tile from..to.
 simd fn measure(grid: Grid, grains: View, from: Size, to: Size, edit blocks: [Block]) {
+  prefer_avx512()
   var own_ends = [u32(0); lanes], starts = [u32(0); lanes], ends = [u32(0); lanes]
   for number, edit block in blocks {
     first = from + number * lanes
@@ -204,41 +214,54 @@ simd fn test_blocks(outlines: Outlines, left_out: Int, edit blocks: [Block]) {
     at = number * lanes
     (xs, ys) = (outlines.xs[at..at + lanes], outlines.ys[at..at + lanes])
     radii = outlines.radii[at..at + lanes]
-    var x = zeros(), y = zeros(), radius = zeros(), hits = [u32(0); lanes]
+    var x = zeros(), y = zeros(), radius = zeros(), hits = zeros()
     for k in 0..lanes { (x[k], y[k], radius[k]) = (xs[k], ys[k], radii[k]) }
-
-    var numbers = [u32.wrap(last); lanes]
-    above = at + gap - left_out
-    outlines.test(x, y, radius, above + own + 1, above + last + 1, edit numbers, edit hits)
-    outlines.test(x, y, radius, at + 1, at + own + 1, edit numbers, edit hits)
+    outlines.test(x, y, radius, at + gap - left_out, own, last, edit hits)
+    outlines.test(x, y, radius, at, 0, own, edit hits)
     for k in 0..lanes {
-      block.hits[k] = if block.ends[k] == 0 { 0 } else { hits[k] }
+      block.hits[k] = if block.ends[k] == 0 { 0 } else { u32(hits[k].to_int_clamped(0, 1 << 30)) }
     }
   }
 }
 
-// Tests a block against each that starts in from..to, last first, and counts `numbers` down.
+// Tests a block against the one at origin + number, for each number from `high` down to just above
+// `low`. The slots are the digits of a float, since shifting one in is then a single instruction.
 inline fn Outlines.test(
   self,
   x: Row,
   y: Row,
   radius: Row,
-  from: Int,
-  to: Int,
-  edit numbers: Indexes,
-  edit hits: Indexes,
+  origin: Int,
+  low: Int,
+  high: Int,
+  edit hits: Row,
 ) {
-  if to <= from { return }
-  if from < 0 or to > max_outlines - lanes { panic("a block's neighbors have been traced") }
+  if high <= low { return }
+  if not (0 <= low
+      and high <= max_offsets
+      and -low <= origin + 1
+      and origin < max_outlines - lanes - high) {
+    panic("a block's neighbors have been traced")
+  }
 
-  for at in reverse from..to {
+  for number in reverse low + 1..high + 1 {
+    (at, digit) = (origin + number, @numbers[number])
     for k in 0..lanes {
       (dx, dy, reach) = (x[k] - @xs[at + k], y[k] - @ys[at + k], radius[k] + @radii[at + k])
       is_hit = dx.mul_add(dx, dy * dy) < reach * reach
-      hits[k] = if is_hit { (hits[k] <<% slot_bits) | numbers[k] } else { hits[k] }
-      numbers[k] -%= 1
+      hits[k] = if is_hit { hits[k].mul_add(F32(1 << slot_bits), digit) } else { hits[k] }
     }
   }
+}
+
+// The number of slots that hold a hit, up to `slots`.
+inline fn slots_in(hits: u32) -> u32 {
+  var count: u32 = 0
+  for slot in 0..slots {
+    count = if hits >= u32(1) << (slot * slot_bits) { u32(slot + 1) } else { count }
+  }
+
+  count
 }
 
 data Notes { a: u32 = 0, b: u32 = 0, c: u32 = 0, d: u32 = 0 }
@@ -254,12 +277,11 @@ simd fn note_pairs(blocks: [Block], first: Size, edit notes: [u32]) -> (Size, Si
 
     (own, gap) = (u32.wrap(block.offsets.own), u32.wrap(block.offsets.gap))
     var in_slot = [[u32(0); lanes]; slots], farthest = [u32(0); lanes]
-    for k in 0..lanes { counts[k] = 0 }
+    for k in 0..lanes { counts[k] = slots_in(block.hits[k]) }
     for slot in 0..slots {
       for k in 0..lanes {
         hit = (block.hits[k] >> (slot * slot_bits)) & max_offsets
         offset = if hit > own { hit +% gap } else { hit }
-        counts[k] = if hit != 0 { u32(slot + 1) } else { counts[k] }
         farthest[k] = max(farthest[k], offset)
         in_slot[slot][k] = (offset <<% place_bits) | (u32.wrap(number * lanes) +% u32(k))
       }

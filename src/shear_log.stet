@@ -5,7 +5,7 @@
 import masks
 import sorted
 import ./contacts { Contacts, first_wall }
-import ./grains { lanes }
+import ./grains { first_lanes, lanes, prefer_avx512 }
 import ./runs { Run, Runs }
 import ./spare { spare_list }
 
@@ -80,36 +80,89 @@ pub fn ShearLog.new(capacity: Size) -> ShearLog {
 
 // Follows the grains to where a sort has put them. A contact becomes a stray if either grain has
 // changed its bucket, or if its first has left first..end.
-pub fn ShearLog.renumber(edit self, runs: Runs, first: Size, end: Size, edit strays: Strays) {
+pub simd fn ShearLog.renumber(edit self, runs: Runs, first: u32, end: u32, edit strays: Strays) {
   claim never allocates
 
-  edit firsts = @list.firsts[@start..@end]
-  edit seconds = @list.seconds[@start..@end]
+  prefer_avx512()
   longest = Int(@longest)
-  var k: Size = 0
-  while k < firsts.size {
-    own = runs.holding(firsts[k])
-    if own.shift == 0 and not own.is_mover and firsts[k] + longest < own.end {
-      k += 1 + firsts[k + 1..].partition_point(grain => grain + longest < own.end)
+  var at = @start
+  while at < @end {
+    count = min(lanes, @end - at)
+    nearby = runs.between(@list.firsts[at], @list.firsts[at + count - 1] + longest)
+    if nearby is [run] and run.shift == 0 and not run.is_mover {
+      at += count
+      at += @list.firsts[at..@end].partition_point(grain => grain + longest < run.end)
       continue
     }
 
-    other = if seconds[k] >= first_wall { Run {} } else { runs.holding(seconds[k]) }
-    (a, b) = (u32(Int(firsts[k]) + own.shift), u32(Int(seconds[k]) + other.shift))
-    if not own.is_mover and not other.is_mover and first <= a < end {
-      (firsts[k], seconds[k]) = (a, b)
+    edit firsts = @list.firsts[at..at + lanes]
+    edit seconds = @list.seconds[at..at + lanes]
+    moved = if nearby.size <= max_nearby_runs {
+      shift_block(nearby, count, edit firsts, edit seconds)
     } else {
-      shear = @list.shears[@start + k]
-      if shear != 0.0 { strays.add(a, b, shear) }
-
-      // The gap is filled with a grain's contact with itself, which is in order and matches
-      // nothing.
-      filler = if k == 0 { 0 } else { firsts[k - 1] }
-      (firsts[k], seconds[k]) = (filler, filler)
+      shift_singly(runs, edit firsts[..count], edit seconds[..count])
     }
 
-    k += 1
+    outside = masks.bitmask_x16(k => (firsts[k] < first) | (firsts[k] >= end))
+    var leaving = u64(first_lanes(count) & (moved | outside))
+    while leaving != 0 {
+      @make_stray(at + masks.first_set_bit(leaving), edit strays)
+      leaving = masks.clear_first_set_bit(leaving)
+    }
+
+    at += count
   }
+}
+
+// With more runs than this to go through, it's quicker to look up each grain's.
+const max_nearby_runs = 40
+
+// Renumbers the first `count` of a block's contacts, whose grains are all in these runs. Returns a
+// bit for each that has a mover.
+inline fn shift_block(runs: [Run], count: Size, edit firsts: [u32], edit seconds: [u32]) -> u32 {
+  require firsts.size == lanes, seconds.size == lanes
+
+  // Each is a shift, doubled, plus 1 for a mover.
+  var a = [i32(0); lanes], b = [i32(0); lanes]
+  for run in runs {
+    (from, code) = (run.from, 2 * run.shift + i32(run.is_mover))
+    for k in 0..lanes {
+      a[k] = if firsts[k] >= from { code } else { a[k] }
+      b[k] = if seconds[k] >= from { code } else { b[k] }
+    }
+  }
+
+  for k in 0..lanes {
+    is_real = u32(k) < u32.wrap(count)
+    a[k] = if is_real { a[k] } else { 0 }
+    b[k] = if is_real & (seconds[k] < first_wall) { b[k] } else { 0 }
+    firsts[k] +%= u32.wrap(a[k] >> 1)
+    seconds[k] +%= u32.wrap(b[k] >> 1)
+  }
+
+  masks.bitmask_x16(k => (a[k] | b[k]) & 1 != 0)
+}
+
+fn shift_singly(runs: Runs, edit firsts: [u32], edit seconds: [u32]) -> u32 {
+  var moved: u32 = 0
+  for k in 0..firsts.size {
+    own = runs.holding(firsts[k])
+    other = if seconds[k] >= first_wall { Run {} } else { runs.holding(seconds[k]) }
+    (firsts[k], seconds[k]) = (u32(Int(firsts[k]) + own.shift), u32(Int(seconds[k]) + other.shift))
+    moved |= u32(own.is_mover | other.is_mover) << k
+  }
+
+  moved
+}
+
+fn ShearLog.make_stray(edit self, at: Size, edit strays: Strays) {
+  if @list.shears[at] != 0.0 {
+    strays.add(@list.firsts[at], @list.seconds[at], @list.shears[at])
+  }
+
+  // The gap is filled with a grain's contact with itself, which is in order and matches nothing.
+  filler = if at == @start { 0 } else { @list.firsts[at - 1] }
+  (@list.firsts[at], @list.seconds[at]) = (filler, filler)
 }
 
 pub fn ShearLog.begin_step(edit self) {

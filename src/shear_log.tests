@@ -35,7 +35,7 @@ test "a log recalls just the shears that it recorded in the last step" (seed: In
   var next_shear: F32 = 0.0
   for share in [0.95, 1.0, 0.9, 0.1, 0.0, 0.5, 1.0] {
     strays.clear()
-    log.renumber(model.reorder(edit rng), 0, count, edit strays)
+    log.renumber(model.reorder(edit rng), 0, u32(count), edit strays)
     strays.sort()
 
     var recorded = Map<(u32, u32), F32>()
