@@ -22,3 +22,13 @@ pub inline fn Contacts.add(edit self, first: u32, second: u32) {
   (@firsts[@count], @seconds[@count]) = (first, second)
   @count += 1
 }
+
+// Contacts that will soon be read, and are probably not in the cache.
+pub data Upcoming { list: read Contacts, from: Size }
+
+// Has the processor start to fetch one block of them.
+pub inline fn Upcoming.prefetch(self, at: Size) {
+  @list.firsts.prefetch(@from + at)
+  @list.seconds.prefetch(@from + at)
+  @list.shears.prefetch(@from + at)
+}

@@ -1,7 +1,7 @@
 // Works out the forces between grains, for a block of pairs at once.
 import masks
 import ./contact { Material }
-import ./contacts { Contacts }
+import ./contacts { Contacts, Upcoming }
 import ./glass { Touch }
 import ./grain { is_within }
 import ./grains { Center, Motion, View, average_radius, first_lanes, lanes, unrolled, zeros }
@@ -58,13 +58,14 @@ pub type Gathered {
 pub fn Gathered.new() -> Gathered { Gathered {} }
 
 // Sets each pair's force on its first grain, and brings its shear up to date. Both are zero if the
-// grains don't touch. Returns the number of pairs that do.
+// grains don't touch. Returns the number of pairs that do. `upcoming` is fetched meanwhile.
 pub fn press_pairs(
   grains: View,
   material: Material,
   edit pairs: Contacts,
   edit gathered: Gathered,
   edit forces: [Load],
+  upcoming: Upcoming,
 ) -> Size {
   claim never allocates
 
@@ -88,6 +89,7 @@ pub fn press_pairs(
       count,
       edit pairs.shears[start..][..padded],
       edit forces[start..][..padded],
+      Upcoming { ..upcoming, from: upcoming.from + start },
     )
   }
 
@@ -120,12 +122,14 @@ simd fn press_blocks(
   count: Size,
   edit shears: [F32],
   edit forces: [Load],
+  upcoming: Upcoming,
 ) -> Size {
   require motions.size == ways.size, shears.size == ways.size, forces.size == ways.size
 
   var touching: Size = 0
   for block in 0..ways.size / lanes {
     (at, end) = (block * lanes, (block + 1) * lanes)
+    upcoming.prefetch(at)
     touches = press_block(
       material,
       ways[at..end],

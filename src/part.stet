@@ -137,8 +137,14 @@ pub fn Part.press_border(edit self, scene: Scene, grains: View, edit border: Bor
   }
 
   @pair_log.look_ahead(border.first, scene.strays, edit batch.pairs)
-  border.touching =
-    press_pairs(grains, scene.material, edit batch.pairs, edit @gathered, edit batch.forces)
+  border.touching = press_pairs(
+    grains,
+    scene.material,
+    edit batch.pairs,
+    edit @gathered,
+    edit batch.forces,
+    @pair_log.upcoming(),
+  )
 }
 
 // Adds up the forces on the part's grains, and moves them. The slices hold just those grains.
@@ -217,11 +223,19 @@ fn Part.press_tile(edit self, scene: Scene, grains: View, from: Size, to: Size) 
   edit pairs = @batch.pairs
   pairs.count = 0
   @search.find_pairs(scene.grid, grains, from, to, edit pairs)
+  reach = Int(scene.grid.neighbors(grains.bucket(to - 1)).above_end)
   @walls.mark(scene.glass, @search.outlines, from, to)
   @pair_log.recall(scene.strays, edit pairs)
-  @touching += press_pairs(grains, scene.material, edit pairs, edit @gathered, edit @batch.forces)
+  @touching += press_pairs(
+    grains,
+    scene.material,
+    edit pairs,
+    edit @gathered,
+    edit @batch.forces,
+    @pair_log.upcoming(),
+  )
   @pair_log.record(pairs, u32(scene.total))
-  @window.cover(min(Int(scene.grid.neighbors(grains.bucket(to - 1)).above_end), @end))
+  @window.cover(min(reach, @end))
   add_forces(pairs, @batch.forces, @window.first, edit @window.loads)
 }
 

@@ -90,7 +90,7 @@ pub fn Search.find_pairs(
   edit blocks = @blocks[..(to - from).ceil_div(lanes)]
   if @measured != (from, to, grid.version) { measure(grid, grains, from, to, edit blocks) }
   @measured = (from, to, grid.version)
-  test_blocks(@outlines, left_out, edit blocks)
+  test_blocks(@outlines, left_out, edit blocks, grid, grains, to)
 
   var next: Size = 0
   while next < blocks.size {
@@ -207,8 +207,31 @@ fn scattered_neighbors(grid: Grid, buckets: [u32]) -> (Indexes, Indexes, Indexes
 }
 
 // Finds each block's hits. A lane's nearest one ends up in its lowest slot.
-simd fn test_blocks(outlines: Outlines, left_out: Int, edit blocks: [Block]) {
+//
+// Meanwhile it has the processor fetch what the next tile will need. Asking for all of that at once
+// would stall it.
+simd fn test_blocks(
+  outlines: Outlines,
+  left_out: Int,
+  edit blocks: [Block],
+  grid: Grid,
+  grains: View,
+  next_tile: Size,
+) {
+  bucket = grains.bucket(next_tile - 1)
+  (new_bucket, new_grain) =
+    (bucket + grid.hash.stride, grid.neighbors(bucket).above_end - grains.first)
   for number, edit block in blocks {
+    if new_grain < grains.centers.size {
+      for line in 0..4 {
+        grains.centers.prefetch(new_grain + number * lanes + 4 * line)
+        grains.motions.prefetch(new_grain + number * lanes + 4 * line)
+      }
+
+      grains.buckets.prefetch(next_tile - grains.first + (number + 1) * lanes)
+      grid.starts.prefetch(new_bucket + (number + 2) * lanes)
+    }
+
     if not block.offsets.fit() { continue }
     Offsets { own, gap, last } = block.offsets
     at = number * lanes

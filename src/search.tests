@@ -1,6 +1,7 @@
 import ./cell_hash { CellHash, cells_per_unit }
 import ./clouds { Spot, bucket_of, scatter }
 import ./contact { Material }
+import ./contacts { Upcoming }
 import ./forces { Gathered, Load, press_pairs }
 import ./grain { Grain, max_radius }
 
@@ -42,9 +43,13 @@ fn ask_grid(grains: [Grain]) -> List<(Int, Int)> {
   }
 
   var gathered = Gathered.new(), forces = List.filled(found.count + lanes, Load {})
+  nothing = Contacts.new(0)
   material = Material.new(20.0, 0.5)
-  expect press_pairs(sorted.view(), material, edit found, edit gathered, edit forces)
-    == touching.size
+  expect press_pairs(sorted.view(), material, edit found, edit gathered, edit forces, Upcoming {
+    list: nothing,
+    from: 0,
+  }) == touching.size
+
   touching.sorted()
 }
 

@@ -4,7 +4,7 @@
 // is read alongside the new one, a block at a time, and the new one is written over it.
 import masks
 import sorted
-import ./contacts { Contacts, first_wall }
+import ./contacts { Contacts, Upcoming, first_wall }
 import ./grains { first_lanes, lanes, prefer_avx512 }
 import ./runs { Run, Runs }
 import ./spare { spare_list }
@@ -179,6 +179,8 @@ pub fn ShearLog.recall(edit self, strays: Strays, edit batch: Contacts) {
 
   @next = match_up(@list, @next, @end, strays, edit batch)
 }
+
+pub fn ShearLog.upcoming(self) -> Upcoming { Upcoming { list: @list, from: @next + 2 * lanes } }
 
 // Sets the shears of contacts whose first grains are from `first` on, ahead of their turn.
 pub fn ShearLog.look_ahead(self, first: Size, strays: Strays, edit batch: Contacts) {
