@@ -4,7 +4,7 @@
 // grains already lean on each other, so no time is spent simulating the filling.
 import random
 import ./glass { Glass }
-import ./grain { Grain, max_radius, min_radius }
+import ./grain { max_radius, min_radius }
 import ./grains { prefer_avx512 }
 import ./hollow { look_ahead, scan, scan_step }
 import ./pile { Pile }
@@ -12,15 +12,15 @@ import ./pile { Pile }
 // Each pass across the bulb fills the hollows up to a level that's this much above the last.
 const level_step: F64 = 0.5
 
-pub fn lay(glass: Glass, count: Size, edit rng: random.Rng) -> List<Grain> {
+pub fn lay(glass: Glass, count: Size, edit rng: random.Rng) -> Pile {
   var pile = Pile.new(glass, count), level = 0.0, radius = random_radius(edit rng)
-  while pile.discs.size <= count {
+  while pile.laid().size < count {
     level += level_step
     if level > glass.bulb_height - F64(max_radius) { panic("a bulb has room for its sand") }
     radius = fill_to(level, count, radius, edit pile, edit rng)
   }
 
-  pile.discs[1..].map(disc => Grain { x: disc.x, y: disc.y, radius: disc.radius })
+  pile
 }
 
 // Makes one pass, and returns the radius of the grain that's next.
@@ -34,7 +34,7 @@ simd fn fill_to(
   prefer_avx512()
   right_edge = pile.glass.half_width(level)
   var x = -right_edge, radius = first_radius
-  while pile.discs.size <= count and x < right_edge {
+  while pile.laid().size < count and x < right_edge {
     spot = match look_ahead(pile, x, radius, level) {
       :found(spot) => spot
       :blocked(steps) => {

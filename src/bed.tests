@@ -1,3 +1,4 @@
+import ./grain { AsGrain, Grain }
 import ./pile { preload }
 import ./plain_bed { plain_lay }
 import ./plain_glass { each_touch }
@@ -11,7 +12,7 @@ table Neck | width: F64 {
 
 fn laid(glass: Glass, count: Size, seed: Int) -> List<Grain> {
   var rng = random.new(seed)
-  lay(glass, count, edit rng)
+  lay(glass, count, edit rng).laid().map(disc => disc.grain())
 }
 
 test "every grain is laid in the upper bulb, clear of the others" (

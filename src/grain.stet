@@ -27,3 +27,10 @@ pub inline fn is_within(dx: F64, dy: F64, reach: F64) -> Bool { dx * dx + dy * d
 pub fn Grain.mass(self) -> F32 { 4.0 * @radius * @radius }
 
 pub fn Grain.rim_speed(self) -> F32 { @spin * @radius }
+
+// A grain, or something smaller that stands for one.
+pub trait AsGrain { grain(self) -> Grain }
+
+pub Grain is AsGrain {
+  fn grain(self) -> Grain { self }
+}

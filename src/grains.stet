@@ -1,5 +1,7 @@
 // Many grains, laid out for vector code.
-import ./grain { Grain }
+import parallel
+import ./cell_hash { CellHash }
+import ./grain { AsGrain, Grain }
 
 // Vector code works on a block of this many grains or contacts at once.
 pub const lanes = 16
@@ -24,33 +26,40 @@ pub data Grains {
   buckets: List<u32>,
 }
 
-pub fn Grains.new(size: Size) -> Grains {
-  padded = size.round_up(lanes)
-  Grains {
-    size,
-    centers: List.filled(padded, Center {}),
-    motions: List.filled(padded, Motion {}),
-    spins: List.filled(padded, F32(0)),
-    buckets: List.filled(padded, u32(0)),
+// The cores fill the lists in chunks of this many grains.
+const chunk_size = 1 << 15
+
+// Grain i is unsorted[origins[i]]. `origins` is of whole blocks, and its memory is used again.
+pub fn Grains.gather<T: AsGrain>(unsorted: [T], take origins: List<u32>, hash: CellHash) -> Grains {
+  var centers = List.filled(origins.size, Center {}), motions = List.filled(origins.size, Motion {})
+  var spins = List.filled(origins.size, F32(0)), buckets = origins
+  parallel.each_index(unsorted.size.ceil_div(chunk_size), chunk => {
+    edit some_centers = centers.chunk_up_to(chunk, chunk_size)
+    edit some_motions = motions.chunk_up_to(chunk, chunk_size)
+    edit some_spins = spins.chunk_up_to(chunk, chunk_size)
+    edit some_buckets = buckets.chunk_up_to(chunk, chunk_size)
+    for i in 0..min(chunk_size, unsorted.size - chunk * chunk_size) {
+      grain = unsorted[some_buckets[i]].grain()
+      (some_centers[i], some_motions[i]) = (Center { x: grain.x, y: grain.y }, motion_of(grain))
+      (some_spins[i], some_buckets[i]) = (grain.spin, hash.bucket_at(grain.x, grain.y))
+    }
+  })
+
+  Grains { size: unsorted.size, centers, motions, spins, buckets }
+}
+
+pub fn motion_of(grain: Grain) -> Motion {
+  Motion {
+    vx: grain.vx,
+    vy: grain.vy,
+    rim: grain.rim_speed(),
+    excess: grain.radius - average_radius,
   }
 }
 
 pub fn Grains.get(self, i: Size) -> Grain {
   (Center { x, y }, Motion { vx, vy, excess, .. }) = (@centers[i], @motions[i])
   Grain { x, y, radius: average_radius + excess, vx, vy, spin: @spins[i] }
-}
-
-pub fn Grains.set(edit self, i: Size, grain: Grain, bucket: u32) {
-  @centers[i] = Center { x: grain.x, y: grain.y }
-  @motions[i] = Motion {
-    vx: grain.vx,
-    vy: grain.vy,
-    rim: grain.rim_speed(),
-    excess: grain.radius - average_radius,
-  }
-
-  @spins[i] = grain.spin
-  @buckets[i] = bucket
 }
 
 pub fn Grains.list(self) -> List<Grain> { List.filled_by(@size, i => @get(i)) }

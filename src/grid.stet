@@ -6,7 +6,7 @@
 import parallel
 import sorted
 import ./cell_hash { CellHash, is_in_range }
-import ./grain { Grain }
+import ./grain { AsGrain }
 import ./grains { Grains, lanes, prefer_avx512, unrolled }
 import ./runs { Runs }
 import ./spare { spare_list }
@@ -17,9 +17,7 @@ pub data Mover { index: u32 = 0, bucket: u32 = 0, is_rising: Bool = false }
 // Movers in order of index.
 pub data Movers { list: List<Mover>, count: Size = 0 }
 
-pub fn Movers.new(capacity: Size) -> Movers {
-  Movers { list: spare_list(capacity, Mover {}, item_bytes: 12) }
-}
+pub fn Movers.new(capacity: Size) -> Movers { Movers { list: spare_list(capacity, Mover {}) } }
 
 pub fn Movers.add(edit self, mover: Mover) {
   @list[@count] = mover
@@ -52,29 +50,32 @@ pub type Grid {
 
 // Sorts grains that are in any order, and allocates all that's needed to sort them again. Those
 // that share a bucket stay in the same order, now and in later sorts.
-pub fn Grid.new(unsorted: [Grain]) -> (Grid, Grains) {
+pub fn Grid.new<T: AsGrain>(unsorted: [T]) -> (Grid, Grains) {
   hash = CellHash.new(unsorted.size)
   var starts = List.filled(hash.bucket_count + hash.stride + 2 + 2 * lanes, u32(0))
-  for grain in unsorted {
+  for item in unsorted {
+    grain = item.grain()
     if not is_in_range(grain.x, grain.y) { panic("a grain is never far from the glass") }
     starts[hash.bucket_at(grain.x, grain.y) + 1] += 1
   }
 
   // Each bucket is filled from the entry after its own, which so becomes the next one's start.
   add_up(edit starts[1..hash.bucket_count + 1], 0)
-  var grains = Grains.new(unsorted.size)
-  for grain in unsorted {
-    bucket = hash.bucket_at(grain.x, grain.y)
-    grains.set(starts[bucket + 1], grain, bucket)
-    starts[bucket + 1] += 1
+  var origins = List.filled(unsorted.size.round_up(lanes), u32(0))
+  for i, item in unsorted {
+    grain = item.grain()
+    edit next = starts[hash.bucket_at(grain.x, grain.y) + 1]
+    origins[next] = u32(i)
+    next += 1
   }
 
+  grains = Grains.gather(unsorted, origins, hash)
   var grid = Grid {
     hash,
     starts,
     runs: Runs.new(grains.size),
-    arrivals: spare_list(grains.size, u32(0), item_bytes: 4),
-    places: spare_list(grains.size, u32(0), item_bytes: 4),
+    arrivals: spare_list(grains.size, u32(0)),
+    places: spare_list(grains.size, u32(0)),
   }
 
   grid.start_second_lap(grains.size)

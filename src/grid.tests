@@ -1,5 +1,7 @@
 import random
 import ./clouds { Spot, bucket_of, scatter }
+import ./grain { Grain }
+import ./grains { Center }
 import ./runs { Inbox }
 
 fn expect_sorted(grid: Grid, grains: Grains, unsorted: [Grain]) {
@@ -37,7 +39,7 @@ fn sort_again(edit grid: Grid, edit grains: Grains, moved: [Grain], range_size: 
       movers.push(Mover { index: u32(i), bucket, is_rising: bucket > was })
     }
 
-    grains.set(i, grain, bucket)
+    (grains.centers[i], grains.buckets[i]) = (Center { x: grain.x, y: grain.y }, bucket)
   }
 
   buckets = grains.buckets[..moved.size]

@@ -1,7 +1,8 @@
 // The grains that have been laid so far, by column, and where another would land on them.
 import ./glass { Glass }
-import ./grain { max_radius }
+import ./grain { AsGrain, Grain, max_radius }
 import ./grains { lanes }
+import ./spare { passing_list }
 
 // Grains are pressed together by this much, which is about what the sand's weight will do.
 pub const preload: F64 = 0.001
@@ -11,6 +12,10 @@ pub const column_width: F64 = 0.75
 
 // `below` is the index of the next disc down its column.
 pub data Disc { x: F64, y: F64, radius: F32, below: u32 }
+
+pub Disc is AsGrain {
+  fn grain(self) -> Grain { Grain { x: @x, y: @y, radius: @radius } }
+}
 
 // Disc 0 lies under every column, too deep for anything to land on.
 const bedrock = Disc { x: 0.0, y: -10.0, radius: 0.0, below: 0 }
@@ -39,8 +44,8 @@ pub fn Pile.new(glass: Glass, capacity: Size) -> Pile {
   left_edge = -glass.half_width(glass.bulb_height) - 2.0
   count = 2 * column_at(-left_edge) + 2 + lanes
   nothing = List.filled(2 * count, F32(0))
-  var discs = [bedrock].map(disc => disc)
-  discs.reserve_exact(capacity)
+  var discs = passing_list<Disc>(capacity + 1, item_bytes: 24)
+  discs.push(bedrock)
   Pile {
     glass,
     discs,
@@ -54,6 +59,8 @@ pub fn Pile.new(glass: Glass, capacity: Size) -> Pile {
     third_ys: List.filled(count, F32(bedrock.y)),
   }
 }
+
+pub fn Pile.laid(self) -> [Disc] { @discs[1..] }
 
 inline fn column_at(distance: F64) -> Int {
   (distance * (1.0 / column_width)).to_int(0, 1 << 40) else panic("the glass has a finite width")

@@ -35,7 +35,8 @@ pub type Pour {
 pub fn Pour.new(setup: Setup, neck: Neck, trial: Int) -> Pour {
   glass = Glass.new(to_float(neck), setup.grains)
   var rng = random.stream(setup.seed, trial)
-  sand = Sand.new(glass, bed.lay(glass, setup.grains, edit rng), F32(to_float(setup.friction)))
+  pile = bed.lay(glass, setup.grains, edit rng)
+  sand = Sand.new(glass, pile.laid(), F32(to_float(setup.friction)))
   patience = (jam_time / F64(sand.material.time_step)).ceil().to_int(1, 1 << 40)
     else panic("a time step is a small positive number")
   Pour { sand, watch: FlowWatch.new(setup.grains, patience), above: setup.grains }

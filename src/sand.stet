@@ -2,7 +2,7 @@
 import parallel
 import ./contact { Material }
 import ./glass { Glass }
-import ./grain { Grain }
+import ./grain { AsGrain }
 import ./grains { Grains, lanes }
 import ./grid { Grid, Movers }
 import ./part { Border, Part, Scene, max_contacts }
@@ -17,9 +17,10 @@ pub type Sand {
   pub readonly grains: Grains,
   pub readonly glass: Glass,
   pub readonly material: Material,
+  // Both of these are counted by a step.
   pub readonly touching_pairs: Size = 0,
   // The number of grains whose centers are above the neck.
-  pub readonly above: Size,
+  pub readonly above: Size = 0,
   grid: Grid,
   part_size: Size,
   parts: List<Part>,
@@ -30,11 +31,11 @@ pub type Sand {
   strays_by_part: List<Strays>,
 }
 
-pub fn Sand.new(glass: Glass, laid: [Grain], friction: F32) -> Sand {
+pub fn Sand.new<T: AsGrain>(glass: Glass, laid: [T], friction: F32) -> Sand {
   Sand.in_parts(glass, laid, friction, (laid.size / min_part_size).clamp(1, max_parts))
 }
 
-fn Sand.in_parts(glass: Glass, laid: [Grain], friction: F32, most_parts: Size) -> Sand {
+fn Sand.in_parts<T: AsGrain>(glass: Glass, laid: [T], friction: F32, most_parts: Size) -> Sand {
   count = laid.size
   part_size = max(count.ceil_div(most_parts).round_up(lanes), lanes)
   part_count = max(count.ceil_div(part_size), 1)
@@ -44,7 +45,6 @@ fn Sand.in_parts(glass: Glass, laid: [Grain], friction: F32, most_parts: Size) -
     grains,
     glass,
     material: Material.new(glass.bulb_height, friction),
-    above: laid.count(grain => grain.y > 0.0),
     grid,
     part_size,
     parts: List.filled_by(

@@ -2,10 +2,15 @@ import random
 import sim
 import ./bed
 import ./glass { Touch }
+import ./grain { Grain }
 import ./plain { ExactSand }
 import ./plain_glass { each_touch }
 
 const roomy = Glass { half_neck: 5.0, bulb_height: 20.0 }
+
+fn laid(glass: Glass, count: Size, edit rng: random.Rng) -> List<Grain> {
+  bed.lay(glass, count, edit rng).laid().map(disc => disc.grain())
+}
 
 fn Sand.run_for(edit self, time: F32) {
   for _ in 0..(time / @material.time_step).round().to_int_clamped() { @step() }
@@ -100,7 +105,7 @@ test "a pour keeps its grains, stays inside the glass and gains no energy" {
   (neck, friction): (F64, F32) = each((0.5, 0.5), (2.5, 0.0), (4.0, 0.5), (12.0, 2.0))
   glass = Glass.new(neck, 30)
   var rng = random.new(1)
-  var sand = Sand.new(glass, bed.lay(glass, 30, edit rng), friction)
+  var sand = Sand.new(glass, laid(glass, 30, edit rng), friction)
   radii = sand.grains.list().map(grain => grain.radius).sorted()
   preloaded = 30.0 * 0.01
   most_energy = sand.energy() + preloaded
@@ -157,7 +162,7 @@ fn PlainSand.step(edit self, glass: Glass, material: Material) {
 test "steps agree with the plain version, over several batches of pairs" {
   glass = Glass.new(4.0, 120)
   var rng = random.new(each(1..4))
-  grains = bed.lay(glass, 120, edit rng)
+  grains = laid(glass, 120, edit rng)
     .map(grain => Grain { ..grain, vx: F32(rng.normal()), spin: F32(rng.normal()) })
 
   var sand = Sand.new(glass, grains, 0.5), plain = PlainSand { grains }
@@ -191,13 +196,13 @@ test "a real pour matches the exact plain version to the last bit" {
   (neck, count, steps) = each((6.0, 24, 1200), (2.5, 200, 100), (0.5, 1, 100), (1e6, 40, 300))
   glass = Glass.new(neck, count)
   var rng = random.new(1)
-  expect_exact(glass, bed.lay(glass, count, edit rng), 0.5, steps)
+  expect_exact(glass, laid(glass, count, edit rng), 0.5, steps)
 }
 
 // A bed whose grains are thrown about, so that many change their cells and contacts at each step.
 fn shaken(glass: Glass, count: Size, seed: Int, speed: F32) -> List<Grain> {
   var rng = random.new(seed)
-  bed.lay(glass, count, edit rng).map(grain => Grain {
+  laid(glass, count, edit rng).map(grain => Grain {
     ..grain,
     vx: speed * F32(rng.normal()),
     vy: speed * F32(rng.normal()),
