@@ -12,9 +12,9 @@ pub data Contacts { firsts: List<u32>, seconds: List<u32>, shears: List<F32>, co
 
 pub fn Contacts.new(capacity: Size) -> Contacts {
   Contacts {
-    firsts: spare_list(capacity + lanes, u32(0)),
-    seconds: spare_list(capacity + lanes, u32(0)),
-    shears: spare_list(capacity + lanes, F32(0)),
+    firsts: spare_list(capacity + lanes, u32(0), item_bytes: 4),
+    seconds: spare_list(capacity + lanes, u32(0), item_bytes: 4),
+    shears: spare_list(capacity + lanes, F32(0), item_bytes: 4),
   }
 }
 

@@ -17,7 +17,9 @@ pub data Mover { index: u32 = 0, bucket: u32 = 0, is_rising: Bool = false }
 // Movers in order of index.
 pub data Movers { list: List<Mover>, count: Size = 0 }
 
-pub fn Movers.new(capacity: Size) -> Movers { Movers { list: spare_list(capacity, Mover {}) } }
+pub fn Movers.new(capacity: Size) -> Movers {
+  Movers { list: spare_list(capacity, Mover {}, item_bytes: 9) }
+}
 
 pub fn Movers.add(edit self, mover: Mover) {
   @list[@count] = mover
@@ -74,8 +76,8 @@ pub fn Grid.new<T: AsGrain>(unsorted: [T]) -> (Grid, Grains) {
     hash,
     starts,
     runs: Runs.new(grains.size),
-    arrivals: spare_list(grains.size, u32(0)),
-    places: spare_list(grains.size, u32(0)),
+    arrivals: spare_list(grains.size, u32(0), item_bytes: 4),
+    places: spare_list(grains.size, u32(0), item_bytes: 4),
   }
 
   grid.start_second_lap(grains.size)

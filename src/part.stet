@@ -39,7 +39,7 @@ data Batch { pairs: Contacts, forces: List<Load> }
 fn Batch.new(grain_count: Size) -> Batch {
   Batch {
     pairs: Contacts.new(max_pairs(grain_count)),
-    forces: spare_list(max_pairs(grain_count) + lanes, Load {}),
+    forces: spare_list(max_pairs(grain_count) + lanes, Load {}, item_bytes: 16),
   }
 }
 
@@ -107,7 +107,7 @@ pub fn Part.new(first: Size, end: Size) -> Part {
     batch: Batch.new(tile),
     gathered: Gathered.new(),
     walls: WallBatch.new(first, end),
-    window: Window { loads: spare_list(size.round_up(lanes), Load {}) },
+    window: Window { loads: spare_list(size.round_up(lanes), Load {}, item_bytes: 16) },
   }
 }
 

@@ -18,7 +18,7 @@ const sample_gap = 64
 
 pub fn Runs.new(grain_count: Size) -> Runs {
   Runs {
-    list: spare_list(grain_count, Run {}),
+    list: spare_list(grain_count, Run {}, item_bytes: 13),
     samples: List.filled(grain_count.ceil_div(sample_gap), u32(0)),
   }
 }
@@ -66,7 +66,7 @@ data Incomer {
 pub type Inbox { first: Size, end: Size, list: List<Incomer>, count: Size = 0 }
 
 pub fn Inbox.new(first: Size, end: Size) -> Inbox {
-  Inbox { first, end, list: spare_list(end - first, Incomer {}) }
+  Inbox { first, end, list: spare_list(end - first, Incomer {}, item_bytes: 44) }
 }
 
 pub fn Inbox.collect(edit self, runs: Runs, grains: Grains) {

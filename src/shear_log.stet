@@ -14,7 +14,9 @@ data Stray { bodies: u64 = 0, shear: F32 = 0.0 }
 // The contacts that a sort has taken out of their turn.
 pub type Strays { list: List<Stray>, count: Size = 0 }
 
-pub fn Strays.new(capacity: Size) -> Strays { Strays { list: spare_list(capacity, Stray {}) } }
+pub fn Strays.new(capacity: Size) -> Strays {
+  Strays { list: spare_list(capacity, Stray {}, item_bytes: 12) }
+}
 
 pub fn Strays.clear(edit self) { @count = 0 }
 
