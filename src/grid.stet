@@ -132,6 +132,7 @@ fn count_band(
   edit starts: [u32],
 ) {
   claim never allocates
+  claim terminates
 
   count(buckets[from..to], lowest, edit starts)
   arrived_below = arrivals.partition_point(number => movers[number].bucket < lowest)
@@ -218,15 +219,21 @@ fn Grid.place(edit self, movers: [Mover], grain_count: Size) {
   @runs.clear()
   var from: Size = 0, to: Size = 0, left: Size = 0, arrived: Size = 0
   while from < grain_count {
+    decreases (grain_count - from, max(movers.size - arrived, 0))
+
     next_leaving = if left < movers.size { Int(movers[left].index) } else { grain_count }
     next_taken = if arrived < movers.size { Int(@places[arrivals[arrived]]) } else { grain_count }
     if from == next_leaving {
       @runs.add(1, @places[left], is_mover: true)
       (from, left) = (from + 1, left + 1)
-    } else if to == next_taken {
+    } else if arrived < movers.size and to == next_taken {
       (to, arrived) = (to + 1, arrived + 1)
     } else {
       size = min(next_leaving - from, next_taken - to)
+      if size <= 0 {
+        panic("the movers are in order, and leave a place for every grain")
+      }
+
       @runs.add(size, to, is_mover: false)
       (from, to) = (from + size, to + size)
     }

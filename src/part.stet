@@ -114,6 +114,7 @@ pub fn Part.new(first: Size, end: Size) -> Part {
 // Gets ready for a new order. Its inbox then has to be delivered.
 pub fn Part.follow(edit self, runs: Runs, grains: Grains, edit strays: Strays) {
   claim never allocates
+  claim terminates
 
   @inbox.collect(runs, grains)
   @pair_log.renumber(runs, u32(@first), u32(@end), edit strays)
@@ -122,6 +123,7 @@ pub fn Part.follow(edit self, runs: Runs, grains: Grains, edit strays: Strays) {
 
 pub fn Part.press_border(edit self, scene: Scene, grains: View, edit border: Border) {
   claim never allocates
+  claim terminates
 
   buckets = grains.buckets[@first..@end]
   inside = buckets.partition_point(bucket => scene.grid.neighbors(bucket).above_end <= @end)
@@ -161,6 +163,7 @@ pub fn Part.step(
   edit buckets: [u32],
 ) {
   claim never allocates
+  claim terminates
 
   @begin_step()
   for border in borders[..own] { @add_border(border, border.reach) }

@@ -44,14 +44,35 @@ pub fn Pour.new(setup: Setup, neck: Neck, trial: Int) -> Pour {
 
 // Runs until there's a verdict, or until the pour has taken `max_steps`.
 pub fn Pour.run(edit self, max_steps: Int? = none) {
-  claim terminates
-  claim @verdict != :flowing or (max_steps is some(limit) and @steps >= limit)
+  claim @is_over(max_steps)
 
+  if @sand.is_in_parts() {
+    @run_by(max_steps, (edit sand) => sand.step_in_parts())
+  } else {
+    @run_whole(max_steps)
+  }
+}
+
+spec fn Pour.is_over(self, max_steps: Int?) -> Bool {
+  @verdict != :flowing or (max_steps is some(limit) and @steps >= limit)
+}
+
+// This is apart because the first two claims can't be proved through a parallel loop. A step in
+// parts has them on the functions that its loops call.
+fn Pour.run_whole(edit self, max_steps: Int?) {
+  claim never allocates
+  claim terminates
+  claim @is_over(max_steps)
+
+  @run_by(max_steps, (edit sand) => sand.step_whole())
+}
+
+inline fn Pour.run_by(edit self, max_steps: Int?, step: fn(edit Sand)) {
   while @verdict == :flowing {
     decreases if @verdict == :flowing { @watch.steps_left() + 1 } else { 0 }
 
     if max_steps is some(limit) and @steps >= limit { break }
-    @sand.step()
+    step(edit @sand)
     @steps += 1
     @above = @sand.above
     @verdict = @watch.observe(@above)

@@ -20,7 +20,7 @@ test "an arch jams a neck that any one grain would fit through, and it stays up"
   var pour = finished(30, 2, trial: each(1..4))
   expect pour.verdict == :jammed
 
-  for _ in 0..2 * pour.steps { pour.sand.step() }
+  for _ in 0..2 * pour.steps { pour.sand.step_whole() }
   expect pour.sand.above == pour.above
   expect pour.sand.grains.list().all(grain => grain.y < 0.0 or grain.vx.hypot(grain.vy) < 0.02)
 }

@@ -109,6 +109,7 @@ pub fn Inbox.deliver(
   edit buckets: [u32],
 ) {
   claim never allocates
+  claim terminates
 
   @each_slide(runs, (from, to, size) => {
     centers.copy_items(from, to, size)

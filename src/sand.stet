@@ -58,11 +58,11 @@ fn Sand.in_parts<T: AsGrain>(glass: Glass, laid: [T], friction: F32, most_parts:
   }
 }
 
-pub fn Sand.step(edit self) {
-  if @parts.size == 1 { @step_whole() } else { @step_in_parts() }
-}
+pub fn Sand.is_in_parts(self) -> Bool { @parts.size > 1 }
 
-fn Sand.step_whole(edit self) {
+// A step, for sand that isn't in parts.
+pub fn Sand.step_whole(edit self) {
+  require not @is_in_parts()
   claim never allocates
 
   edit part = @parts[0]
@@ -101,8 +101,10 @@ fn Sand.step_whole(edit self) {
   (@above, @touching_pairs) = (part.above, part.touching)
 }
 
-// The same step, on all cores.
-fn Sand.step_in_parts(edit self) {
+// The same step on all cores, for sand that is.
+pub fn Sand.step_in_parts(edit self) {
+  require @is_in_parts()
+
   @sort_in_parts()
   scene = Scene {
     glass: @glass,

@@ -12,6 +12,10 @@ fn laid(glass: Glass, count: Size, edit rng: random.Rng) -> List<Grain> {
   bed.lay(glass, count, edit rng).laid().map(disc => disc.grain())
 }
 
+fn Sand.step(edit self) {
+  if @is_in_parts() { @step_in_parts() } else { @step_whole() }
+}
+
 fn Sand.run_for(edit self, time: F32) {
   for _ in 0..(time / @material.time_step).round().to_int_clamped() { @step() }
 }

@@ -128,8 +128,12 @@ fn Outlines.trace_tile(edit self, grid: Grid, grains: View, from: Size, to: Size
 
 // Traces the grains from..to, which may run into the second lap, to the outlines from `at` on.
 simd fn Outlines.trace(edit self, grains: View, from: Int, to: Int, at: Int) {
+  require to <= 2 * grains.total
+
   var next = from
   while next < to {
+    decreases to - next
+
     lap = if next >= grains.total { grains.total } else { 0 }
     index = next - lap - grains.first
     (centers, motions) =

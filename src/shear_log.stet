@@ -205,8 +205,13 @@ simd fn match_up(
   strays: Strays,
   edit batch: Contacts,
 ) -> Size {
+  require from <= end
+
   var k: Size = 0, at = from
   while k < batch.count {
+    invariant at <= end
+    decreases batch.count - k + end - at
+
     (firsts, seconds) = (batch.firsts[k..k + lanes], batch.seconds[k..k + lanes])
     (last_firsts, last_seconds) = (last.firsts[at..at + lanes], last.seconds[at..at + lanes])
     differ = masks.bitmask_x16(
