@@ -5,7 +5,6 @@
 // answer far sooner. It scans in F32, against a block of discs at once, and works out where the
 // halving would end. Wherever rounding or a third disc might change the answer, it leaves that to
 // the rule.
-import arrays
 import masks
 import ./grain { max_radius }
 import ./grains { Row, lanes, zeros }
@@ -114,15 +113,13 @@ inline fn Circles.new(pile: Pile, column: Int, start: F32, level: F32, pressed: 
   }
 
   for k in 0..lanes {
-    circles.xs[k] = xs[k] + (column_starts[k] + start)
+    circles.xs[k] = xs[k] + (F32(k / 2) * F32(column_width) + start)
     circles.ys[k] = ys[k] - level
     circles.reaches[k] = radii[k] + pressed
   }
 
   circles
 }
-
-const column_starts: Row = arrays.filled_by(k => F32(k / 2) * F32(column_width))
 
 // A bit for each of the scan's places at which the grain would surely land above the level.
 inline fn Circles.covered_places(self) -> u32 {

@@ -3,7 +3,6 @@
 // Grains that are sorted next to each other have their neighbors about equally far ahead in the
 // list. So a block is tested against the block that's one grain ahead, then two ahead, and so on
 // through the few offsets at which any of its grains has a neighbor.
-import arrays
 import masks
 import ./contacts { Contacts }
 import ./grain { is_within }
@@ -45,7 +44,13 @@ pub data Outlines {
   radii: [F32; max_outlines] = [0.0; max_outlines],
   // The offsets' numbers, which are quicker to load from here than to convert, or to read from a
   // const.
-  numbers: [F32; max_offsets + 1] = arrays.filled_by(number => F32(number)),
+  numbers: [F32; max_offsets + 1] = counting_up(),
+}
+
+fn counting_up() -> [F32; max_offsets + 1] {
+  var numbers = [F32(0); max_offsets + 1]
+  for number in 0..=max_offsets { numbers[number] = F32(number) }
+  numbers
 }
 
 data Block {
