@@ -17,9 +17,8 @@ pub type Sand {
   pub readonly grains: Grains,
   pub readonly glass: Glass,
   pub readonly material: Material,
-  // Both of these are counted by a step.
+  // What the last step counted: the pairs that touch, and the grains centered above the neck.
   pub readonly touching_pairs: Size = 0,
-  // The number of grains whose centers are above the neck.
   pub readonly above: Size = 0,
   grid: Grid,
   part_size: Size,

@@ -10,6 +10,7 @@ import ./grains { Center, Motion, View, average_radius, first_lanes, lanes, pref
 import ./search { Outlines, tile_size }
 
 const left_wall = first_wall + u32(Int(Wall.left))
+const right_wall = first_wall + u32(Int(Wall.right))
 const end_wall = first_wall + u32(Int(Wall.end))
 
 // A bit for each grain of a block that may touch a side, and for each that may touch an end.
@@ -86,7 +87,7 @@ pub fn WallBatch.find(edit self, glass: Glass, grains: View, from: Size, to: Siz
         // A grain can only touch both sides if it's over the middle.
         if center.x.abs() < F64(max_radius) {
           @add(grain, left_wall, center, motion)
-          @add(grain, left_wall + 1, center, motion)
+          @add(grain, right_wall, center, motion)
         } else {
           @add(grain, left_wall + u32(center.x > 0.0), center, motion)
         }
