@@ -3,9 +3,11 @@
 # what's needed, since the machine may be busy.
 set -eu
 
-# Prints the nanoseconds per grain in a step, and leaves the report in the file `report`.
+# Prints the nanoseconds per grain in a step, and leaves the report in the file `report`. It uses one
+# core, since a larger pour can use more of them, which would hide a step that grew too fast.
 step_cost() {
-  timeout 120 "$PROGRAM" pour --neck "$1" --grains "$2" --steps "$3" --timing > report 2> timing
+  STET_CORES=1 timeout 120 "$PROGRAM" pour --neck "$1" --grains "$2" --steps "$3" --timing \
+    > report 2> timing
   sed -E 's/.* ([0-9]+) ns per grain$/\1/' timing
 }
 
@@ -14,6 +16,9 @@ large=$(step_cost 5 1000000 48)
 echo "ns per grain: $small for 10,000 grains, and $large for a million"
 cat report
 grep -q 'after 48 steps$' report
+
+# All cores give the same report as one.
+timeout 120 "$PROGRAM" pour --neck 5 --grains 1000000 --steps 48 | cmp - report
 
 # The steps had real work to do, with nearly two contacts for each grain.
 test "$(sed -n 's/^Touching pairs: //p' report | tr -d ,)" -gt 1800000
