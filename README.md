@@ -27,9 +27,9 @@ wider necks. `pour` runs a single pour, which can be any trial of a sweep, or a 
 
 Both take `--grains`, `--friction` and `--seed`, and `--help` after either lists the rest.
 
-On a 4-core Xeon, the default sweep of 90 pours takes about 2 seconds. The million grains above take
-about 4, of which 1.5 go on laying the sand. A step runs on one core, and costs about 60 ns a grain
-from ten thousand grains to 16 million. Memory is about 200 bytes a grain.
+On a 4-core Xeon with AVX-512, the default sweep of 90 pours takes about 0.7 seconds. The million
+grains above take about 0.8, of which a third goes on laying the sand. From a million grains to 16
+million, a step costs 10 to 15 ns a grain, and memory is about 75 bytes a grain.
 
 ## The model
 - **Grains** are discs from 0.85 to 1.15 wide, which move and spin. They start as a random packed bed.
@@ -38,13 +38,23 @@ from ten thousand grains to 16 million. Memory is about 200 bytes a grain.
   that resists sliding up to Coulomb's limit. Grains rebound at about half speed.
 - **A jam** is sand above the neck, with none getting through for 15 times √(grain width / gravity).
   That's 0.15 seconds for grains of 1 mm.
-- **The grid** (src/grid.stet) hashes each grain's cell and counting-sorts the grains at every step.
-  Each grain is then tested against two short runs of memory, eight grains at a time.
+
+## A step
+- **The grid** (src/grid.stet) counting-sorts the grains by the hash of their cells, at every step.
+  Few grains change cells, so the rest are moved in long runs, or not at all (src/runs.stet).
+- **The search** (src/search.stet) tests 16 grains at a time against the cells around them. It's in
+  F32 with a margin, so it also finds a few pairs that nearly touch.
+- **The forces** (src/forces.stet, src/walls.stet) are worked out for 16 contacts at a time, with the
+  exact test of touching. Static friction carries over from the last step (src/shear_log.stet).
+- **A pour of 8,192 grains or more** is divided into up to 16 parts (src/part.stet), which share the
+  cores. Each grain's forces are added up in the same order however it's divided.
 
 ## What's proved, and what's tested
 Proved:
-- A step allocates nothing.
-- No pour runs forever, and one without `--steps` ends as jammed or drained, unless a check below stops it.
+- A pour that isn't divided into parts allocates nothing in its steps, and doesn't step forever.
+  In one that is, the work on each part allocates nothing and ends. The code that shares out the parts
+  and gathers their results is only tested.
+- A pour without `--steps` can only end as jammed or drained, unless a check below stops it.
 - A pour is called drained exactly when its count of grains above the neck is zero. The counting is
   only tested.
 - The jam rule says jammed only when that count is above zero, and has gone the whole wait without a
@@ -57,10 +67,13 @@ Only tested:
 - The grid finds exactly the pairs that checking every pair does, each once, including when cells
   share a bucket.
 - The same seed gives the same report, on one core or several.
-- Steps agree with a plain version, and with the textbook on falling, skidding and rolling.
+- The bed and the steps match plain versions to the last bit, with the sand whole or in parts, and
+  eight pours give the reports that they gave before the program was tuned.
+- Steps agree with checking every pair, and with the textbook on falling, skidding and rolling.
 - Sand stays in the glass and never has more energy than it began with, and an arch that's called a
   jam stays up.
 - Step time grows in line with the number of grains.
 
 Checked at run time, where a failure would be a bug and stops the program: the sand fits in its bulb,
-positions stay finite, and there's room for every contact.
+no grain strays far from the glass, the sort has a place for every grain, and there's room for every
+contact.
