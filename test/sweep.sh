@@ -18,5 +18,11 @@ diff all_cores one_core
 "$PROGRAM" $small --seed 2 > other_seed
 test "$(sed 1d all_cores)" != "$(sed 1d other_seed)"
 
+# With more trials than shares of the work, a row is still the sum of the pours that run alone.
+for trial in $(seq 70); do "$PROGRAM" pour --neck 3 --trial "$trial"; done > pours
+jams=$(grep -c '^Jammed' pours)
+through=$(awk '/^Grains through:/ { sum += $3 } END { print int(100 * sum / (70 * 200)) }' pours)
+"$PROGRAM" sweep --from 3 --to 3 --trials 70 | grep -E "^ +3\.00 +$through% +$jams/70 "
+
 # Friction is what lets an arch span a wide neck.
 "$PROGRAM" sweep --from 3 --to 3 --trials 4 --friction 0 | grep -q '^No pour jammed'
