@@ -23,7 +23,9 @@ None. SPEC.md leaves the contact model, the glass and the jam threshold to the b
 - "Sand through" is rounded down, and shows as `<1%` if it's more than none.
 - Grains are stiffer in a taller glass, so a step of a larger pour covers less time.
 - A pour that reaches `--steps` first has no verdict.
-- A large pour reserves several times more address space than the memory that it uses, so it may
-  fail under `ulimit -v`.
+- A pour reserves far more address space than the memory that it uses, so it may fail under
+  `ulimit -v` or strict overcommit. On 4 cores that's about 0.5 GB for a small pour, 2 GB for 10,000
+  grains, and 8 GB for 100,000 (which use 15 MB) or a million (75 MB). A sweep reserves about that
+  for each pour that's running.
 - `--timing` goes to standard error, so that the report is the same on every run.
 - The exit code is 0 whether or not anything jams, and 2 for a wrong option.

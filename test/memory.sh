@@ -1,0 +1,44 @@
+#!/bin/sh
+# Checks the memory that the built program, $PROGRAM, takes. It's only this small because spare lists
+# are left unwritten, which leans on a threshold in the runtime (src/spare.stet).
+set -eu
+
+if [ ! -r /proc/self/status ]; then
+  echo "this needs Linux's /proc" > "$SKIP_FILE"
+  exit 0
+fi
+
+# Runs the program on 4 cores, and sets `used` and `reserved` to its peaks in MB. The kernel keeps
+# the peaks, so only a rise in the last hundredth of a second could be missed.
+measure() {
+  STET_CORES=4 "$PROGRAM" "$@" > report &
+  pid=$!
+  while peaks=$(grep -E '^Vm(Peak|HWM):' "/proc/$pid/status" 2> /dev/null); do
+    last=$peaks
+    sleep 0.01
+  done
+  wait $pid
+  used=$(echo "$last" | awk '/^VmHWM/ { print int($2 / 1024) }')
+  reserved=$(echo "$last" | awk '/^VmPeak/ { print int($2 / 1024) }')
+  echo "$*: $used MB used, $reserved MB reserved"
+}
+
+# If the spare lists were written, this would use nearly 8,000 MB. If they weren't padded, 48.
+measure pour --neck 5 --grains 100000 --steps 400
+test "$used" -le 25
+test "$reserved" -le 9000
+
+# README.md says about 75 bytes a grain.
+measure pour --neck 5 --grains 1000000 --steps 60
+test "$used" -le 90
+test "$reserved" -le 9500
+
+# A sweep drops its lists and makes them again, when the runtime might clear them.
+measure sweep --from 100000 --to 100000 --grains 20000 --trials 12
+test "$used" -le 45
+
+# Ten times the steps take no more memory, beyond a few more pages of the spare lists.
+measure pour --neck 60 --grains 10000 --steps 1000
+short=$used
+measure pour --neck 60 --grains 10000 --steps 10000
+test "$used" -le $((short + 2))
