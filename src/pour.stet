@@ -23,7 +23,7 @@ pub type Friction = Hundredths where it >= 0, "can't be negative"
 pub data Setup { grains: GrainCount, friction: Friction, seed: Int }
 
 pub type Pour {
-  sand: Sand,
+  pub readonly sand: Sand,
   watch: FlowWatch,
   pub readonly verdict: Verdict = :flowing,
   pub readonly above: Size,

@@ -1,0 +1,126 @@
+// Checks rules 4 and 5 of NOTES.md on pours that are too large for a plain test, in which grains
+// fall far and fast, and press hard on each other.
+import parallel
+import /src/glass { Glass }
+import /src/grain { Grain }
+import /src/pour { Friction, GrainCount, Neck, Pour, Setup }
+
+data Case { grains: GrainCount, neck: Neck, friction: Friction, trial: Int = 1 }
+
+// Grains fall at least this fast somewhere in the pours, and this many of the pours jam.
+const least_top_speed: F32 = 25.0
+const least_jams = 20
+
+fn cases() -> List<Case> {
+  var all: List<Case> = [
+    Case { grains: 9000, neck: 60, friction: 0.5 },  // These three are in parts.
+    Case { grains: 9000, neck: 60, friction: 0 },
+    Case { grains: 9000, neck: 2.5, friction: 0.5 },
+    Case { grains: 1000, neck: 12, friction: 0 },
+    Case { grains: 1000, neck: 100, friction: 100 },
+    Case { grains: 1000, neck: 4, friction: 2 },
+    Case { grains: 1000, neck: 1.5, friction: 0 },
+  ]
+
+  necks: List<Neck> = [1.1, 2, 3, 3.5]
+  frictions: List<Friction> = [0, 0.1, 0.5, 100]
+  for neck in necks {
+    for friction in frictions {
+      for trial in 1..=2 { all.push(Case { grains: 200, neck, friction, trial }) }
+    }
+  }
+
+  all
+}
+
+// How far a grain's center is inside the nearest side, and inside the nearest end.
+fn depths(glass: Glass, x: F64, y: F64) -> (F64, F64) {
+  (outward, up) = (x.abs() - glass.half_neck, y.abs())
+  (cos, sin) = (0.5, F64(0.75).sqrt())
+  is_at_lip = outward * cos + up * sin < 0.0
+  (if is_at_lip { outward.hypot(up) } else { up * cos - outward * sin }, glass.bulb_height - up)
+}
+
+// The energy of motion and of height, and that of the springs that push. It leaves out the sideways
+// springs, which start empty, and stay so if there's no friction.
+fn energy(glass: Glass, grains: [Grain]) -> F64 {
+  stiffness = 250.0 * glass.bulb_height
+  by_height = grains.sorted_by(grain => grain.y)
+  var total = 0.0
+  for i, a in by_height {
+    (radius, rim) = (F64(a.radius), a.spin * a.radius)
+    motion = (a.vx * a.vx + a.vy * a.vy) / 2.0 + rim * rim / 4.0
+    total += 4.0 * radius * radius * (F64(motion) + a.y)
+
+    (side, end) = depths(glass, a.x, a.y)
+    var squeeze = max(radius - side, 0.0).powi(2) + max(radius - end, 0.0).powi(2)
+    for b in by_height[i + 1..] {
+      if b.y - a.y > 1.2 { break }
+      if (b.x - a.x).abs() > 1.2 { continue }
+      squeeze += max(radius + F64(b.radius) - (b.x - a.x).hypot(b.y - a.y), 0.0).powi(2)
+    }
+
+    total += stiffness * squeeze / 2.0
+  }
+
+  total
+}
+
+fn speed(grain: Grain) -> F32 { grain.vx.hypot(grain.vy) }
+
+data Outcome { top_speed: F32, is_jammed: Bool }
+
+fn check(case: Case) -> Outcome {
+  var pour =
+    Pour.new(Setup { grains: case.grains, friction: case.friction, seed: 1 }, case.neck, case.trial)
+  glass = pour.sand.glass
+  start = pour.sand.grains.list()
+  radii = start.map(grain => grain.radius).sorted()
+
+  // This is the energy to lift each grain by a thousandth of its width.
+  slack = 0.001 * F64(case.grains)
+  var most_energy = energy(glass, start), top_speed = F32(0)
+  while pour.verdict == :flowing {
+    pour.run(pour.steps + 100)
+    grains = pour.sand.grains.list()
+    must(grains.map(grain => grain.radius).sorted() == radii, case, "every grain is kept")
+    must(pour.above == grains.count(grain => grain.y > 0.0), case, "the count above is right")
+    for grain in grains {
+      (side, end) = depths(glass, grain.x, grain.y)
+      must(min(side, end) > F64(grain.radius) / 2.0, case, "no grain sinks far into the glass")
+      top_speed = max(top_speed, speed(grain))
+    }
+
+    now = energy(glass, grains)
+    must(now <= most_energy + slack, case, "the sand gains no energy")
+    if case.friction == 0 { most_energy = min(most_energy, now) }
+  }
+
+  if pour.verdict == :jammed { check_jam(case, pour) }
+  Outcome { top_speed, is_jammed: pour.verdict == :jammed }
+}
+
+// Waits twice as long again as it takes to call a jam. Sand with no friction may still be shifting
+// in its bulb, but none may get through.
+fn check_jam(case: Case, pour: Pour) {
+  var sand = copy pour.sand
+  for _ in 0..(30.0 / sand.material.time_step).to_int_clamped() {
+    if sand.is_in_parts() { sand.step_in_parts() } else { sand.step_whole() }
+    must(sand.above >= pour.above, case, "a jam stays up")
+  }
+
+  is_at_rest = sand.grains.list().all(grain => grain.y <= 0.0 or speed(grain) < 0.02)
+  must(is_at_rest or case.friction == 0, case, "jammed sand comes to rest")
+}
+
+fn must(holds: Bool, case: Case, rule: Str) {
+  if not holds { panic("{case} breaks the rule that {rule}") }
+}
+
+fn main() -> u8 {
+  outcomes = parallel.map(cases(), case => check(case))
+  top_speed = outcomes.map(outcome => outcome.top_speed).max() else 0.0
+  jams = outcomes.count(outcome => outcome.is_jammed)
+  Console.print("{outcomes.size} pours, {jams} jams, and a top speed of {top_speed.to_fixed(1)}")
+  u8(top_speed < least_top_speed or jams < least_jams)
+}
