@@ -1,7 +1,8 @@
 // The plane is divided into square cells, and the cell at (column, row) hashes to bucket
 // (column + row * stride) mod the number of buckets. So neighbors in a row have consecutive
 // buckets, and their grains are one run in memory. Cells that are far apart may share a bucket.
-import ./grain { max_radius }
+import ./grain { is_within, max_radius }
+import ./grains { Center }
 
 // A cell is a little wider than the largest grain, so that even with rounding, grains that touch
 // are in the same cell or in neighboring ones.
@@ -10,28 +11,132 @@ pub const cells_per_unit: F64 = 1.0 / (2.001 * F64(max_radius))
 // With fewer, two of a cell's neighbors could share a bucket, and a pair would be found twice.
 const min_buckets = 16
 
-// Within this distance of the origin, the hash's arithmetic is exact.
-const max_distance: F64 = F64(1 << 31) / cells_per_unit
+// Within this distance of either axis, a cell's column and row fit in 32 bits.
+const max_distance: F64 = F64((1 << 31) - 2) / cells_per_unit
 
-// Adding this to a whole number leaves that number in the low bits of the sum.
-const to_low_bits: F64 = F64(3 << 51)
+// No two grains touch from farther apart than this, even once their radii have been rounded.
+pub const max_reach: F64 = 2.0 * F64(max_radius) + 1e-6
 
-pub data CellHash { bucket_count: u32, stride: u32 } where bucket_count.is_power_of_two()
+pub type CellHash { pub readonly bucket_count: u32, pub readonly stride: u32 }
+  where bucket_count.is_power_of_two()
+  // The three rows of a cell's neighbors don't overlap, even where the buckets wrap around.
+  claim @stride >= 5 and 2 * (@stride + 1) < @bucket_count
 
 // The buckets tile the plane with a patch that's nearly square, so the grains of a heap seldom
 // share one unless they share a cell. The stride is odd so that a falling column doesn't either.
 pub fn CellHash.new(grain_count: Size) -> CellHash {
   var bucket_count = min_buckets
   while bucket_count < grain_count { bucket_count *= 2 }
-  CellHash { bucket_count: u32(bucket_count), stride: u32(bucket_count.isqrt() | 1) }
+  root = bucket_count.isqrt()
+  prove root >= 4 and 4 * root <= bucket_count
+  CellHash { bucket_count: u32(bucket_count), stride: u32(root | 1) }
 }
 
 pub inline fn is_in_range(x: F64, y: F64) -> Bool {
-  x.mul_add(x, y * y) < max_distance * max_distance
+  (x.abs() < max_distance) & (y.abs() < max_distance)
+}
+
+// The column of an x, or the row of a y.
+inline fn cell_of(position: F64) -> i32 {
+  i32((position * cells_per_unit).floor().to_int_clamped(-(1 << 31), (1 << 31) - 1))
 }
 
 // The point has to be in range.
 pub inline fn CellHash.bucket_at(self, x: F64, y: F64) -> u32 {
-  (column, row) = ((x * cells_per_unit).floor(), (y * cells_per_unit).floor())
-  u32.wrap(row.mul_add(F64(@stride), column + to_low_bits).bits()) & (@bucket_count - 1)
+  claim result < @bucket_count
+
+  @bucket_in(cell_of(x), cell_of(y))
+}
+
+inline fn CellHash.bucket_in(self, column: i32, row: i32) -> u32 {
+  claim result == @bucket_of_cell(column, row)
+
+  sum = u32.wrap(column) +% u32.wrap(row) *% @stride
+  spec exact = Int(column) + Int(row) * @stride
+  spec laps = (Int(u32.wrap(row)) - row) / (1 << 32)
+  prove Int(u32.wrap(row)) * @stride == Int(row) * @stride + (1 << 32) * (laps * @stride) by {
+    cases row < 0
+  }
+
+  prove sum == exact.floor_mod(1 << 32)
+  proof low_bits(exact, sum, @bucket_count)
+  sum & (@bucket_count - 1)
+}
+
+proof fn low_bits(number: Int, wrapped: u32, count: u32) {
+  require count.is_power_of_two(), wrapped == number.floor_mod(1 << 32)
+  claim wrapped & (count - 1) == number.floor_mod(count)
+}
+
+spec fn CellHash.bucket_of_cell(self, column: Int, row: Int) -> Int {
+  (column + row * @stride).floor_mod(@bucket_count)
+}
+
+// Positions that are within reach are in the same column or row, or in neighboring ones.
+proof fn cells_in_reach(a: F64, b: F64) {
+  require a.abs() < max_distance, b.abs() < max_distance, (b - a).abs() <= max_reach + 1e-6
+  claim -1 <= Int(cell_of(b)) - cell_of(a) <= 1
+}
+
+// Grains that touch are in the same cell or in neighboring ones.
+pub proof fn touching_cells_are_neighbors(a: Center, b: Center, reach: F64) {
+  require is_in_range(a.x, a.y), is_in_range(b.x, b.y), 0.0 <= reach <= max_reach
+  require is_within(b.x - a.x, b.y - a.y, reach)
+  claim -1 <= Int(cell_of(b.x)) - cell_of(a.x) <= 1
+  claim -1 <= Int(cell_of(b.y)) - cell_of(a.y) <= 1
+
+  cells_in_reach(a.x, b.x)
+  cells_in_reach(a.y, b.y)
+}
+
+// The nine cells around any cell are in nine different buckets, since no two of them are more than
+// two columns and two rows apart.
+pub proof fn neighbors_have_own_buckets(
+  hash: CellHash,
+  column: Int,
+  row: Int,
+  right: Int,
+  up: Int,
+) {
+  require -2 <= right <= 2, -2 <= up <= 2, right != 0 or up != 0
+  claim hash.bucket_of_cell(column + right, row + up) != hash.bucket_of_cell(column, row)
+}
+
+// True if bucket `other` has the cell to the right of one in `own`, or one of the three above it.
+pub spec fn CellHash.is_ahead(self, own: Int, other: Int) -> Bool {
+  distance = if other < own { other + @bucket_count - own } else { other - own }
+  distance == 1 or @stride - 1 <= distance <= @stride + 1
+}
+
+// Grains that touch share a bucket, or else the bucket of just one is ahead of the other's.
+pub proof fn touching_buckets_are_neighbors(hash: CellHash, a: Center, b: Center, reach: F64) {
+  require is_in_range(a.x, a.y), is_in_range(b.x, b.y), 0.0 <= reach <= max_reach
+  require is_within(b.x - a.x, b.y - a.y, reach)
+
+  spec own = hash.bucket_at(a.x, a.y)
+  spec other = hash.bucket_at(b.x, b.y)
+  claim own == other or hash.is_ahead(own, other) != hash.is_ahead(other, own)
+
+  touching_cells_are_neighbors(a, b, reach)
+  neighbor_is_ahead_or_behind(
+    hash,
+    cell_of(a.x),
+    cell_of(a.y),
+    Int(cell_of(b.x)) - cell_of(a.x),
+    Int(cell_of(b.y)) - cell_of(a.y),
+  )
+}
+
+proof fn neighbor_is_ahead_or_behind(hash: CellHash, column: Int, row: Int, right: Int, up: Int) {
+  require -1 <= right <= 1, -1 <= up <= 1
+
+  spec own = hash.bucket_of_cell(column, row)
+  spec other = hash.bucket_of_cell(column + right, row + up)
+  claim own == other or hash.is_ahead(own, other) != hash.is_ahead(other, own)
+
+  spec shifted = own + right + up * hash.stride
+  prove other == shifted.floor_mod(hash.bucket_count)
+  prove other == shifted
+    or other == shifted - hash.bucket_count
+    or other == shifted + hash.bucket_count
 }
