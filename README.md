@@ -59,8 +59,10 @@ Proved:
   only tested.
 - The jam rule says jammed only when that count is above zero, and has gone the whole wait without a
   new low. The wait's length, and that a pour follows the rule, are only tested.
-- The search behind a sweep's last line finds the last row with a jam. Adding up the rows and printing
-  them are only tested.
+- A sweep has a row for each width, which adds up each of its trials once. The search behind its last
+  line finds the last row with a jam. Printing them is only tested.
+- Grains that touch are in the same cell or neighboring ones, in spite of rounding, and the nine
+  cells around any cell are in nine different buckets.
 
 Only tested:
 - Sorting never loses or duplicates a grain.
@@ -71,7 +73,8 @@ Only tested:
   eight pours give the reports that they gave before the program was tuned.
 - Steps agree with checking every pair, and with the textbook on falling, skidding and rolling.
 - Sand stays in the glass and never has more energy than it began with, and an arch that's called a
-  jam stays up.
+  jam stays up. That's tried on pours of up to 9,000 grains (checks/physics.stet).
+- The memory that a large pour or a sweep uses and reserves (test/memory.sh).
 - Step time grows in line with the number of grains.
 
 Checked at run time, where a failure would be a bug and stops the program: the sand fits in its bulb,
