@@ -25,6 +25,8 @@ pub type CellHash { pub readonly bucket_count: u32, pub readonly stride: u32 }
 // The buckets tile the plane with a patch that's nearly square, so the grains of a heap seldom
 // share one unless they share a cell. The stride is odd so that a falling column doesn't either.
 pub fn CellHash.new(grain_count: Size) -> CellHash {
+  claim result.bucket_count >= grain_count
+
   var bucket_count = min_buckets
   while bucket_count < grain_count { bucket_count *= 2 }
   root = bucket_count.isqrt()
@@ -46,6 +48,15 @@ pub inline fn CellHash.bucket_at(self, x: F64, y: F64) -> u32 {
   claim result < @bucket_count
 
   @bucket_in(cell_of(x), cell_of(y))
+}
+
+// True if the center is in range, and hashes to this bucket.
+pub spec fn CellHash.gives(self, center: Center, bucket: u32) -> Bool {
+  opaque
+
+  claim if result { bucket < @bucket_count }
+
+  is_in_range(center.x, center.y) and bucket == @bucket_at(center.x, center.y)
 }
 
 inline fn CellHash.bucket_in(self, column: i32, row: i32) -> u32 {

@@ -26,19 +26,68 @@ pub data Grains {
   buckets: List<u32>,
 }
 
+pub spec fn Grains.is_filled_out(self) -> Bool {
+  size = @size.round_up(lanes)
+  @centers.size == size and @motions.size == size and @spins.size == size and @buckets.size == size
+}
+
+pub spec fn Grains.is_hashed(self, hash: CellHash) -> Bool {
+  @is_filled_out() and every i in 0..@size { hash.gives(@centers[i], @buckets[i]) }
+}
+
+pub spec fn Grains.has_at(self, i: Int, grain: Grain) -> Bool {
+  @is_filled_out() and 0 <= i < @size and is_stored(grain, @centers[i], @motions[i], @spins[i])
+}
+
+spec fn is_stored(grain: Grain, center: Center, motion: Motion, spin: F32) -> Bool {
+  identical(center, Center { x: grain.x, y: grain.y })
+    and identical(motion, motion_of(grain))
+    and identical(spin, grain.spin)
+}
+
 // The cores fill the lists in chunks of this many grains.
 const chunk_size = 1 << 15
 
 // Grain i is unsorted[origins[i]]. `origins` is of whole blocks, and its memory is used again.
 pub fn Grains.gather<T: AsGrain>(unsorted: [T], take origins: List<u32>, hash: CellHash) -> Grains {
+  proved require origins.size == unsorted.size.round_up(lanes)
+  claim result.size == unsorted.size and result.is_filled_out()
+  claim every i in 0..unsorted.size {
+    unsorted.get(origins[i]) is some(item)
+      and result.has_at(i, item.grain())
+      and result.buckets[i] == hash.bucket_at(item.grain().x, item.grain().y)
+  }
+
   var centers = List.filled(origins.size, Center {}), motions = List.filled(origins.size, Motion {})
   var spins = List.filled(origins.size, F32(0)), buckets = origins
   parallel.each_index(unsorted.size.ceil_div(chunk_size), chunk => {
+    invariant every i in 0..min(chunk * chunk_size, unsorted.size) {
+      is_gathered(unsorted, (old origins)[i], hash, centers[i], motions[i], spins[i], buckets[i])
+    }
+
+    invariant every i in chunk * chunk_size..buckets.size { buckets[i] == (old origins)[i] }
+
     edit some_centers = centers.chunk_up_to(chunk, chunk_size)
     edit some_motions = motions.chunk_up_to(chunk, chunk_size)
     edit some_spins = spins.chunk_up_to(chunk, chunk_size)
     edit some_buckets = buckets.chunk_up_to(chunk, chunk_size)
     for i in 0..min(chunk_size, unsorted.size - chunk * chunk_size) {
+      invariant every k in 0..i {
+        is_gathered(
+          unsorted,
+          (old origins)[chunk * chunk_size + k],
+          hash,
+          some_centers[k],
+          some_motions[k],
+          some_spins[k],
+          some_buckets[k],
+        )
+      }
+
+      invariant every k in i..some_buckets.size {
+        some_buckets[k] == (old origins)[chunk * chunk_size + k]
+      }
+
       grain = unsorted[some_buckets[i]].grain()
       (some_centers[i], some_motions[i]) = (Center { x: grain.x, y: grain.y }, motion_of(grain))
       (some_spins[i], some_buckets[i]) = (grain.spin, hash.bucket_at(grain.x, grain.y))
@@ -46,6 +95,20 @@ pub fn Grains.gather<T: AsGrain>(unsorted: [T], take origins: List<u32>, hash: C
   })
 
   Grains { size: unsorted.size, centers, motions, spins, buckets }
+}
+
+spec fn is_gathered<T: AsGrain>(
+  unsorted: [T],
+  origin: Int,
+  hash: CellHash,
+  center: Center,
+  motion: Motion,
+  spin: F32,
+  bucket: u32,
+) -> Bool {
+  unsorted.get(origin) is some(item)
+    and is_stored(item.grain(), center, motion, spin)
+    and bucket == hash.bucket_at(center.x, center.y)
 }
 
 pub fn motion_of(grain: Grain) -> Motion {
@@ -91,7 +154,7 @@ pub inline fn prefer_avx512() -> ignorable Bool {
 
 // Calls visit(k, first) for each k in 0..count, four to a pass. A small pour, in which `first` is
 // always 0, gets a copy of the loop that doesn't subtract it.
-pub inline fn unrolled(count: Size, first: Size, visit: fn(Size, Size)) {
+pub inline fn unrolled(count: Size, first: Size, visit: fn(Int, Int)) {
   if first == 0 {
     for pass in 0..count / 4 {
       visit(4 * pass, 0)

@@ -12,6 +12,44 @@ pub type Runs {
   count: Size = 0,
   // The number of the run that holds every `sample_gap`th grain.
   samples: List<u32>,
+  // For proofs, what the runs say of each grain: its new index, and whether it's a mover.
+  pub readonly places: ProofOnly<List<Int>> = proof_only([]),
+  pub readonly are_movers: ProofOnly<List<Bool>> = proof_only([]),
+}
+  claim @count <= @list.size and @are_movers.size == @places.size
+  claim describes(@list[..@count], @places, @are_movers)
+
+spec fn start_of(runs: [Run], number: Int) -> Int {
+  if 0 < number <= runs.size { runs[number - 1].end } else { 0 }
+}
+
+spec fn describes(runs: [Run], places: [Int], are_movers: [Bool]) -> Bool {
+  are_movers.size == places.size
+    and start_of(runs, runs.size) == places.size
+    and (every r in 0..runs.size {
+      runs[r].from == start_of(runs, r) and runs[r].from < runs[r].end <= places.size
+    })
+    and (every r in 0..runs.size {
+      every later in r + 1..runs.size { runs[r].end <= runs[later].from }
+    })
+    and every r in 0..runs.size { covers(runs[r], places, are_movers) }
+}
+
+spec fn covers(run: Run, places: [Int], are_movers: [Bool]) -> Bool {
+  run.end <= places.size and run.end <= are_movers.size and every i in Int(run.from)..Int(run.end) {
+    places[i] == i + run.shift and are_movers[i] == run.is_mover
+  }
+}
+
+// Every grain has a place of its own, and those that aren't movers keep their order.
+pub spec fn is_new_order(places: [Int], are_movers: [Bool]) -> Bool {
+  are_movers.size == places.size
+    and (every i in 0..places.size { 0 <= places[i] < places.size })
+    and every i in 0..places.size {
+      every j in i + 1..places.size {
+        places[i] != places[j] and (are_movers[i] or are_movers[j] or places[i] < places[j])
+      }
+    }
 }
 
 const sample_gap = 64
@@ -25,14 +63,24 @@ pub fn Runs.new(grain_count: Size) -> Runs {
 
 pub fn Runs.all(self) -> [Run] { @list[..@count] }
 
-pub fn Runs.clear(edit self) { @count = 0 }
+pub fn Runs.clear(edit self) {
+  claim @places.is_empty()
+
+  (@count, @places, @are_movers) = (0, proof_only([]), proof_only([]))
+}
 
 // Sends the next `size` grains to the indexes from `to` on.
 pub fn Runs.add(edit self, size: Size, to: Size, is_mover: Bool) {
+  proved require size > 0
+  claim @places == old @places + range_list(to, to + size)
+  claim @are_movers == old @are_movers + range_list(0, size).map(_ => is_mover)
+
   from = if @count == 0 { 0 } else { Int(@list[@count - 1].end) }
   @list[@count] = Run { from: u32(from), end: u32(from + size), shift: i32(to - from), is_mover }
   @samples[from.ceil_div(sample_gap)..(from + size).ceil_div(sample_gap)].fill(u32(@count))
   @count += 1
+  @places = proof_only(@places + range_list(to, to + size))
+  @are_movers = proof_only(@are_movers + range_list(0, size).map(_ => is_mover))
 }
 
 // The run that holds the grain that was at this index.
