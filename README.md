@@ -50,13 +50,17 @@ million, a step costs 10 to 15 ns a grain, and memory is about 75 bytes a grain.
   cores. Each grain's forces are added up in the same order however it's divided.
 
 ## What's proved, and what's tested
-Proved:
+Proved, of calls that return:
+- Sorting never loses or duplicates a grain. The first sort and each later one, whole or in parts,
+  put every grain at a place of its own, unchanged, among the grains of the bucket that its center
+  hashes to. A step moves the grains without changing their number or sizes. Laying the bed is only
+  tested.
+- The count of grains above the neck is right after every step.
 - A pour that isn't divided into parts allocates nothing in its steps, and doesn't step forever.
   In one that is, the work on each part allocates nothing and ends. The code that shares out the parts
   and gathers their results is only tested.
 - A pour without `--steps` can only end as jammed or drained, unless a check below stops it.
-- A pour is called drained exactly when its count of grains above the neck is zero. The counting is
-  only tested.
+- A pour is called drained exactly when its count of grains above the neck is zero. 
 - The jam rule says jammed only when that count is above zero, and has gone the whole wait without a
   new low. The wait's length, and that a pour follows the rule, are only tested.
 - A sweep has a row for each width, which adds up each of its trials once. The search behind its last
@@ -65,7 +69,6 @@ Proved:
   cells around any cell are in nine different buckets.
 
 Only tested:
-- Sorting never loses or duplicates a grain.
 - The grid finds exactly the pairs that checking every pair does, each once, including when cells
   share a bucket.
 - The same seed gives the same report, on one core or several.
@@ -78,5 +81,5 @@ Only tested:
 - Step time grows in line with the number of grains.
 
 Checked at run time, where a failure would be a bug and stops the program: the sand fits in its bulb,
-no grain strays far from the glass, the sort has a place for every grain, and there's room for every
-contact.
+no grain strays far from the glass, the library's sort has put the grains that changed bucket in order
+(the proof of sorting rests on this check), and there's room for every contact.

@@ -35,6 +35,43 @@ pub spec fn Grains.is_hashed(self, hash: CellHash) -> Bool {
   @is_filled_out() and every i in 0..@size { hash.gives(@centers[i], @buckets[i]) }
 }
 
+// True if these are grain i's, to the last bit.
+pub spec fn Grains.is_same(
+  self,
+  i: Int,
+  center: Center,
+  motion: Motion,
+  spin: F32,
+  bucket: u32,
+) -> Bool {
+  @is_filled_out()
+    and 0 <= i < @size
+    and identical(center, @centers[i])
+    and identical(motion, @motions[i])
+    and identical(spin, @spins[i])
+    and bucket == @buckets[i]
+}
+
+// True if the slices start with the grains in first..end.
+pub spec fn Grains.has_from(
+  self,
+  first: Int,
+  end: Int,
+  centers: [Center],
+  motions: [Motion],
+  spins: [F32],
+  buckets: [u32],
+) -> Bool {
+  size = end - first
+  size <= centers.size
+    and size <= motions.size
+    and size <= spins.size
+    and size <= buckets.size
+    and every k in 0..size {
+      @is_same(first + k, centers[k], motions[k], spins[k], buckets[k])
+    }
+}
+
 pub spec fn Grains.has_at(self, i: Int, grain: Grain) -> Bool {
   @is_filled_out() and 0 <= i < @size and is_stored(grain, @centers[i], @motions[i], @spins[i])
 }

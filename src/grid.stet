@@ -20,16 +20,22 @@ pub data Mover { index: u32 = 0, bucket: u32 = 0, is_rising: Bool = false }
 // Movers in order of index.
 pub data Movers { list: List<Mover>, count: Size = 0 }
 
+pub spec fn Movers.listed(self) -> [Mover] { @list[..min(@count, @list.size)] }
+
 pub fn Movers.new(capacity: Size) -> Movers {
   Movers { list: spare_list(capacity, Mover {}, item_bytes: 9) }
 }
 
 pub fn Movers.add(edit self, mover: Mover) {
+  claim @listed() == (old self).listed() + [mover]
+
   @list[@count] = mover
   @count += 1
 }
 
 pub fn Movers.add_all(edit self, more: Movers) {
+  claim @listed() == (old self).listed() + more.listed()
+
   @list[@count..@count + more.count].copy_from(more.all())
   @count += more.count
 }
@@ -69,6 +75,8 @@ pub spec fn Grid.spans(self, total: Int) -> Bool {
     }
 }
 
+pub spec fn Grid.is_sound(self) -> Bool { @spans(@start(@hash.bucket_count)) }
+
 // True if the grid has this index among this bucket's.
 pub spec fn Grid.is_home(self, index: Int, bucket: Int) -> Bool {
   0 <= bucket < @hash.bucket_count and @start(bucket) <= index < @start(bucket + 1)
@@ -104,7 +112,32 @@ pub spec fn Grid.has_movers(self, movers: [Mover], buckets: [u32], first: Int, t
     and every i in first..to { @is_home(i, buckets[i - first]) or is_listed(movers, i) }
 }
 
-pub spec fn Grid.is_away(self, mover: Mover) -> Bool {
+// The movers of two stretches, one after the other, are those of both.
+pub proof fn movers_join(
+  grid: Grid,
+  all: [Mover],
+  split: Int,
+  buckets: [u32],
+  was: [u32],
+  later: [u32],
+  first: Int,
+  middle: Int,
+  to: Int,
+) {
+  require 0 <= split <= all.size,
+    grid.has_movers(all[..split], was, first, middle),
+    grid.has_movers(all[split..], later, middle, to)
+  require to - first <= buckets.size
+  require every i in first..middle { buckets[i - first] == was[i - first] }
+  require every i in middle..to { buckets[i - first] == later[i - middle] }
+  claim grid.has_movers(all, buckets, first, to)
+
+  prove every k in 0..all.size {
+    all[k] == if k < split { all[..split][k] } else { all[split..][k - split] }
+  }
+}
+
+spec fn Grid.is_away(self, mover: Mover) -> Bool {
   mover.bucket < @hash.bucket_count
     and if mover.is_rising {
       mover.index < @start(mover.bucket)

@@ -56,9 +56,11 @@ fn sort_again(edit grid: Grid, edit grains: Grains, moved: [Grain], range_size: 
     inboxes.push((first, inbox))
   }
 
+  spec before = grains
   for (at, inbox) in inboxes {
     inbox.deliver(
       grid.runs,
+      proof_only(before),
       edit grains.centers[at..],
       edit grains.motions[at..],
       edit grains.spins[at..],

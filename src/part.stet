@@ -8,8 +8,8 @@ import ./contacts { Contacts }
 import ./forces { Gathered, Load, add_forces, add_some_forces, press_pairs }
 import ./glass { Glass, Wall }
 import ./grains { Center, Grains, Motion, View, lanes }
-import ./grid { Grid, Movers }
-import ./motion { move_grains }
+import ./grid { Grid, Movers, movers_join }
+import ./motion { above_neck, are_home, have_moved, move_grains }
 import ./runs { Inbox, Runs }
 import ./search { Search, tile_size }
 import ./shear_log { ShearLog, Strays }
@@ -49,6 +49,11 @@ pub type Border { first: Size = 0, reach: Size = 0, batch: Batch, touching: Size
 
 pub fn Border.new(grain_count: Size) -> Border { Border { batch: Batch.new(grain_count) } }
 
+// True if the border starts at one of the part's blocks, or at its end.
+pub spec fn Border.fits(self, part_end: Int) -> Bool {
+  @first == part_end or (@first < part_end and @first % lanes == 0)
+}
+
 // The loads of the grains in first..end. It slides along a part, and so stays in the cache.
 type Window { loads: List<Load>, first: Size = 0, end: Size = 0 }
 
@@ -72,8 +77,8 @@ fn Window.slide(edit self, first: Size) {
 }
 
 pub type Part {
-  first: Size,
-  end: Size,
+  pub readonly first: Size,
+  pub readonly end: Size,
   pair_log: ShearLog,
   wall_log: ShearLog,
   // After a step, its grains that have changed bucket, and those that are above the neck.
@@ -89,10 +94,13 @@ pub type Part {
   walls: WallBatch,
   window: Window,
 }
+  claim @first % lanes == 0 and @first <= @end and @inbox.first == @first and @inbox.end == @end
+  claim every method { @first == (old self).first and @end == (old self).end }
 
 // The part has the grains in first..end.
 pub fn Part.new(first: Size, end: Size) -> Part {
   require first % lanes == 0, first <= end
+  claim result.first == first and result.end == end and result.movers.count == 0
 
   size = end - first
   tile = min(size, tile_size)
@@ -113,6 +121,8 @@ pub fn Part.new(first: Size, end: Size) -> Part {
 
 // Gets ready for a new order. Its inbox then has to be delivered.
 pub fn Part.follow(edit self, runs: Runs, grains: Grains, edit strays: Strays) {
+  proved require runs.reorders(grains)
+  claim @inbox.is_ready(runs, grains)
   claim never allocates
   claim terminates
 
@@ -122,6 +132,7 @@ pub fn Part.follow(edit self, runs: Runs, grains: Grains, edit strays: Strays) {
 }
 
 pub fn Part.press_border(edit self, scene: Scene, grains: View, edit border: Border) {
+  claim border.fits(@end)
   claim never allocates
   claim terminates
 
@@ -162,11 +173,20 @@ pub fn Part.step(
   edit spins: [F32],
   edit buckets: [u32],
 ) {
+  proved require scene.grid.is_sound()
+  proved require @end - @first <= min(centers.size, min(motions.size, buckets.size))
+  proved require borders.is_empty() or (own < borders.size and borders[own].fits(@end))
+
+  // This is a condition of the claim, since a parallel loop's pass can't prove it beforehand.
+  spec were_home = are_home(scene.grid, old buckets, old @first, old @first, old @end)
+
+  // Every grain is moved once.
+  claim @has_moved(scene.grid, @end, centers, motions, old motions, buckets, were_home)
   claim never allocates
   claim terminates
 
   @begin_step()
-  for border in borders[..own] { @add_border(border, border.reach) }
+  for border in borders[..own] { add_border(border, border.reach, @first, @end, edit @window) }
 
   // Pairs that reach into the second lap come last, so grains that they reach can't move until
   // then.
@@ -179,6 +199,11 @@ pub fn Part.step(
 
   var from = @first, moved = @first
   while from < @end {
+    invariant @first == old @first and @end == old @end and @first <= moved <= from <= @end
+    invariant if from == @end { moved == @end } else { from % lanes == 0 and moved % lanes == 0 }
+    invariant @has_moved(scene.grid, moved, centers, motions, old motions, buckets, were_home)
+    invariant are_waiting(scene.grid, @first, moved, @end, motions, old motions, buckets, were_home)
+
     to = if from < inside_end { min(from + tile_size, inside_end) } else { @end }
     if from < inside_end {
       @press_tile(
@@ -188,7 +213,7 @@ pub fn Part.step(
         to,
       )
     } else {
-      @add_border(borders[own], @end)
+      add_border(borders[own], @end, @first, @end, edit @window)
       @pair_log.record_last(borders[own].batch.pairs, u32(scene.total))
       @touching += borders[own].touching
     }
@@ -196,15 +221,69 @@ pub fn Part.step(
     from = to
     if to < lapped_end { continue }
     if moved == @first and not borders.is_empty() {
-      for border in borders[own + 1..] { @add_border(border, border.reach - scene.total) }
+      for border in borders[own + 1..] {
+        add_border(border, border.reach - scene.total, @first, @end, edit @window)
+      }
     }
 
-    @move(scene, moved, to, edit centers, edit motions, edit spins, edit buckets)
+    @move(
+      scene,
+      moved,
+      to,
+      proof_only(old motions),
+      proof_only(were_home),
+      edit centers,
+      edit motions,
+      edit spins,
+      edit buckets,
+    )
     moved = to
   }
 
   @pair_log.end_step()
   @wall_log.end_step()
+}
+
+// True if its grains before `to` have had their move, and `movers` and `above` are theirs.
+pub spec fn Part.has_moved(
+  self,
+  grid: Grid,
+  to: Int,
+  centers: [Center],
+  motions: [Motion],
+  before: [Motion],
+  buckets: [u32],
+  were_home: Bool,
+) -> Bool {
+  have_moved(
+    grid,
+    @first,
+    to - @first,
+    centers,
+    motions,
+    before,
+    buckets,
+    @movers.listed(),
+    @above,
+    were_home,
+  )
+}
+
+// True if the grains in from..end have yet to move.
+spec fn are_waiting(
+  grid: Grid,
+  first: Int,
+  from: Int,
+  end: Int,
+  motions: [Motion],
+  before: [Motion],
+  buckets: [u32],
+  were_home: Bool,
+) -> Bool {
+  (not were_home or are_home(grid, buckets, first, from, end))
+    and end - first <= motions.size
+    and before.size == motions.size
+    and every k in from - first..end - first { identical(motions[k].excess, before[k].excess) }
 }
 
 fn Part.begin_step(edit self) {
@@ -214,12 +293,12 @@ fn Part.begin_step(edit self) {
   (@movers.count, @above, @touching) = (0, 0, 0)
 }
 
-// Adds a border's forces on this part's grains, all of which are before `reach`.
-fn Part.add_border(edit self, border: Border, reach: Int) {
-  if reach <= @first { return }
-  @window.cover(min(reach, @end))
-  edit loads = @window.loads[..min(@window.end, @end) - @window.first]
-  add_some_forces(border.batch.pairs, border.batch.forces, @window.first, edit loads)
+// Adds a border's forces on the grains in first..end, all of which are before `reach`.
+fn add_border(border: Border, reach: Int, first: Size, end: Size, edit window: Window) {
+  if reach <= first { return }
+  window.cover(min(reach, end))
+  edit loads = window.loads[..min(window.end, end) - window.first]
+  add_some_forces(border.batch.pairs, border.batch.forces, window.first, edit loads)
 }
 
 fn Part.press_tile(edit self, scene: Scene, grains: View, from: Size, to: Size) {
@@ -249,11 +328,20 @@ fn Part.move(
   scene: Scene,
   from: Size,
   to: Size,
+  before: ProofOnly<List<Motion>>,
+  were_home: ProofOnly<Bool>,
   edit centers: [Center],
   edit motions: [Motion],
   edit spins: [F32],
   edit buckets: [u32],
 ) {
+  proved require from <= to <= @end and from % lanes == 0 and (to == @end or to % lanes == 0)
+  proved require scene.grid.is_sound()
+    and @has_moved(scene.grid, from, centers, motions, before, buckets, were_home)
+  proved require are_waiting(scene.grid, @first, from, @end, motions, before, buckets, were_home)
+  claim @has_moved(scene.grid, to, centers, motions, before, buckets, were_home)
+  claim are_waiting(scene.grid, @first, to, @end, motions, before, buckets, were_home)
+
   for start in from..to by tile_size {
     grains = View { first: @first, total: scene.total, centers, motions, buckets }
     @walls.find(scene.glass, grains, start, min(start + tile_size, to))
@@ -273,8 +361,30 @@ fn Part.move(
     from,
     to - from,
     scene.material.time_step,
-    scene.grid.hash,
+    scene.grid,
     edit @movers,
   )
+  prove above_neck(centers[..to - @first])
+      == above_neck((old centers)[..at]) + above_neck(centers[at..at + size][..to - from]) by {
+    prove identical(
+      centers[..to - @first],
+      (old centers)[..at] + centers[at..at + size][..to - from],
+    )
+  }
+
+  proof if were_home {
+    movers_join(
+      scene.grid,
+      @movers.listed(),
+      (old self).movers.listed().size,
+      buckets,
+      old buckets,
+      buckets[at..at + size],
+      @first,
+      from,
+      to,
+    )
+  }
+
   if to < @end { @window.slide(to) }
 }

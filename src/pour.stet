@@ -3,6 +3,7 @@ import random
 import ./bed
 import ./flow { FlowWatch, Verdict }
 import ./glass { Glass }
+import ./motion { above_neck }
 import ./sand { Sand }
 
 // The flow has stopped once no grain has got through for this long. In that time a grain could fall
@@ -30,6 +31,9 @@ pub type Pour {
   pub readonly steps: Int = 0,
 }
   claim (@verdict == :drained) == (@above == 0)
+  claim @sand.is_ready()
+  // From the first step on, the count is of the grains that are there.
+  claim @steps == 0 or @above == above_neck(@sand.grains.centers[..@sand.grains.size])
 
 // Each trial of a seed has its own bed.
 pub fn Pour.new(setup: Setup, neck: Neck, trial: Int) -> Pour {

@@ -41,6 +41,16 @@ spec fn covers(run: Run, places: [Int], are_movers: [Bool]) -> Bool {
   }
 }
 
+spec fn are_distinct(places: [Int]) -> Bool {
+  every i in 0..places.size {
+    every j in 0..places.size { i == j or places[i] != places[j] }
+  }
+}
+
+pub spec fn Runs.reorders(self, grains: Grains) -> Bool {
+  grains.is_filled_out() and @places.size == grains.size and is_new_order(@places, @are_movers)
+}
+
 // Every grain has a place of its own, and those that aren't movers keep their order.
 pub spec fn is_new_order(places: [Int], are_movers: [Bool]) -> Bool {
   are_movers.size == places.size
@@ -111,30 +121,99 @@ data Incomer {
 
 // Reorders the grains in first..end in place. It holds those that can't just slide to their new
 // indexes, which are the movers and any that come from outside that range.
-pub type Inbox { first: Size, end: Size, list: List<Incomer>, count: Size = 0 }
+pub type Inbox {
+  pub readonly first: Size,
+  pub readonly end: Size,
+  list: List<Incomer>,
+  count: Size = 0,
+}
+
+// True if it holds just those, as they are in `grains`.
+pub spec fn Inbox.is_ready(self, runs: Runs, grains: Grains) -> Bool {
+  @has_collected(runs.places, runs.are_movers, grains, runs.places.size)
+}
+
+spec fn Inbox.has_collected(
+  self,
+  places: [Int],
+  are_movers: [Bool],
+  grains: Grains,
+  size: Int,
+) -> Bool {
+  @are_genuine(places, grains)
+    and size <= places.size
+    and size <= are_movers.size
+    and every i in 0..size {
+      not (@first <= places[i] < @end)
+        or (@first <= i < @end and not are_movers[i])
+        or @has(places[i])
+    }
+}
+
+spec fn Inbox.has(self, place: Int) -> Bool {
+  @count <= @list.size and any k in 0..@count { @list[k].index == place }
+}
+
+spec fn Inbox.are_genuine(self, places: [Int], grains: Grains) -> Bool {
+  @count <= @list.size
+    and grains.is_filled_out()
+    and places.size == grains.size
+    and every k in 0..@count {
+      every i in 0..places.size {
+        places[i] != @list[k].index
+          or grains.is_same(i, @list[k].center, @list[k].motion, @list[k].spin, @list[k].bucket)
+      }
+    }
+}
 
 pub fn Inbox.new(first: Size, end: Size) -> Inbox {
   Inbox { first, end, list: spare_list(end - first, Incomer {}, item_bytes: 44) }
 }
 
 pub fn Inbox.collect(edit self, runs: Runs, grains: Grains) {
+  proved require runs.reorders(grains)
+  claim @is_ready(runs, grains) and @first == old @first and @end == old @end
   claim never allocates
 
   @count = 0
-  for run in runs.all() {
+  all = runs.all()
+  for number, run in all {
+    invariant @first == old @first and @end == old @end
+    invariant @has_collected(runs.places, runs.are_movers, grains, start_of(all, number))
+
+    prove covers(run, runs.places, runs.are_movers)
     (from, end) = (max(run.from, @first - run.shift), min(run.end, @end - run.shift))
     if from >= end { continue }
     if run.is_mover {
-      @take_in(grains, from, end, run.shift)
+      @take_in(runs.places, grains, from, end, run.shift)
     } else {
-      @take_in(grains, from, min(end, @first), run.shift)
-      @take_in(grains, max(from, @end), end, run.shift)
+      @take_in(runs.places, grains, from, min(end, @first), run.shift)
+      @take_in(runs.places, grains, max(from, @end), end, run.shift)
     }
   }
 }
 
-fn Inbox.take_in(edit self, grains: Grains, from: Int, end: Int, shift: Int) {
+fn Inbox.take_in(
+  edit self,
+  places: ProofOnly<List<Int>>,
+  grains: Grains,
+  from: Int,
+  end: Int,
+  shift: Int,
+) {
+  proved require @are_genuine(places, grains) and are_distinct(places)
+  proved require every i in from..end { 0 <= i < places.size and places[i] == i + shift }
+  claim @are_genuine(places, grains) and @first == old @first and @end == old @end
+  claim every place in 0..places.size {
+    @has(place) or not (from + shift <= place < end + shift or (old self).has(place))
+  }
+
+  spec start = @count
   for i in from..end {
+    invariant @are_genuine(places, grains) and @count == start + i - from
+    invariant every k in 0..start { @list[k].index == (old self).list[k].index }
+    invariant every k in start..@count { @list[k].index == from + shift + k - start }
+
     @list[@count] = Incomer {
       center: grains.centers[i],
       motion: grains.motions[i],
@@ -145,52 +224,224 @@ fn Inbox.take_in(edit self, grains: Grains, from: Int, end: Int, shift: Int) {
 
     @count += 1
   }
+
+  prove every place in from + shift..end + shift { @has(place) } by {
+    prove @list[start + place - from - shift].index == place
+  }
 }
 
 // Puts the range's grains in their new order. The slices start at its first grain.
 pub fn Inbox.deliver(
   self,
   runs: Runs,
+  before: ProofOnly<Grains>,
   edit centers: [Center],
   edit motions: [Motion],
   edit spins: [F32],
   edit buckets: [u32],
 ) {
+  proved require runs.reorders(before) and @is_ready(runs, before) and @first <= @end <= before.size
+  proved require @end - @first
+    <= min(min(centers.size, motions.size), min(spins.size, buckets.size))
+
+  // This is a condition of the claim, since a parallel loop's pass can't prove it beforehand.
+  spec were_there = before.has_from(@first, @end, old centers, old motions, old spins, old buckets)
+
+  // Each grain that belongs in the range is at its place, unchanged.
+  claim every i in 0..before.size {
+    at = runs.places[i] - @first
+    not (were_there and 0 <= at < @end - @first)
+      or before.is_same(i, centers[at], motions[at], spins[at], buckets[at])
+  }
+
   claim never allocates
   claim terminates
 
-  @each_slide(runs, (from, to, size) => {
-    centers.copy_items(from, to, size)
-    motions.copy_items(from, to, size)
-    spins.copy_items(from, to, size)
-    buckets.copy_items(from, to, size)
-  })
+  all = runs.all()
+  (low, high) =
+    (all.partition_point(run => run.end <= @first), all.partition_point(run => run.from < @end))
+  @slide(runs, low, high, edit centers)
+  @slide(runs, low, high, edit motions)
+  @slide(runs, low, high, edit spins)
+  @slide(runs, low, high, edit buckets)
 
-  for incomer in @list[..@count] {
+  for k in 0..@count {
+    invariant every i in 0..before.size {
+      at = runs.places[i] - @first
+      is_there = (@first <= i < @end and not runs.are_movers[i])
+        or any n in 0..k { @list[n].index == runs.places[i] }
+      not (were_there and 0 <= at < @end - @first and is_there)
+        or before.is_same(i, centers[at], motions[at], spins[at], buckets[at])
+    }
+
+    incomer = @list[k]
     i = incomer.index - @first
     (centers[i], motions[i]) = (incomer.center, incomer.motion)
     (spins[i], buckets[i]) = (incomer.spin, incomer.bucket)
   }
 }
 
-// Visits the runs that move within the range, in an order in which none lands on a later one.
-inline fn Inbox.each_slide(self, runs: Runs, slide: fn(Int, Int, Int)) {
+// Moves the runs that stay within the range, in an order in which none lands on one that has yet to
+// move. Those in low..high are the ones that start or end in it.
+inline fn Inbox.slide<T: Plain>(self, runs: Runs, low: Int, high: Int, edit items: [T]) {
+  proved require is_new_order(runs.places, runs.are_movers)
+    and @first <= @end <= runs.places.size
+    and @end - @first <= items.size
+  proved require 0 <= low <= runs.count and 0 <= high <= runs.count
+  proved require start_of(runs.all(), low) <= @first and start_of(runs.all(), high) >= @end
+  claim has_slid(items, old items, runs.places, runs.are_movers, @first, @end, @end, @first)
+
   all = runs.all()
-  here =
-    all[all.partition_point(run => run.end <= @first)..all.partition_point(run => run.from < @end)]
-  for run in here {
+  for number in low..high {
+    invariant has_slid(
+      items,
+      old items,
+      runs.places,
+      runs.are_movers,
+      @first,
+      @end,
+      start_of(all, number),
+      @end,
+    )
+
+    run = all[number]
+    prove covers(run, runs.places, runs.are_movers)
     from = max(run.from, @first - run.shift)
     size = min(run.end, @end) - from
     if run.shift < 0 and not run.is_mover and size > 0 {
-      slide(from - @first, from + run.shift - @first, size)
+      spec was = items
+      items.copy_items(from - @first, from + run.shift - @first, size)
+      proof slide_down(
+        items,
+        was,
+        old items,
+        runs.places,
+        runs.are_movers,
+        @first,
+        @end,
+        run,
+        from,
+        size,
+      )
     }
   }
 
-  for run in reverse here {
+  for number in reverse low..high {
+    invariant has_slid(
+      items,
+      old items,
+      runs.places,
+      runs.are_movers,
+      @first,
+      @end,
+      @end,
+      start_of(all, number),
+    )
+
+    run = all[number]
+    prove covers(run, runs.places, runs.are_movers)
     from = max(run.from, @first)
     size = min(run.end, @end - run.shift) - from
     if run.shift > 0 and not run.is_mover and size > 0 {
-      slide(from - @first, from + run.shift - @first, size)
+      spec was = items
+      items.copy_items(from - @first, from + run.shift - @first, size)
+      proof slide_up(
+        items,
+        was,
+        old items,
+        runs.places,
+        runs.are_movers,
+        @first,
+        @end,
+        run,
+        from,
+        size,
+      )
     }
   }
+}
+
+// Of the grains that slide within first..end, those that go down have moved if they were before
+// `down`, and those that go up if they were from `up` on. The rest are where they were.
+spec fn has_slid<T: Exact>(
+  items: [T],
+  before: [T],
+  places: [Int],
+  are_movers: [Bool],
+  first: Int,
+  end: Int,
+  down: Int,
+  up: Int,
+) -> Bool {
+  0 <= first
+    and end <= places.size
+    and end <= are_movers.size
+    and end - first <= items.size
+    and items.size == before.size
+    and every i in first..end {
+      has_moved = if places[i] < i { i < down } else { i >= up }
+      are_movers[i]
+        or not (first <= places[i] < end)
+        or identical(items[(if has_moved { places[i] } else { i }) - first], before[i - first])
+    }
+}
+
+spec fn is_copied<T: Exact>(items: [T], was: [T], from: Int, shift: Int, size: Int) -> Bool {
+  items.size == was.size and 0 <= from and from + size <= was.size and every k in 0..items.size {
+    identical(items[k], was[if from <= k - shift < from + size { k - shift } else { k }])
+  }
+}
+
+proof fn slide_down<T: Exact>(
+  items: [T],
+  was: [T],
+  before: [T],
+  places: [Int],
+  are_movers: [Bool],
+  first: Int,
+  end: Int,
+  run: Run,
+  from: Int,
+  size: Int,
+) {
+  require is_new_order(places, are_movers),
+    covers(run, places, are_movers),
+    run.shift < 0,
+    not run.is_mover
+  require from == max(Int(run.from), first - run.shift),
+    size == min(Int(run.end), end) - from,
+    size > 0
+  require has_slid(was, before, places, are_movers, first, end, run.from, end),
+    is_copied(items, was, from - first, run.shift, size)
+  claim has_slid(items, before, places, are_movers, first, end, run.end, end)
+
+  prove every i in 0..from { are_movers[i] or places[i] < places[from] }
+  prove places[from] == from + run.shift
+}
+
+proof fn slide_up<T: Exact>(
+  items: [T],
+  was: [T],
+  before: [T],
+  places: [Int],
+  are_movers: [Bool],
+  first: Int,
+  end: Int,
+  run: Run,
+  from: Int,
+  size: Int,
+) {
+  require is_new_order(places, are_movers),
+    covers(run, places, are_movers),
+    run.shift > 0,
+    not run.is_mover
+  require from == max(Int(run.from), first),
+    size == min(Int(run.end), end - run.shift) - from,
+    size > 0
+  require has_slid(was, before, places, are_movers, first, end, end, run.end),
+    is_copied(items, was, from - first, run.shift, size)
+  claim has_slid(items, before, places, are_movers, first, end, end, run.from)
+
+  prove every i in from + size..places.size { are_movers[i] or places[i] > places[from + size - 1] }
+  prove places[from + size - 1] == from + size - 1 + run.shift
 }

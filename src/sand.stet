@@ -3,9 +3,12 @@ import parallel
 import ./contact { Material }
 import ./glass { Glass }
 import ./grain { AsGrain }
-import ./grains { Grains, lanes }
-import ./grid { Grid, Movers }
+import ./grains { Center, Grains, Motion, lanes }
+import ./grid { Grid, Movers, movers_join }
+import ./motion { above_neck }
+import ./order { place_of }
 import ./part { Border, Part, Scene, max_contacts }
+import ./runs { Runs }
 import ./shear_log { Strays }
 
 // More parts would share the cores out more evenly, but each has its border and its scratch space.
@@ -30,11 +33,101 @@ pub type Sand {
   strays_by_part: List<Strays>,
 }
 
+// True between steps: each grain has been hashed, and is at home in the grid or is a part's mover.
+pub spec fn Sand.is_ready(self) -> Bool {
+  @grains.is_hashed(@grid.hash)
+    and @grid.spans(@grains.size)
+    and divide(@parts, @part_size, @grains.size)
+    and every k in 0..@parts.size { knows_movers(@parts[k], @grid, @grains.buckets) }
+}
+
+spec fn knows_movers(part: Part, grid: Grid, buckets: [u32]) -> Bool {
+  part.first <= buckets.size
+    and grid.has_movers(part.movers.listed(), buckets[part.first..], part.first, part.end)
+}
+
+// True if each grain is in just one of the parts.
+spec fn divide(parts: [Part], size: Int, total: Int) -> Bool {
+  parts.size > 0
+    and size > 0
+    and size % lanes == 0
+    and total <= parts.size * size
+    and every k in 0..parts.size {
+      parts[k].first == k * size and parts[k].end == min(k * size + size, total)
+    }
+}
+
+// True if each of the grains that were there is at a place of its own, unchanged.
+spec fn is_sorting(grains: Grains, before: Grains) -> Bool {
+  grains.size == before.size
+    and grains.is_filled_out()
+    and before.is_filled_out()
+    and every i in 0..before.size {
+      at = place_of(before.buckets[..before.size], i)
+      0 <= at < grains.size
+        and before.is_same(
+          i,
+          grains.centers[at],
+          grains.motions[at],
+          grains.spins[at],
+          grains.buckets[at],
+        )
+    }
+}
+
+// True if the sand has the grains that it had, each at a place of its own and the size that it was,
+// and has counted those above the neck.
+pub spec fn Sand.has_stepped_from(self, before: Grains) -> Bool {
+  @grains.size == before.size
+    and @grains.is_filled_out()
+    and before.is_filled_out()
+    and @above == above_neck(@grains.centers[..@grains.size])
+    and every i in 0..before.size {
+      at = place_of(before.buckets[..before.size], i)
+      0 <= at < before.size and identical(@grains.motions[at].excess, before.motions[i].excess)
+    }
+}
+
+proof fn sorting_is_held(grid: Grid, grains: Grains, before: Grains) {
+  require is_sorting(grains, before),
+    before.is_hashed(grid.hash),
+    grid.has_sorted(before.buckets[..before.size])
+  claim grid.holds(grains)
+
+  spec buckets = before.buckets[..before.size]
+  prove every at in 0..grains.size {
+    grid.hash.gives(grains.centers[at], grains.buckets[at]) and grid.is_home(at, grains.buckets[at])
+  } by {
+    order.place_is_filled(buckets, at)
+    prove before.is_same(
+      order.origin_of(buckets, at),
+      grains.centers[at],
+      grains.motions[at],
+      grains.spins[at],
+      grains.buckets[at],
+    )
+  }
+}
+
+proof fn no_movers_is_sorting(grid: Grid, grains: Grains) {
+  require grid.holds(grains)
+  claim is_sorting(grains, grains)
+
+  spec buckets = grains.buckets[..grains.size]
+  prove every i in 0..grains.size { place_of(buckets, i) == i } by {
+    order.sorted_stays(buckets, i)
+  }
+}
+
 pub fn Sand.new<T: AsGrain>(glass: Glass, laid: [T], friction: F32) -> Sand {
+  claim result.is_ready() and result.grains.size == laid.size
+
   Sand.in_parts(glass, laid, friction, (laid.size / min_part_size).clamp(1, max_parts))
 }
 
 fn Sand.in_parts<T: AsGrain>(glass: Glass, laid: [T], friction: F32, most_parts: Size) -> Sand {
+  claim result.is_ready() and result.grains.size == laid.size
+
   count = laid.size
   part_size = max(count.ceil_div(most_parts).round_up(lanes), lanes)
   part_count = max(count.ceil_div(part_size), 1)
@@ -62,24 +155,13 @@ pub fn Sand.is_in_parts(self) -> Bool { @parts.size > 1 }
 // A step, for sand that isn't in parts.
 pub fn Sand.step_whole(edit self) {
   require not @is_in_parts()
+  proved require @is_ready()
+  claim @is_ready() and @has_stepped_from(old @grains) and not @is_in_parts()
   claim never allocates
 
   edit part = @parts[0]
   edit grains = @grains
-  @grid.sort(grains.buckets[..grains.size], part.movers.all())
-  @strays.clear()
-  if part.movers.count > 0 {
-    part.follow(@grid.runs, grains, edit @strays)
-    @strays.sort()
-    part.inbox.deliver(
-      @grid.runs,
-      edit grains.centers,
-      edit grains.motions,
-      edit grains.spins,
-      edit grains.buckets,
-    )
-  }
-
+  sort_whole(edit @grid, edit grains, edit part, edit @strays)
   scene = Scene {
     glass: @glass,
     material: @material,
@@ -100,9 +182,38 @@ pub fn Sand.step_whole(edit self) {
   (@above, @touching_pairs) = (part.above, part.touching)
 }
 
+fn sort_whole(edit grid: Grid, edit grains: Grains, edit part: Part, edit strays: Strays) {
+  proved require grains.is_hashed(grid.hash) and grid.spans(grains.size)
+  proved require part.first == 0
+    and part.end == grains.size
+    and knows_movers(part, grid, grains.buckets)
+  claim is_sorting(grains, old grains) and grid.holds(grains)
+  claim part.first == 0 and part.end == grains.size
+
+  proof if part.movers.count == 0 { no_movers_is_sorting(grid, grains) }
+  grid.sort(grains.buckets[..grains.size], part.movers.all())
+  strays.clear()
+  if part.movers.count > 0 {
+    part.follow(grid.runs, grains, edit strays)
+    strays.sort()
+    part.inbox.deliver(
+      grid.runs,
+      proof_only(grains),
+      edit grains.centers,
+      edit grains.motions,
+      edit grains.spins,
+      edit grains.buckets,
+    )
+  }
+
+  proof sorting_is_held(grid, grains, old grains)
+}
+
 // The same step on all cores, for sand that is.
 pub fn Sand.step_in_parts(edit self) {
   require @is_in_parts()
+  proved require @is_ready()
+  claim @is_ready() and @has_stepped_from(old @grains) and @is_in_parts()
 
   @sort_in_parts()
   scene = Scene {
@@ -113,19 +224,80 @@ pub fn Sand.step_in_parts(edit self) {
     total: @grains.size,
   }
 
-  edit parts = @parts[..]
-  edit borders = @borders[..]
-  grains = @grains.view()
-  parallel.each_index(parts.size, k => parts[k].press_border(scene, grains, edit borders[k]))
+  press_borders(scene, @grains, @part_size, edit @parts, edit @borders)
+  edit grains = @grains
+  step_parts(
+    scene,
+    @borders,
+    @part_size,
+    edit @parts,
+    edit grains.centers,
+    edit grains.motions,
+    edit grains.spins,
+    edit grains.buckets,
+  )
+  proof aboves_add_up(@parts, @part_size, grains.size, grains.centers, @parts.size)
+  @above = @parts.sum(part => part.above)
+  @touching_pairs = @parts.sum(part => part.touching)
+}
 
-  size = @part_size
-  edit centers = @grains.centers[..]
-  edit motions = @grains.motions[..]
-  edit spins = @grains.spins[..]
-  edit buckets = @grains.buckets[..]
-  parallel.each_index(
-    parts.size,
-    k => parts[k].step(
+fn press_borders(
+  scene: Scene,
+  grains: Grains,
+  size: Size,
+  edit parts: [Part],
+  edit borders: [Border],
+) {
+  require borders.size == parts.size
+  proved require divide(parts, size, grains.size)
+  claim divide(parts, size, grains.size)
+    and every k in 0..parts.size { borders[k].fits(parts[k].end) }
+
+  view = grains.view()
+  parallel.each_index(parts.size, k => {
+    invariant divide(parts, size, grains.size)
+      and every done in 0..k { borders[done].fits(parts[done].end) }
+
+    parts[k].press_border(scene, view, edit borders[k])
+  })
+}
+
+fn step_parts(
+  scene: Scene,
+  borders: [Border],
+  size: Size,
+  edit parts: [Part],
+  edit centers: [Center],
+  edit motions: [Motion],
+  edit spins: [F32],
+  edit buckets: [u32],
+) {
+  spec total = scene.total
+  proved require divide(parts, size, total) and scene.grid.spans(total)
+  proved require centers.size >= total
+    and motions.size == centers.size
+    and buckets.size == centers.size
+  proved require every i in 0..total { scene.grid.is_home(i, buckets[i]) }
+  proved require borders.size == parts.size
+    and every k in 0..parts.size { borders[k].fits(parts[k].end) }
+  claim divide(parts, size, total)
+  claim every i in 0..total {
+    scene.grid.hash.gives(centers[i], buckets[i])
+      and identical(motions[i].excess, (old motions)[i].excess)
+  }
+
+  claim every k in 0..parts.size { is_up_to_date(parts[k], scene.grid, centers, buckets) }
+
+  parallel.each_index(parts.size, k => {
+    invariant divide(parts, size, total)
+    invariant every i in k * size..total { scene.grid.is_home(i, buckets[i]) }
+    invariant every i in 0..total { identical(motions[i].excess, (old motions)[i].excess) }
+    invariant every i in 0..min(k * size, total) { scene.grid.hash.gives(centers[i], buckets[i]) }
+    invariant every done in 0..k {
+      parts[done].end <= k * size and is_up_to_date(parts[done], scene.grid, centers, buckets)
+    }
+
+    parts[k].step(
       scene,
       borders,
       k,
@@ -133,43 +305,134 @@ pub fn Sand.step_in_parts(edit self) {
       edit motions.chunk_up_to(k, size),
       edit spins.chunk_up_to(k, size),
       edit buckets.chunk_up_to(k, size),
-    ),
-  )
+    )
+  })
+}
 
-  @above = parts.sum(part => part.above)
-  @touching_pairs = parts.sum(part => part.touching)
+spec fn is_up_to_date(part: Part, grid: Grid, centers: [Center], buckets: [u32]) -> Bool {
+  opaque
+
+  part.end <= centers.size
+    and knows_movers(part, grid, buckets)
+    and part.above == above_neck(centers[part.first..part.end])
+}
+
+proof fn aboves_add_up(parts: [Part], size: Int, total: Int, centers: [Center], count: Int) {
+  require divide(parts, size, total), total <= centers.size, 0 < count <= parts.size
+  require every k in 0..parts.size {
+    parts[k].above == above_neck(centers[parts[k].first..parts[k].end])
+  }
+
+  claim parts[..count].sum(part => part.above) == above_neck(centers[..parts[count - 1].end])
+  decreases count
+
+  if count > 1 {
+    aboves_add_up(parts, size, total, centers, count - 1)
+    prove parts[count - 2].end == parts[count - 1].first
+  }
 }
 
 fn Sand.sort_in_parts(edit self) {
-  @movers.count = 0
-  for part in @parts { @movers.add_all(part.movers) }
+  proved require @is_ready()
+  claim is_sorting(@grains, old @grains) and @grid.holds(@grains)
+  claim divide(@parts, @part_size, @grains.size) and @parts.size == old @parts.size
+
+  gather_movers(@parts, @part_size, @grid, @grains, edit @movers)
   @grid.sort_in_bands(@grains.buckets[..@grains.size], @movers.all())
-
-  runs = @grid.runs
-  edit parts = @parts[..]
-  edit strays = @strays_by_part[..]
-  parallel.each_index(parts.size, k => {
-    strays[k].clear()
-    parts[k].follow(runs, @grains, edit strays[k])
-  })
-
+  follow_runs(@grid.runs, @grains, @part_size, edit @parts, edit @strays_by_part)
   @strays.clear()
-  for some_strays in strays { @strays.add_all(some_strays) }
+  for some_strays in @strays_by_part { @strays.add_all(some_strays) }
   @strays.sort()
 
-  size = @part_size
-  edit centers = @grains.centers[..]
-  edit motions = @grains.motions[..]
-  edit spins = @grains.spins[..]
-  edit buckets = @grains.buckets[..]
-  parallel.each_index(
-    parts.size,
-    k => parts[k].inbox.deliver(
+  edit grains = @grains
+  deliver(
+    @grid.runs,
+    proof_only(grains),
+    @parts,
+    @part_size,
+    edit grains.centers,
+    edit grains.motions,
+    edit grains.spins,
+    edit grains.buckets,
+  )
+  proof sorting_is_held(@grid, grains, old @grains)
+}
+
+fn gather_movers(parts: [Part], size: Size, grid: Grid, grains: Grains, edit movers: Movers) {
+  proved require divide(parts, size, grains.size) and grains.is_filled_out()
+  proved require every k in 0..parts.size { knows_movers(parts[k], grid, grains.buckets) }
+  claim grid.has_movers(movers.listed(), grains.buckets[..grains.size], 0, grains.size)
+
+  movers.count = 0
+  spec buckets = grains.buckets[..grains.size]
+  for k, part in parts {
+    invariant grid.has_movers(movers.listed(), buckets, 0, min(k * size, grains.size))
+
+    spec split = movers.listed().size
+    movers.add_all(part.movers)
+    proof movers_join(
+      grid,
+      movers.listed(),
+      split,
+      buckets,
+      buckets,
+      grains.buckets[part.first..],
+      0,
+      part.first,
+      part.end,
+    )
+  }
+}
+
+fn follow_runs(runs: Runs, grains: Grains, size: Size, edit parts: [Part], edit strays: [Strays]) {
+  proved require divide(parts, size, grains.size) and runs.reorders(grains)
+  claim divide(parts, size, grains.size)
+    and every k in 0..parts.size { parts[k].inbox.is_ready(runs, grains) }
+
+  parallel.each_index(parts.size, k => {
+    invariant divide(parts, size, grains.size)
+      and every done in 0..k { parts[done].inbox.is_ready(runs, grains) }
+
+    strays[k].clear()
+    parts[k].follow(runs, grains, edit strays[k])
+  })
+}
+
+fn deliver(
+  runs: Runs,
+  before: ProofOnly<Grains>,
+  parts: [Part],
+  size: Size,
+  edit centers: [Center],
+  edit motions: [Motion],
+  edit spins: [F32],
+  edit buckets: [u32],
+) {
+  proved require divide(parts, size, before.size) and runs.reorders(before)
+  proved require every k in 0..parts.size { parts[k].inbox.is_ready(runs, before) }
+  proved require before.has_from(0, before.size, centers, motions, spins, buckets)
+  claim every i in 0..before.size {
+    at = runs.places[i]
+    before.is_same(i, centers[at], motions[at], spins[at], buckets[at])
+  }
+
+  parallel.each_index(parts.size, k => {
+    invariant every i in k * size..before.size {
+      before.is_same(i, centers[i], motions[i], spins[i], buckets[i])
+    }
+
+    invariant every i in 0..before.size {
+      at = runs.places[i]
+      at >= k * size or before.is_same(i, centers[at], motions[at], spins[at], buckets[at])
+    }
+
+    parts[k].inbox.deliver(
       runs,
+      before,
       edit centers.chunk_up_to(k, size),
       edit motions.chunk_up_to(k, size),
       edit spins.chunk_up_to(k, size),
       edit buckets.chunk_up_to(k, size),
-    ),
-  )
+    )
+  })
 }
