@@ -1,7 +1,7 @@
 // One pour: a glass is filled, its neck is opened, and the sand runs until it jams or drains.
 import random
 import ./bed
-import ./flow { FlowWatch, Verdict }
+import ./flow { FlowWatch, Verdict, verdict_on }
 import ./glass { Glass }
 import ./motion { above_neck }
 import ./sand { Sand }
@@ -32,6 +32,9 @@ pub type Pour {
 }
   claim (@verdict == :drained) == (@above == 0)
   claim @sand.is_ready()
+  // The watch has seen every step's count, and the verdict is the jam rule's.
+  claim @watch.counts.size == @steps + 1 and @watch.counts.last() == @above
+  claim @watch.patience > 0 and @verdict == verdict_on(@watch.counts, @watch.patience)
   // From the first step on, the count is of the grains that are there.
   claim @steps == 0 or @above == above_neck(@sand.grains.centers[..@sand.grains.size])
 
