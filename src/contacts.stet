@@ -18,7 +18,19 @@ pub fn Contacts.new(capacity: Size) -> Contacts {
   }
 }
 
+pub spec fn Contacts.times_listed(self, first: Int, second: Int) -> Int {
+  range_list(0, min(@count, @firsts.size)).count(
+    k => @firsts.get(k) is some(a) and a == first and @seconds.get(k) is some(b) and b == second
+  )
+}
+
 pub inline fn Contacts.add(edit self, first: u32, second: u32) {
+  claim every a: Int {
+    every b: Int {
+      @times_listed(a, b) == (old self).times_listed(a, b) + Int(a == first and b == second)
+    }
+  }
+
   (@firsts[@count], @seconds[@count]) = (first, second)
   @count += 1
 }

@@ -8,7 +8,7 @@ part proofs/sort
 import parallel
 import sorted
 import ./cell_hash { CellHash, is_in_range }
-import ./grain { AsGrain }
+import ./grain { AsGrain, is_within }
 import ./grains { Grains, lanes, prefer_avx512, unrolled }
 import ./order { below, place_of, tally }
 import ./runs { Runs, is_new_order }
@@ -577,10 +577,76 @@ pub data Neighbors { own_end: u32, above_start: u32, above_end: u32 }
 // three in the row above. The other half look at it. Grains that are only there because their cell
 // shares a bucket are too far away to touch.
 pub inline fn Grid.neighbors(self, bucket: Size) -> Neighbors {
+  claim result.own_end == @start(bucket + 2)
+  claim result.above_start == @start(bucket + @hash.stride - 1)
+  claim result.above_end == @start(bucket + @hash.stride + 2)
+
   above = bucket + @hash.stride
   Neighbors {
     own_end: @starts[bucket + 2],
     above_start: @starts[above - 1],
     above_end: @starts[above + 2],
   }
+}
+
+// How many times grain j is among those that grain i is tested against. There are `total` grains.
+pub spec fn Grid.times_tested(self, i: Int, bucket: Int, j: Int, total: Int) -> Int {
+  above = bucket + @hash.stride
+  times_in(j, i + 1, @start(bucket + 2), total)
+    + times_in(j, @start(above - 1), @start(above + 2), total)
+}
+
+// How many times grain j is in from..to, which may run into the second lap.
+pub spec fn times_in(j: Int, from: Int, to: Int, total: Int) -> Int {
+  Int(from <= j < to) + Int(from <= j + total < to)
+}
+
+// Two grains that touch are tested against each other exactly once, whichever cells share their
+// buckets, and no grain is tested against itself.
+pub proof fn touching_pair_is_tested_once(grid: Grid, grains: Grains, i: Int, j: Int, reach: F64) {
+  require grid.holds(grains),
+    0 <= i < grains.size,
+    0 <= j < grains.size,
+    0.0 <= reach <= cell_hash.max_reach
+  require is_within(
+    grains.centers[j].x - grains.centers[i].x,
+    grains.centers[j].y - grains.centers[i].y,
+    reach,
+  )
+  claim grid.times_tested(i, grains.buckets[i], j, grains.size)
+      + grid.times_tested(j, grains.buckets[j], i, grains.size)
+    == Int(i != j)
+
+  prove grid.hash.gives(grains.centers[i], grains.buckets[i])
+    and grid.hash.gives(grains.centers[j], grains.buckets[j])
+
+  cell_hash.touching_buckets_are_neighbors(grid.hash, grains.centers[i], grains.centers[j], reach)
+  tested_if_ahead(grid, grains.size, i, grains.buckets[i], j, grains.buckets[j])
+  tested_if_ahead(grid, grains.size, j, grains.buckets[j], i, grains.buckets[i])
+}
+
+proof fn tested_if_ahead(grid: Grid, total: Int, i: Int, own: Int, j: Int, other: Int) {
+  require grid.spans(total), grid.is_home(i, own), grid.is_home(j, other)
+  claim grid.times_tested(i, own, j, total)
+    == Int((own == other and i < j) or grid.hash.is_ahead(own, other))
+
+  home_is_before(grid, total, j, other, own + 2)
+  home_is_before(grid, total, j, other, own + grid.hash.stride - 1)
+  home_is_before(grid, total, j, other, own + grid.hash.stride + 2)
+  home_is_before(grid, total, j, other, own)
+  home_is_before(grid, total, j, other, own + 1)
+  home_is_before(grid, total, i, own, grid.hash.bucket_count)
+}
+
+proof fn home_is_before(grid: Grid, total: Int, j: Int, home: Int, bucket: Int) {
+  spec lap = Int(grid.hash.bucket_count)
+
+  require grid.spans(total), grid.is_home(j, home), 0 <= bucket < lap + grid.hash.stride + 2
+
+  claim 0 <= j < total and grid.start(lap) == total
+  claim (j < grid.start(bucket)) == (home < bucket)
+  claim (j + total < grid.start(bucket)) == (home + lap < bucket)
+
+  prove grid.start(lap) == total and grid.start(home + 1) <= grid.start(lap)
+  if bucket >= lap { prove grid.start(bucket) == total + grid.start(bucket - lap) }
 }

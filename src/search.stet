@@ -7,7 +7,7 @@ import masks
 import ./contacts { Contacts }
 import ./grain { is_within }
 import ./grains { Row, View, average_radius, lanes, prefer_avx512, zeros }
-import ./grid { Grid }
+import ./grid { Grid, times_in }
 
 // The most grains that one search covers. All that's worked on for a tile stays in the nearest
 // cache.
@@ -365,16 +365,73 @@ simd fn add_noted(notes: [u32], count: Size, tile_start: u32, total: u32, edit f
 
 // Takes one pair at a time, for grains that the vector code can't.
 fn add_pairs_singly(grid: Grid, grains: View, from: Size, to: Size, edit found: Contacts) {
+  // A pair is added as many times as the grid has it tested if it touches, and otherwise never.
+  claim every i in 0..grains.total {
+    every j in 0..grains.total {
+      found.times_listed(i, j)
+        == (old found).times_listed(i, j)
+          + if from <= i < to { times_due(grid, grains, i, j) } else { 0 }
+    }
+  }
+
   for i in from..to {
+    invariant every a in 0..grains.total {
+      every j in 0..grains.total {
+        found.times_listed(a, j)
+          == (old found).times_listed(a, j)
+            + if from <= a < i { times_due(grid, grains, a, j) } else { 0 }
+      }
+    }
+
     near = grid.neighbors(grains.bucket(i))
     add_run(grains, i, i + 1, near.own_end, edit found)
     add_run(grains, i, near.above_start, near.above_end, edit found)
   }
 }
 
+spec fn times_due(grid: Grid, grains: View, i: Int, j: Int) -> Int {
+  bucket = grains.buckets.get(i - grains.first) else 0
+  if are_touching(grains, i, j) { grid.times_tested(i, bucket, j, grains.total) } else { 0 }
+}
+
+spec fn are_touching(grains: View, i: Int, j: Int) -> Bool {
+  (a, b) = (i - grains.first, j - grains.first)
+  0 <= a < grains.centers.size
+    and 0 <= b < grains.centers.size
+    and is_within(
+      grains.centers[b].x - grains.centers[a].x,
+      grains.centers[b].y - grains.centers[a].y,
+      F64(grains.motions[a].excess + grains.motions[b].excess) + F64(2.0 * average_radius),
+    )
+}
+
 inline fn add_run(grains: View, i: Size, from: Size, to: Size, edit found: Contacts) {
+  claim every first in 0..grains.total {
+    every second in 0..grains.total {
+      added = if first == i and are_touching(grains, i, second) {
+        times_in(second, from, to, grains.total)
+      } else {
+        0
+      }
+
+      found.times_listed(first, second) == (old found).times_listed(first, second) + added
+    }
+  }
+
   (a, excess) = (grains.centers[i - grains.first], grains.motions[i - grains.first].excess)
   for next in from..to {
+    invariant every first in 0..grains.total {
+      every second in 0..grains.total {
+        added = if first == i and are_touching(grains, i, second) {
+          times_in(second, from, next, grains.total)
+        } else {
+          0
+        }
+
+        found.times_listed(first, second) == (old found).times_listed(first, second) + added
+      }
+    }
+
     j = if next >= grains.total { next - grains.total } else { next }
     b = grains.centers[j - grains.first]
     reach = F64(excess + grains.motions[j - grains.first].excess) + F64(2.0 * average_radius)
