@@ -13,6 +13,8 @@ import ./pile { Pile }
 const level_step: F64 = 0.5
 
 pub fn lay(glass: Glass, count: Size, edit rng: random.Rng) -> Pile {
+  claim result.discs.size == count + 1
+
   var pile = Pile.new(glass, count), level = 0.0, radius = random_radius(edit rng)
   while pile.laid().size < count {
     level += level_step
@@ -31,6 +33,8 @@ simd fn fill_to(
   edit pile: Pile,
   edit rng: random.Rng,
 ) -> F32 {
+  claim if old pile.discs.size <= count + 1 { pile.discs.size <= count + 1 }
+
   prefer_avx512()
   right_edge = pile.glass.half_width(level)
   var x = -right_edge, radius = first_radius

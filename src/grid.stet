@@ -304,6 +304,8 @@ pub fn Grid.sort_in_bands(edit self, buckets: [u32], movers: [Mover]) {
 fn order_arrivals(movers: [Mover], edit arrivals: [u32]) {
   require arrivals.size == movers.size
   claim are_arrivals(arrivals, movers)
+  claim never allocates
+  claim terminates
 
   for number, edit arrival in arrivals { arrival = u32(number) }
   sorted.sort_unstable(edit arrivals, (a, b) => arrives_before(movers, a, b))
@@ -472,6 +474,8 @@ fn Grid.place(edit self, buckets: [u32], movers: [Mover]) {
   proved require @has_counted(buckets) and are_movers(movers, buckets)
   proved require movers.size <= @arrivals.size and are_arrivals(@arrivals[..movers.size], movers)
   claim @has_sorted(buckets) and @hash == old @hash
+  claim never allocates
+  claim terminates
 
   @version += Int(movers.size > 0)
   @start_second_lap(proof_only(buckets), buckets.size)

@@ -35,11 +35,16 @@ pub type Pour {
   // The watch has seen every step's count, and the verdict is the jam rule's.
   claim @watch.counts.size == @steps + 1 and @watch.counts.last() == @above
   claim @watch.patience > 0 and @verdict == verdict_on(@watch.counts, @watch.patience)
+  // No pour, however large, takes more steps than a full wait for each grain and one more.
+  claim @steps + (if @verdict == :flowing { @watch.steps_left() + 1 } else { 0 })
+    <= (@sand.grains.size + 1) * (@watch.patience + 1)
   // From the first step on, the count is of the grains that are there.
   claim @steps == 0 or @above == above_neck(@sand.grains.centers[..@sand.grains.size])
 
 // Each trial of a seed has its own bed.
 pub fn Pour.new(setup: Setup, neck: Neck, trial: Int) -> Pour {
+  claim result.sand.grains.size == setup.grains
+
   glass = Glass.new(to_float(neck), setup.grains)
   var rng = random.stream(setup.seed, trial)
   pile = bed.lay(glass, setup.grains, edit rng)
@@ -52,6 +57,7 @@ pub fn Pour.new(setup: Setup, neck: Neck, trial: Int) -> Pour {
 // Runs until there's a verdict, or until the pour has taken `max_steps`.
 pub fn Pour.run(edit self, max_steps: Int? = none) {
   claim @is_over(max_steps)
+  claim @sand.grains.size == old @sand.grains.size
 
   if @sand.is_in_parts() {
     @run_by(max_steps, (edit sand) => sand.step_in_parts())
@@ -65,11 +71,11 @@ spec fn Pour.is_over(self, max_steps: Int?) -> Bool {
 }
 
 // This is apart because the first two claims can't be proved through a parallel loop. A step in
-// parts has them on the functions that its loops call.
+// parts has them on each of its loops' passes, and on all the work between its loops.
 fn Pour.run_whole(edit self, max_steps: Int?) {
   claim never allocates
   claim terminates
-  claim @is_over(max_steps)
+  claim @is_over(max_steps) and @sand.grains.size == old @sand.grains.size
 
   @run_by(max_steps, (edit sand) => sand.step_whole())
 }

@@ -340,9 +340,7 @@ fn Sand.sort_in_parts(edit self) {
   gather_movers(@parts, @part_size, @grid, @grains, edit @movers)
   @grid.sort_in_bands(@grains.buckets[..@grains.size], @movers.all())
   follow_runs(@grid.runs, @grains, @part_size, edit @parts, edit @strays_by_part)
-  @strays.clear()
-  for some_strays in @strays_by_part { @strays.add_all(some_strays) }
-  @strays.sort()
+  gather_strays(@strays_by_part, edit @strays)
 
   edit grains = @grains
   deliver(
@@ -362,6 +360,8 @@ fn gather_movers(parts: [Part], size: Size, grid: Grid, grains: Grains, edit mov
   proved require divide(parts, size, grains.size) and grains.is_filled_out()
   proved require every k in 0..parts.size { knows_movers(parts[k], grid, grains.buckets) }
   claim grid.has_movers(movers.listed(), grains.buckets[..grains.size], 0, grains.size)
+  claim never allocates
+  claim terminates
 
   movers.count = 0
   spec buckets = grains.buckets[..grains.size]
@@ -382,6 +382,15 @@ fn gather_movers(parts: [Part], size: Size, grid: Grid, grains: Grains, edit mov
       part.end,
     )
   }
+}
+
+fn gather_strays(by_part: [Strays], edit strays: Strays) {
+  claim never allocates
+  claim terminates
+
+  strays.clear()
+  for some_strays in by_part { strays.add_all(some_strays) }
+  strays.sort()
 }
 
 fn follow_runs(runs: Runs, grains: Grains, size: Size, edit parts: [Part], edit strays: [Strays]) {

@@ -238,3 +238,11 @@ test "a step allocates nothing, whole or in parts" {
   var sand = Sand.in_parts(glass, shaken(glass, 150, 1, 12.0), 0.5, each(1, 4))
   for _ in 0..10 { expect sim.bytes_allocated(() => sand.step()) == 0 }
 }
+
+test "nor does a step of sand that's large enough to be put in parts" {
+  set_time_limit(120s)
+  glass = Glass.new(40.0, 2 * min_part_size)
+  var sand = Sand.new(glass, shaken(glass, 2 * min_part_size, 1, 12.0), 0.5)
+  expect sand.is_in_parts()
+  for _ in 0..6 { expect sim.bytes_allocated(() => sand.step()) == 0 }
+}
