@@ -51,35 +51,44 @@ million, a step costs 10 to 15 ns a grain, and memory is about 75 bytes a grain.
 
 ## What's proved, and what's tested
 Proved, of calls that return:
-- Sorting never loses or duplicates a grain. The first sort and each later one, whole or in parts,
-  put every grain at a place of its own, unchanged, among the grains of the bucket that its center
-  hashes to. A step moves the grains without changing their number or sizes. Laying the bed is only
-  tested.
-- The count of grains above the neck is right after every step.
-- A pour that isn't divided into parts allocates nothing in its steps, and doesn't step forever.
-  In one that is, the work on each part allocates nothing and ends. The code that shares out the parts
-  and gathers their results is only tested.
-- A pour without `--steps` can only end as jammed or drained, unless a check below stops it.
-- A pour is called drained exactly when its count of grains above the neck is zero. 
-- The jam rule says jammed only when that count is above zero, and has gone the whole wait without a
-  new low. The wait's length, and that a pour follows the rule, are only tested.
-- A sweep has a row for each width, which adds up each of its trials once. The search behind its last
-  line finds the last row with a jam. Printing them is only tested.
-- Grains that touch are in the same cell or neighboring ones, in spite of rounding, and the nine
-  cells around any cell are in nine different buckets.
+- **Sorting never loses or duplicates a grain.** The first sort and each later one, whole or in parts,
+  put every grain at a place of its own, unchanged, among those of the bucket that its center hashes
+  to. A pour has as many grains as were asked for, and no step changes their number or their sizes.
+- **The grid names each touching pair exactly once** as a pair to test, even when cells share a
+  bucket, for grains no larger than the largest size. That's because grains that touch are in
+  neighboring cells, in spite of rounding, and the nine cells around any cell are in nine different
+  buckets. The search's path for one pair at a time adds just those of them that touch. The proof
+  stops there: its vector path, which finds nearly all the pairs, is only tested, and so is the
+  code that takes a step through the tiles and borders.
+- **The verdict.** After every step, the count of grains above the neck is right. A pour is drained
+  exactly when that's zero, and otherwise jammed exactly when its count has gone the whole wait without
+  a new low. The wait's length is only tested.
+- **A pour's steps are bounded,** at any size, by one wait for each grain and one more. Without
+  `--steps` it can only end as jammed or drained, unless a check below stops it.
+- **A step allocates nothing and ends,** below 8,192 grains. From there up, that's proved of the work
+  on each part and of the work between the parallel loops. Stet can't check allocation through a
+  parallel loop, or prove that one ends if it may panic, so the loops and the lines that call them
+  are only tested.
+- **A sweep** has a row for each width, which adds up each of its trials once. The search behind its
+  last line finds the last row with a jam. Reading a pour's result into a row, and printing the rows,
+  are only tested.
+
+src/order.stet says where a sort has to put each grain, and src/proofs/ has most of the reasons why
+it does.
 
 Only tested:
-- The grid finds exactly the pairs that checking every pair does, each once, including when cells
-  share a bucket.
+- The whole search finds exactly the pairs that checking every pair does, each once.
 - The same seed gives the same report, on one core or several.
 - The bed and the steps match plain versions to the last bit, with the sand whole or in parts, and
   eight pours give the reports that they gave before the program was tuned.
 - Steps agree with checking every pair, and with the textbook on falling, skidding and rolling.
 - Sand stays in the glass and never has more energy than it began with, and an arch that's called a
-  jam stays up. That's tried on pours of up to 9,000 grains (checks/physics.stet).
-- The memory that a large pour or a sweep uses and reserves (test/memory.sh).
+  jam stays up and, if there's friction, comes to rest. checks/physics.stet tries that on 39 pours of
+  200 to 9,000 grains.
 - Step time grows in line with the number of grains.
+- The memory that a large pour or a sweep uses and reserves (test/memory.sh).
 
 Checked at run time, where a failure would be a bug and stops the program: the sand fits in its bulb,
-no grain strays far from the glass, the library's sort has put the grains that changed bucket in order
-(the proof of sorting rests on this check), and there's room for every contact.
+no grain strays far from the glass, the sort has a place for every grain, and there's room for every
+contact. At every sort, it's also checked that the library's sort has put the grains that changed
+bucket in order, and the proof of sorting rests on that.
