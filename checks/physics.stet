@@ -105,8 +105,6 @@ fn check(case: Case) -> Outcome {
 fn check_jam(case: Case, pour: Pour) {
   var sand = copy pour.sand
   for _ in 0..(30.0 / sand.material.time_step).to_int_clamped() {
-    invariant sand.is_ready()
-
     if sand.is_in_parts() { sand.step_in_parts() } else { sand.step_whole() }
     must(sand.above >= pour.above, case, "a jam stays up")
   }

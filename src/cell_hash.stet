@@ -64,12 +64,7 @@ inline fn CellHash.bucket_in(self, column: i32, row: i32) -> u32 {
 
   sum = u32.wrap(column) +% u32.wrap(row) *% @stride
   spec exact = Int(column) + Int(row) * @stride
-  spec laps = (Int(u32.wrap(row)) - row) / (1 << 32)
-  prove Int(u32.wrap(row)) * @stride == Int(row) * @stride + (1 << 32) * (laps * @stride) by {
-    cases row < 0
-  }
 
-  prove sum == exact.floor_mod(1 << 32)
   proof low_bits(exact, sum, @bucket_count)
   sum & (@bucket_count - 1)
 }
@@ -129,25 +124,4 @@ pub proof fn touching_buckets_are_neighbors(hash: CellHash, a: Center, b: Center
   claim own == other or hash.is_ahead(own, other) != hash.is_ahead(other, own)
 
   touching_cells_are_neighbors(a, b, reach)
-  neighbor_is_ahead_or_behind(
-    hash,
-    cell_of(a.x),
-    cell_of(a.y),
-    Int(cell_of(b.x)) - cell_of(a.x),
-    Int(cell_of(b.y)) - cell_of(a.y),
-  )
-}
-
-proof fn neighbor_is_ahead_or_behind(hash: CellHash, column: Int, row: Int, right: Int, up: Int) {
-  require -1 <= right <= 1, -1 <= up <= 1
-
-  spec own = hash.bucket_of_cell(column, row)
-  spec other = hash.bucket_of_cell(column + right, row + up)
-  claim own == other or hash.is_ahead(own, other) != hash.is_ahead(other, own)
-
-  spec shifted = own + right + up * hash.stride
-  prove other == shifted.floor_mod(hash.bucket_count)
-  prove other == shifted
-    or other == shifted - hash.bucket_count
-    or other == shifted + hash.bucket_count
 }

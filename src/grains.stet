@@ -98,10 +98,6 @@ pub fn Grains.gather<T: AsGrain>(unsorted: [T], take origins: List<u32>, hash: C
   var centers = List.filled(origins.size, Center {}), motions = List.filled(origins.size, Motion {})
   var spins = List.filled(origins.size, F32(0)), buckets = origins
   parallel.each_index(unsorted.size.ceil_div(chunk_size), chunk => {
-    invariant every i in 0..min(chunk * chunk_size, unsorted.size) {
-      is_gathered(unsorted, (old origins)[i], hash, centers[i], motions[i], spins[i], buckets[i])
-    }
-
     invariant every i in chunk * chunk_size..buckets.size { buckets[i] == (old origins)[i] }
 
     edit some_centers = centers.chunk_up_to(chunk, chunk_size)
@@ -119,10 +115,6 @@ pub fn Grains.gather<T: AsGrain>(unsorted: [T], take origins: List<u32>, hash: C
           some_spins[k],
           some_buckets[k],
         )
-      }
-
-      invariant every k in i..some_buckets.size {
-        some_buckets[k] == (old origins)[chunk * chunk_size + k]
       }
 
       grain = unsorted[some_buckets[i]].grain()

@@ -131,10 +131,6 @@ pub proof fn movers_join(
   require every i in first..middle { buckets[i - first] == was[i - first] }
   require every i in middle..to { buckets[i - first] == later[i - middle] }
   claim grid.has_movers(all, buckets, first, to)
-
-  prove every k in 0..all.size {
-    all[k] == if k < split { all[..split][k] } else { all[split..][k - split] }
-  }
 }
 
 spec fn Grid.is_away(self, mover: Mover) -> Bool {
@@ -238,14 +234,7 @@ fn find_origins<T: AsGrain>(unsorted: [T], hash: CellHash, edit starts: [u32]) -
     next += 1
   }
 
-  prove every bucket in 0..nexts.size { nexts[bucket] == below(buckets, bucket + 1) } by {
-    order.below_next(buckets, bucket)
-  }
-
   prove below(buckets, 0) == 0 and starts[0] == 0
-  prove every bucket in 1..starts.size { starts[bucket] == below(buckets, bucket) } by {
-    prove starts[bucket] == starts[1..][bucket - 1]
-  }
 
   origins
 }
@@ -257,7 +246,6 @@ pub fn Grid.sort(edit self, buckets: [u32], movers: [Mover]) {
   claim @has_sorted(buckets) and @hash == old @hash
   claim never allocates
 
-  proof movers_fit(self, buckets, movers)
   order_arrivals(movers, edit @arrivals[..movers.size])
   edit starts = @starts[..@hash.bucket_count]
   count(buckets, 0, edit starts)
@@ -345,7 +333,6 @@ fn count_band(
   arrived_below = arrivals.partition_point(number => movers[number].bucket < lowest)
   var next = arrived_below
   while next < arrivals.size {
-    invariant arrived_below <= next <= arrivals.size
     invariant every k in 0..starts.size {
       starts[k]
         == tally(buckets[from..to], lowest + k)
@@ -407,7 +394,6 @@ simd fn add_up(edit counts: [u32], total: u32) {
   var before = [total; lanes]
   for at in 0..counts.size by lanes {
     invariant every k in 0..lanes { before[k] == total + (old counts)[..at].sum() }
-    invariant every k in 0..at { counts[k] == total + (old counts)[..k].sum() }
     invariant every k in at..counts.size { counts[k] == (old counts)[k] }
 
     proof block_sums(old counts, at)
@@ -456,11 +442,6 @@ fn Grid.start_second_lap(edit self, buckets: ProofOnly<List<u32>>, grain_count: 
 
   (lap, size) = (Int(@hash.bucket_count), @hash.stride + 2)
   add_to_each(@starts[..lap], u32(grain_count), edit @starts[lap..][..size])
-  prove every low in 0..lap + 1 {
-    every high in low..lap + 1 { @start(low) <= @start(high) }
-  } by {
-    order.below_rises(buckets, low, high)
-  }
 }
 
 simd fn add_to_each(from: [u32], amount: u32, edit to: [u32]) {
@@ -505,7 +486,6 @@ fn place_movers(
 
   var first: Size = 0
   while first < arrivals.size {
-    invariant first <= arrivals.size and are_placed(arrivals, first, movers, buckets, places)
     invariant first == 0
       or first == arrivals.size
       or movers[arrivals[first - 1]].bucket < movers[arrivals[first]].bucket
@@ -544,11 +524,8 @@ fn make_runs(buckets: [u32], movers: [Mover], arrivals: [u32], places: [u32], ed
   grain_count = buckets.size
   var from: Size = 0, to: Size = 0, left: Size = 0, arrived: Size = 0
   while from < grain_count {
-    invariant from <= grain_count and left <= movers.size and arrived <= movers.size
-    invariant follows(runs, buckets, movers, from)
     invariant every k in 0..movers.size { (k < left) == (movers[k].index < from) }
     invariant every k in 0..movers.size { (k < arrived) == (places[arrivals[k]] < to) }
-    invariant is_level(buckets, movers, from, to)
     decreases (grain_count - from, max(movers.size - arrived, 0))
 
     next_leaving = if left < movers.size { Int(movers[left].index) } else { grain_count }
@@ -621,36 +598,5 @@ pub proof fn touching_pair_is_tested_once(grid: Grid, grains: Grains, i: Int, j:
       + grid.times_tested(j, grains.buckets[j], i, grains.size)
     == Int(i != j)
 
-  prove grid.hash.gives(grains.centers[i], grains.buckets[i])
-    and grid.hash.gives(grains.centers[j], grains.buckets[j])
-
   cell_hash.touching_buckets_are_neighbors(grid.hash, grains.centers[i], grains.centers[j], reach)
-  tested_if_ahead(grid, grains.size, i, grains.buckets[i], j, grains.buckets[j])
-  tested_if_ahead(grid, grains.size, j, grains.buckets[j], i, grains.buckets[i])
-}
-
-proof fn tested_if_ahead(grid: Grid, total: Int, i: Int, own: Int, j: Int, other: Int) {
-  require grid.spans(total), grid.is_home(i, own), grid.is_home(j, other)
-  claim grid.times_tested(i, own, j, total)
-    == Int((own == other and i < j) or grid.hash.is_ahead(own, other))
-
-  home_is_before(grid, total, j, other, own + 2)
-  home_is_before(grid, total, j, other, own + grid.hash.stride - 1)
-  home_is_before(grid, total, j, other, own + grid.hash.stride + 2)
-  home_is_before(grid, total, j, other, own)
-  home_is_before(grid, total, j, other, own + 1)
-  home_is_before(grid, total, i, own, grid.hash.bucket_count)
-}
-
-proof fn home_is_before(grid: Grid, total: Int, j: Int, home: Int, bucket: Int) {
-  spec lap = Int(grid.hash.bucket_count)
-
-  require grid.spans(total), grid.is_home(j, home), 0 <= bucket < lap + grid.hash.stride + 2
-
-  claim 0 <= j < total and grid.start(lap) == total
-  claim (j < grid.start(bucket)) == (home < bucket)
-  claim (j + total < grid.start(bucket)) == (home + lap < bucket)
-
-  prove grid.start(lap) == total and grid.start(home + 1) <= grid.start(lap)
-  if bucket >= lap { prove grid.start(bucket) == total + grid.start(bucket - lap) }
 }

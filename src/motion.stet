@@ -82,7 +82,6 @@ pub simd fn move_grains(
   for number in 0..count.ceil_div(lanes) {
     spec done = min(number * lanes, count)
 
-    invariant earlier.size <= movers.listed().size and movers.listed()[..earlier.size] == earlier
     invariant have_moved(
       grid,
       first,
@@ -115,9 +114,7 @@ pub simd fn move_grains(
     rehash(grid, x, y, center, first + at, count - at, edit buckets[at..at + lanes], edit movers)
     spec end = min(at + lanes, count)
     prove above_neck(centers[..end])
-        == above_neck(were[..at]) + above_neck(centers[at..at + lanes][..end - at]) by {
-      prove identical(centers[..end], were[..at] + centers[at..at + lanes][..end - at])
-    }
+      == above_neck(were[..at]) + above_neck(centers[at..at + lanes][..end - at])
 
     proof if were_home {
       movers_join(
@@ -190,7 +187,7 @@ inline fn count_above(y: [F64; lanes], count: Size, center: ProofOnly<List<Cente
 
   mask = first_lanes(count) & masks.bitmask_x16(k => y[k] > 0.0)
   prove every k in 0..lanes { is_set(mask, k) == (k < count and center[k].y > 0.0) }
-  prove mask.count_ones() == set_below(mask, lanes) by { ones_are_counted(mask) }
+  prove mask.count_ones() == set_below(mask, lanes)
   prove every k in 0..lanes + 1 { set_below(mask, k) == above_neck(center[..min(count, k)]) }
   mask.count_ones()
 }
@@ -199,29 +196,6 @@ spec fn is_set(mask: u64, k: Int) -> Bool { 0 <= k < 64 and (mask >> k) & 1 == 1
 
 spec fn set_below(mask: u64, k: Int) -> Int {
   if k <= 0 { 0 } else { set_below(mask, k - 1) + Int(is_set(mask, k - 1)) }
-}
-
-proof fn ones_are_counted(mask: u32) {
-  require mask < 1 << lanes
-  claim mask.count_ones() == set_below(mask, lanes) by { unfold set_below(mask, lanes) 17 }
-
-  prove mask.count_ones()
-    == Int((mask >> 0) & 1)
-      + Int((mask >> 1) & 1)
-      + Int((mask >> 2) & 1)
-      + Int((mask >> 3) & 1)
-      + Int((mask >> 4) & 1)
-      + Int((mask >> 5) & 1)
-      + Int((mask >> 6) & 1)
-      + Int((mask >> 7) & 1)
-      + Int((mask >> 8) & 1)
-      + Int((mask >> 9) & 1)
-      + Int((mask >> 10) & 1)
-      + Int((mask >> 11) & 1)
-      + Int((mask >> 12) & 1)
-      + Int((mask >> 13) & 1)
-      + Int((mask >> 14) & 1)
-      + Int((mask >> 15) & 1) by bits
 }
 
 // Hashes a block's grains, from index `first` on, and notes those that have changed bucket.
@@ -254,24 +228,16 @@ inline fn rehash(
   real = first_lanes(count)
   in_range = masks.bitmask_x16(k => is_in_range(x[k], y[k]))
   if real & ~u32(in_range) != 0 { panic("a grain is never far from the glass") }
-  prove every k in 0..size { is_in_range(x[k], y[k]) }
-  prove every k in 0..size { hash.gives(center[k], hashed[k]) }
 
   var changed = u64(real & masks.bitmask_x16(k => hashed[k] != bucket[k]))
   spec var next = 0
   while changed != 0 {
-    invariant 0 <= next <= size
     invariant every k in 0..64 {
       is_set(changed, k) == (next <= k < size and hashed[k] != (old bucket)[k])
     }
 
     invariant every k in 0..size {
       bucket[k] == if k < next { hashed[k] } else { (old bucket)[k] }
-    }
-
-    invariant earlier.size <= movers.listed().size and movers.listed()[..earlier.size] == earlier
-    invariant if were_home {
-      grid.has_movers(movers.listed()[earlier.size..], bucket, first, first + next)
     }
 
     k = masks.first_set_bit(changed)

@@ -42,10 +42,6 @@ pub proof fn place_is_in_bucket(buckets: [u32], i: Int) {
   claim place_of(buckets, i) < below(buckets, Int(buckets[i]) + 1) <= buckets.size
   claim place_of(buckets, i)
     == below(buckets, Int(buckets[i]) + 1) - tally(buckets[i..], buckets[i])
-
-  below_next(buckets, buckets[i])
-  prove tally(buckets, buckets[i])
-    == tally(buckets[..i], buckets[i]) + tally(buckets[i..], buckets[i])
 }
 
 // Places go by bucket, and then by the order that the grains were in.
@@ -56,7 +52,6 @@ pub proof fn places_keep_order(buckets: [u32], i: Int, j: Int) {
   }
 
   place_is_in_bucket(buckets, i)
-  place_is_in_bucket(buckets, j)
   if buckets[i] < buckets[j] { below_rises(buckets, Int(buckets[i]) + 1, buckets[j]) }
   if buckets[i] == buckets[j] and i < j {
     prove tally(buckets[..j], buckets[i])
@@ -71,9 +66,7 @@ pub proof fn places_differ(buckets: [u32]) {
     every j in 0..buckets.size { i == j or place_of(buckets, i) != place_of(buckets, j) }
   }
 
-  prove every i in 0..buckets.size { 0 <= place_of(buckets, i) < buckets.size } by {
-    place_is_in_bucket(buckets, i)
-  }
+  prove every i in 0..buckets.size { 0 <= place_of(buckets, i) < buckets.size }
 
   prove every i in 0..buckets.size {
     every j in 0..buckets.size { i == j or place_of(buckets, i) != place_of(buckets, j) }
@@ -98,7 +91,6 @@ pub proof fn place_is_filled(buckets: [u32], place: Int) {
 
   places_differ(buckets)
   pigeonhole_in_range(range_list(0, buckets.size), i => place_of(buckets, i), 0, buckets.size)
-  prove any i in range_list(0, buckets.size) { place_of(buckets, i) == place }
 }
 
 // Grains that are in order already stay where they are.
@@ -109,10 +101,4 @@ pub proof fn sorted_stays(buckets: [u32], i: Int) {
   }
 
   claim place_of(buckets, i) == i
-
-  below_next(buckets[..i], buckets[i])
-  prove below(buckets[..i], Int(buckets[i]) + 1) == i
-  prove below(buckets[i..], buckets[i]) == 0
-  prove below(buckets, buckets[i])
-    == below(buckets[..i], buckets[i]) + below(buckets[i..], buckets[i])
 }

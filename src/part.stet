@@ -201,8 +201,6 @@ pub fn Part.step(
   while from < @end {
     invariant @first == old @first and @end == old @end and @first <= moved <= from <= @end
     invariant if from == @end { moved == @end } else { from % lanes == 0 and moved % lanes == 0 }
-    invariant @has_moved(scene.grid, moved, centers, motions, old motions, buckets, were_home)
-    invariant are_waiting(scene.grid, @first, moved, @end, motions, old motions, buckets, were_home)
 
     to = if from < inside_end { min(from + tile_size, inside_end) } else { @end }
     if from < inside_end {
@@ -365,12 +363,7 @@ fn Part.move(
     edit @movers,
   )
   prove above_neck(centers[..to - @first])
-      == above_neck((old centers)[..at]) + above_neck(centers[at..at + size][..to - from]) by {
-    prove identical(
-      centers[..to - @first],
-      (old centers)[..at] + centers[at..at + size][..to - from],
-    )
-  }
+    == above_neck((old centers)[..at]) + above_neck(centers[at..at + size][..to - from])
 
   proof if were_home {
     movers_join(

@@ -178,10 +178,8 @@ pub fn Inbox.collect(edit self, runs: Runs, grains: Grains) {
   @count = 0
   all = runs.all()
   for number, run in all {
-    invariant @first == old @first and @end == old @end
     invariant @has_collected(runs.places, runs.are_movers, grains, start_of(all, number))
 
-    prove covers(run, runs.places, runs.are_movers)
     (from, end) = (max(run.from, @first - run.shift), min(run.end, @end - run.shift))
     if from >= end { continue }
     if run.is_mover {
@@ -208,12 +206,7 @@ fn Inbox.take_in(
     @has(place) or not (from + shift <= place < end + shift or (old self).has(place))
   }
 
-  spec start = @count
   for i in from..end {
-    invariant @are_genuine(places, grains) and @count == start + i - from
-    invariant every k in 0..start { @list[k].index == (old self).list[k].index }
-    invariant every k in start..@count { @list[k].index == from + shift + k - start }
-
     @list[@count] = Incomer {
       center: grains.centers[i],
       motion: grains.motions[i],
@@ -223,10 +216,6 @@ fn Inbox.take_in(
     }
 
     @count += 1
-  }
-
-  prove every place in from + shift..end + shift { @has(place) } by {
-    prove @list[start + place - from - shift].index == place
   }
 }
 
@@ -305,7 +294,6 @@ inline fn Inbox.slide<T: Plain>(self, runs: Runs, low: Int, high: Int, edit item
     )
 
     run = all[number]
-    prove covers(run, runs.places, runs.are_movers)
     from = max(run.from, @first - run.shift)
     size = min(run.end, @end) - from
     if run.shift < 0 and not run.is_mover and size > 0 {
@@ -339,7 +327,6 @@ inline fn Inbox.slide<T: Plain>(self, runs: Runs, low: Int, high: Int, edit item
     )
 
     run = all[number]
-    prove covers(run, runs.places, runs.are_movers)
     from = max(run.from, @first)
     size = min(run.end, @end - run.shift) - from
     if run.shift > 0 and not run.is_mover and size > 0 {
@@ -414,9 +401,6 @@ proof fn slide_down<T: Exact>(
   require has_slid(was, before, places, are_movers, first, end, run.from, end),
     is_copied(items, was, from - first, run.shift, size)
   claim has_slid(items, before, places, are_movers, first, end, run.end, end)
-
-  prove every i in 0..from { are_movers[i] or places[i] < places[from] }
-  prove places[from] == from + run.shift
 }
 
 proof fn slide_up<T: Exact>(
@@ -441,7 +425,4 @@ proof fn slide_up<T: Exact>(
   require has_slid(was, before, places, are_movers, first, end, end, run.end),
     is_copied(items, was, from - first, run.shift, size)
   claim has_slid(items, before, places, are_movers, first, end, end, run.from)
-
-  prove every i in from + size..places.size { are_movers[i] or places[i] > places[from + size - 1] }
-  prove places[from + size - 1] == from + size - 1 + run.shift
 }

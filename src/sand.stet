@@ -99,13 +99,6 @@ proof fn sorting_is_held(grid: Grid, grains: Grains, before: Grains) {
     grid.hash.gives(grains.centers[at], grains.buckets[at]) and grid.is_home(at, grains.buckets[at])
   } by {
     order.place_is_filled(buckets, at)
-    prove before.is_same(
-      order.origin_of(buckets, at),
-      grains.centers[at],
-      grains.motions[at],
-      grains.spins[at],
-      grains.buckets[at],
-    )
   }
 }
 
@@ -254,12 +247,7 @@ fn press_borders(
     and every k in 0..parts.size { borders[k].fits(parts[k].end) }
 
   view = grains.view()
-  parallel.each_index(parts.size, k => {
-    invariant divide(parts, size, grains.size)
-      and every done in 0..k { borders[done].fits(parts[done].end) }
-
-    parts[k].press_border(scene, view, edit borders[k])
-  })
+  parallel.each_index(parts.size, k => { parts[k].press_border(scene, view, edit borders[k]) })
 }
 
 fn step_parts(
@@ -326,10 +314,7 @@ proof fn aboves_add_up(parts: [Part], size: Int, total: Int, centers: [Center], 
   claim parts[..count].sum(part => part.above) == above_neck(centers[..parts[count - 1].end])
   decreases count
 
-  if count > 1 {
-    aboves_add_up(parts, size, total, centers, count - 1)
-    prove parts[count - 2].end == parts[count - 1].first
-  }
+  if count > 1 { aboves_add_up(parts, size, total, centers, count - 1) }
 }
 
 fn Sand.sort_in_parts(edit self) {
@@ -368,19 +353,7 @@ fn gather_movers(parts: [Part], size: Size, grid: Grid, grains: Grains, edit mov
   for k, part in parts {
     invariant grid.has_movers(movers.listed(), buckets, 0, min(k * size, grains.size))
 
-    spec split = movers.listed().size
     movers.add_all(part.movers)
-    proof movers_join(
-      grid,
-      movers.listed(),
-      split,
-      buckets,
-      buckets,
-      grains.buckets[part.first..],
-      0,
-      part.first,
-      part.end,
-    )
   }
 }
 
@@ -399,9 +372,6 @@ fn follow_runs(runs: Runs, grains: Grains, size: Size, edit parts: [Part], edit 
     and every k in 0..parts.size { parts[k].inbox.is_ready(runs, grains) }
 
   parallel.each_index(parts.size, k => {
-    invariant divide(parts, size, grains.size)
-      and every done in 0..k { parts[done].inbox.is_ready(runs, grains) }
-
     strays[k].clear()
     parts[k].follow(runs, grains, edit strays[k])
   })

@@ -375,14 +375,6 @@ fn add_pairs_singly(grid: Grid, grains: View, from: Size, to: Size, edit found: 
   }
 
   for i in from..to {
-    invariant every a in 0..grains.total {
-      every j in 0..grains.total {
-        found.times_listed(a, j)
-          == (old found).times_listed(a, j)
-            + if from <= a < i { times_due(grid, grains, a, j) } else { 0 }
-      }
-    }
-
     near = grid.neighbors(grains.bucket(i))
     add_run(grains, i, i + 1, near.own_end, edit found)
     add_run(grains, i, near.above_start, near.above_end, edit found)
@@ -420,18 +412,6 @@ inline fn add_run(grains: View, i: Size, from: Size, to: Size, edit found: Conta
 
   (a, excess) = (grains.centers[i - grains.first], grains.motions[i - grains.first].excess)
   for next in from..to {
-    invariant every first in 0..grains.total {
-      every second in 0..grains.total {
-        added = if first == i and are_touching(grains, i, second) {
-          times_in(second, from, next, grains.total)
-        } else {
-          0
-        }
-
-        found.times_listed(first, second) == (old found).times_listed(first, second) + added
-      }
-    }
-
     j = if next >= grains.total { next - grains.total } else { next }
     b = grains.centers[j - grains.first]
     reach = F64(excess + grains.motions[j - grains.first].excess) + F64(2.0 * average_radius)

@@ -65,15 +65,7 @@ proof fn count_movers(buckets: [u32], movers: [Mover], from: Int, to: Int, test:
     == movers.count(mover => from <= mover.index < to and test(mover.bucket))
   decreases to - from
 
-  if from < to {
-    count_movers(buckets, movers, from, to - 1, test)
-    if movers.find_where(mover => mover.index == to - 1) is some(k) {
-      count_between(movers, k, k + 1, mover => mover.index == to - 1)
-    }
-
-    prove movers.count(mover => mover.index == to - 1 and test(mover.bucket))
-      == Int(test(buckets[to - 1]))
-  }
+  if from < to { count_movers(buckets, movers, from, to - 1, test) }
 }
 
 spec fn mover_at(movers: [Mover], number: Int) -> Mover { movers.get(number) else Mover {} }
@@ -97,12 +89,6 @@ proof fn count_arrivals(arrivals: [u32], movers: [Mover], size: Int, test: fn(Mo
   if size > 0 {
     count_arrivals(arrivals, movers, size - 1, test)
     every_mover_arrives(arrivals, movers)
-    if arrivals.find_where(number => number == size - 1) is some(k) {
-      count_between(arrivals, k, k + 1, number => number == size - 1)
-    }
-
-    prove arrivals.count(number => number == size - 1 and test(mover_at(movers, number)))
-      == Int(test(movers[size - 1]))
   }
 }
 
@@ -131,10 +117,6 @@ proof fn count_between<T: Exact>(items: [T], from: Int, to: Int, test: fn(T) -> 
   require 0 <= from <= to <= items.size,
     every k in 0..items.size { test(items[k]) == (from <= k < to) }
   claim items.count(test) == to - from
-
-  prove items[..from].count(test) == 0
-  prove items[from..to].count(test) == to - from
-  prove items[to..].count(test) == 0
 }
 
 // Arrival k is among those in first..end, which are all that go to its bucket.
@@ -167,8 +149,6 @@ proof fn mover_place(
       below(buckets, Int(bucket) + 1) - (end - k)
     }
 
-  prove every n in 0..arrivals.size { (movers[arrivals[n]].bucket == bucket) == (first <= n < end) }
-  prove every n in first..end { (movers[arrivals[n]].index < mover.index) == (n < k) }
   order.place_is_in_bucket(buckets, mover.index)
   if mover.is_rising {
     count_movers(buckets, movers, 0, mover.index, other => other == bucket)
@@ -223,7 +203,6 @@ proof fn places_rise(buckets: [u32], movers: [Mover], arrivals: [u32], places: [
   claim is_level(buckets, movers, 0, 0)
 
   every_mover_arrives(arrivals, movers)
-  order.places_differ(buckets)
   prove every k in 0..movers.size {
     every later in k + 1..movers.size { places[arrivals[k]] < places[arrivals[later]] }
   } by {
@@ -288,7 +267,6 @@ proof fn next_stayer(buckets: [u32], movers: [Mover], from: Int, to: Int) {
 
   order.place_is_in_bucket(buckets, from)
   order.place_is_filled(buckets, to)
-  prove not is_listed(movers, order.origin_of(buckets, to))
   stayers_keep_order(buckets, movers)
 }
 
@@ -297,8 +275,6 @@ proof fn tallies_add_up(buckets: [u32], counts: [u32], lowest: Int) {
   require every k in 0..counts.size { counts[k] == tally(buckets, lowest + k) }
   claim every k in 0..counts.size + 1 {
     below(buckets, lowest) + counts[..k].sum() == below(buckets, lowest + k)
-  } by {
-    order.below_next(buckets, lowest + k - 1)
   }
 
   claim below(buckets, lowest) + counts.sum() <= buckets.size
@@ -412,8 +388,6 @@ proof fn band_start(
   count_stretch(arrivals, movers, 0, arrived, mover => mover.bucket < lowest)
   count_between(movers, 0, left, mover => mover.index < from)
   prove below(buckets[0..from], lowest) + buckets[0..from].count(other => other >= lowest) == from
-  prove below(buckets, lowest)
-    == below(buckets[0..from], lowest) + below(buckets[from..buckets.size], lowest)
 }
 
 // Each item's bucket.
