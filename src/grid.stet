@@ -524,6 +524,9 @@ fn make_runs(buckets: [u32], movers: [Mover], arrivals: [u32], places: [u32], ed
   grain_count = buckets.size
   var from: Size = 0, to: Size = 0, left: Size = 0, arrived: Size = 0
   while from < grain_count {
+    // The runs so far are right, and the next grain that stayed takes the next place that's free.
+    invariant follows(runs, buckets, movers, from)
+    invariant is_level(buckets, movers, from, to)
     invariant every k in 0..movers.size { (k < left) == (movers[k].index < from) }
     invariant every k in 0..movers.size { (k < arrived) == (places[arrivals[k]] < to) }
     decreases (grain_count - from, max(movers.size - arrived, 0))
