@@ -30,3 +30,8 @@ test "$large" -lt $((6 * small))
 flat=$(step_cost 1000000 1000000 12)
 echo "ns per grain: $flat for a million in a row"
 test "$flat" -lt $((6 * small))
+
+# It also has to cope with a bed that is far wider than it is deep, but still has dozens of rows.
+shallow=$(step_cost 30000 1000000 24)
+echo "ns per grain: $shallow for a million in a shallow bed"
+test "$shallow" -lt $((6 * small))
