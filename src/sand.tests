@@ -246,3 +246,29 @@ test "nor does a step of sand that's large enough to be put in parts" {
   expect sand.is_in_parts()
   for _ in 0..6 { expect sim.bytes_allocated(() => sand.step()) == 0 }
 }
+
+// The work of a search, which unlike its time is the same on every machine.
+fn Sand.pairs_to_test(self) -> Int {
+  var pairs = 0
+  for i, bucket in @grains.buckets[..@grains.size] {
+    near = @grid.neighbors(bucket)
+    pairs += near.own_end - (i + 1) + (near.above_end - near.above_start)
+  }
+
+  pairs
+}
+
+// A grain looks in four and a half cells, and packed sand has 1.4 grains in each. So this allows
+// for up to three full cells in a bucket.
+const most_tests_per_grain = 19
+
+test "a grain is tested against only a few others, whatever the bed's size and shape" {
+  set_time_limit(120s)
+  count = each(1000, 8192, 20_000, 65_536)
+
+  // This goes from a heap to a single row.
+  glass = Glass.new(F64(count).pow(F64(each(6..=17)) / 16.0), count)
+  var rng = random.new(1)
+  sand = Sand.new(glass, laid(glass, count, edit rng), 0.5)
+  expect sand.pairs_to_test() <= most_tests_per_grain * count
+}
