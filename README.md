@@ -29,7 +29,8 @@ Both take `--grains`, `--friction` and `--seed`, and `--help` after either lists
 
 On a 4-core Xeon with AVX-512, the default sweep of 90 pours takes about 0.7 seconds. The million
 grains above take about 0.8, of which a third goes on laying the sand. From a million grains to 16
-million, a step costs 10 to 15 ns a grain, and memory is about 75 bytes a grain.
+million, a step costs 10 to 15 ns a grain, and memory is about 75 bytes a grain. A neck so wide that
+the sand lies in a shallow bed can take two or three times that time, and twice the memory.
 
 ## The model
 - **Grains** are discs from 0.85 to 1.15 wide, which move and spin. They start as a random packed bed.

@@ -11,6 +11,11 @@ pub const cells_per_unit: F64 = 1.0 / (2.001 * F64(max_radius))
 // With fewer, two of a cell's neighbors could share a bucket, and a pair would be found twice.
 const min_buckets = 16
 
+// A bed with fewer grains than this in each column of cells is quickest with a square patch. Its
+// buckets aren't too crowded for vector code, and a wide patch would put all of it in the borders
+// between parts.
+const thin_bed = 10
+
 // Within this distance of either axis, a cell's column and row fit in 32 bits.
 const max_distance: F64 = F64((1 << 31) - 2) / cells_per_unit
 
@@ -22,16 +27,21 @@ pub type CellHash { pub readonly bucket_count: u32, pub readonly stride: u32 }
   // The three rows of a cell's neighbors don't overlap, even where the buckets wrap around.
   claim @stride >= 5 and 2 * (@stride + 1) < @bucket_count
 
-// The buckets tile the plane with a patch that's nearly square, so the grains of a heap seldom
-// share one unless they share a cell. The stride is odd so that a falling column doesn't either.
-pub fn CellHash.new(grain_count: Size) -> CellHash {
+// The buckets tile the plane with a patch that's a stride wide. If that's nearly square, the grains
+// of a heap seldom share a bucket unless they share a cell. But a shallow bed would fill only a few
+// of the patch's rows, many times over, so there the patch is as wide as the sand.
+//
+// The stride is odd so that a falling column doesn't share buckets either.
+pub fn CellHash.new(grain_count: Size, sand_width: F64) -> CellHash {
   claim result.bucket_count >= grain_count
 
   var bucket_count = min_buckets
   while bucket_count < grain_count { bucket_count *= 2 }
   root = bucket_count.isqrt()
   prove root >= 4 and 4 * root <= bucket_count
-  CellHash { bucket_count: u32(bucket_count), stride: u32(root | 1) }
+  columns = (sand_width * cells_per_unit).to_int_clamped()
+  patch_width = if 2 * root < columns <= grain_count / thin_bed { columns } else { root }
+  CellHash { bucket_count: u32(bucket_count), stride: u32(patch_width | 1) }
 }
 
 pub inline fn is_in_range(x: F64, y: F64) -> Bool {

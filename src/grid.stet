@@ -163,7 +163,7 @@ pub fn Grid.new<T: AsGrain>(unsorted: [T]) -> (Grid, Grains) {
   claim every i in 0..unsorted.size { result.1.has_at(place_of(buckets, i), unsorted[i].grain()) }
   claim result.0.holds(result.1)
 
-  hash = CellHash.new(unsorted.size)
+  hash = CellHash.new(unsorted.size, width_of(unsorted))
   var starts = List.filled(hash.bucket_count + hash.stride + 2 + 2 * lanes, u32(0))
   origins = find_origins(unsorted, hash, edit starts[..hash.bucket_count + 1])
   grains = Grains.gather(unsorted, origins, hash)
@@ -190,6 +190,19 @@ pub fn Grid.new<T: AsGrain>(unsorted: [T]) -> (Grid, Grains) {
   }
 
   (grid, grains)
+}
+
+// From the leftmost center to the rightmost.
+fn width_of<T: AsGrain>(items: [T]) -> F64 {
+  if items.is_empty() { return 0.0 }
+  var left = items[0].grain().x, right = left
+  for item in items {
+    x = item.grain().x
+    if x < left { left = x }
+    if x > right { right = x }
+  }
+
+  right - left
 }
 
 // Returns the item that belongs at each place, and sets the buckets' starts.

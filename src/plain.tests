@@ -8,6 +8,8 @@ import ./glass { Glass, Touch }
 import ./grain { Grain, max_radius }
 import ./plain_glass { each_touch }
 
+const cells_per_unit: F64 = 1.0 / (2.001 * F64(max_radius))
+
 data Load { x: F32 = 0.0, y: F32 = 0.0, rub: F32 = 0.0 }
 
 // A grain keeps its name when it's sorted.
@@ -27,11 +29,14 @@ pub type ExactSand {
 pub fn ExactSand.new(glass: Glass, grains: [Grain], friction: F32) -> ExactSand {
   var bucket_count = 16
   while bucket_count < grains.size { bucket_count *= 2 }
+  xs = grains.map(grain => grain.x)
+  columns = (((xs.max() else 0.0) - (xs.min() else 0.0)) * cells_per_unit).to_int_clamped()
+  is_shallow = 2 * bucket_count.isqrt() < columns and 10 * columns <= grains.size
   ExactSand {
     glass,
     material: Material.new(glass.bulb_height, friction),
     bucket_count,
-    stride: bucket_count.isqrt() | 1,
+    stride: (if is_shallow { columns } else { bucket_count.isqrt() }) | 1,
     named: List.filled_by(grains.size, name => Named { name, grain: grains[name] }),
   }
 }
@@ -39,7 +44,6 @@ pub fn ExactSand.new(glass: Glass, grains: [Grain], friction: F32) -> ExactSand 
 pub fn ExactSand.grains(self) -> List<Grain> { @named.map(named => named.grain) }
 
 fn ExactSand.bucket_of(self, grain: Grain) -> Int {
-  cells_per_unit = 1.0 / (2.001 * F64(max_radius))
   column = (grain.x * cells_per_unit).floor().to_int_clamped()
   row = (grain.y * cells_per_unit).floor().to_int_clamped()
   (column + row * @stride).floor_mod(@bucket_count)

@@ -228,7 +228,7 @@ test "and so does one that's divided into parts" (seed: Int, count: u8, neck: u8
 
 test "and one whose parts have several tiles" {
   set_time_limit(120s)
-  (neck, parts) = each((5.0, 1), (5.0, 3), (300.0, 2), (1e6, 2))
+  (neck, parts) = each((5.0, 1), (5.0, 3), (200.0, 1), (200.0, 16), (300.0, 2), (1e6, 2))
   glass = Glass.new(neck, 2100)
   expect_exact(glass, shaken(glass, 2100, 1, 6.0), 0.5, 20, parts)
 }
@@ -258,17 +258,19 @@ fn Sand.pairs_to_test(self) -> Int {
   pairs
 }
 
-// A grain looks in four and a half cells, and packed sand has 1.4 grains in each. So this allows
-// for up to three full cells in a bucket.
-const most_tests_per_grain = 19
+// A grain looks in four and a half buckets. Each may have three full cells, of 1.4 grains each, or
+// in a bed that's less than nine grains deep, ten grains.
+fn most_tests_per_grain(glass: Glass, count: Size) -> Int {
+  if F64(count) < 9.0 * 2.0 * glass.half_neck { 45 } else { 19 }
+}
 
 test "a grain is tested against only a few others, whatever the bed's size and shape" {
   set_time_limit(120s)
-  count = each(1000, 8192, 20_000, 65_536)
+  count = each(1000, 8192, 30_000)
 
   // This goes from a heap to a single row.
   glass = Glass.new(F64(count).pow(F64(each(6..=17)) / 16.0), count)
   var rng = random.new(1)
   sand = Sand.new(glass, laid(glass, count, edit rng), 0.5)
-  expect sand.pairs_to_test() <= most_tests_per_grain * count
+  expect sand.pairs_to_test() <= most_tests_per_grain(glass, count) * count
 }

@@ -73,7 +73,7 @@ test "it does so in clouds of every shape" (seed: Int, count: u8, cloud: Cloud) 
 
 // Moving the clump through a whole patch puts it in every bucket, including those that wrap around.
 test "it does so wherever a clump is, when another shares its buckets" {
-  hash = CellHash.new(each(16, 32, 64))
+  hash = CellHash.new(each(16, 32, 64), sand_width: 3.0)
   cell_width = 1.0 / cells_per_unit
   clump = scatter(1, hash.bucket_count / 2, 3.0, 3.0)
   for shift in 0..hash.bucket_count {
