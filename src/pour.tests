@@ -38,3 +38,14 @@ test "a jam is declared after 15 units of time with no flow" {
   pour = finished(3, 0.5)
   expect (F64(pour.steps) * F64(pour.sand.material.time_step)).is_near(15.0, 0.01)
 }
+
+// In each of these, the flow pauses for over 15 units of time while the sand shifts.
+test "an arch that's about to give way isn't called a jam" {
+  set_time_limit(120s)
+  (grains, trial) = each((80, 975), (200, 271))
+  var pour = Pour.new(Setup { grains, friction: 0, seed: 1 }, 1.9, trial)
+  pour.run(6100)
+  paused_at = pour.above
+  pour.run(9000)
+  expect pour.above < paused_at
+}
