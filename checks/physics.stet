@@ -100,18 +100,19 @@ fn check(case: Case) -> Outcome {
   Outcome { top_speed, is_jammed: pour.verdict == :jammed }
 }
 
-// Waits twice as long again as it takes to call a jam. Sand with no friction may still be shifting
-// in its bulb, but none may get through.
+// The sand has to be still when a jam is called, and stay up for twice the usual wait after that.
 fn check_jam(case: Case, pour: Pour) {
   var sand = copy pour.sand
+  must(is_still(sand.grains.list()), case, "sand that's still shifting isn't called jammed")
   for _ in 0..(30.0 / sand.material.time_step).to_int_clamped() {
     if sand.is_in_parts() { sand.step_in_parts() } else { sand.step_whole() }
     must(sand.above >= pour.above, case, "a jam stays up")
   }
 
-  is_at_rest = sand.grains.list().all(grain => grain.y <= 0.0 or speed(grain) < 0.02)
-  must(is_at_rest or case.friction == 0, case, "jammed sand comes to rest")
+  must(is_still(sand.grains.list()), case, "jammed sand stays at rest")
 }
+
+fn is_still(grains: [Grain]) -> Bool { grains.all(grain => grain.y <= 0.0 or speed(grain) < 0.02) }
 
 fn must(holds: Bool, case: Case, rule: Str) {
   if not holds { panic("{case} breaks the rule that {rule}") }
