@@ -1,7 +1,9 @@
 # Notes
 
 ## Open questions
-None. SPEC.md leaves the contact model, the glass and the jam threshold to the builder.
+- Should a jam wait for the sand to come to rest? SPEC.md says only that flow stops, and leaves the
+  threshold to the builder. It does wait, since with no friction an arch that's still shifting can
+  give way. Going by the pause alone is simpler, and wrong for about 1 in 300 frictionless jams.
 
 ## Rules that must always hold
 1. Sorting never loses or duplicates a grain.

@@ -38,7 +38,8 @@ the sand lies in a shallow bed can take two or three times that time, and twice 
 - **A contact,** with a grain or with the glass, is a damped spring that pushes, and a second spring
   that resists sliding up to Coulomb's limit. Grains rebound at about half speed.
 - **A jam** is sand above the neck, with none getting through for 15 times √(grain width / gravity).
-  That's 0.15 seconds for grains of 1 mm.
+  That's 0.15 seconds for grains of 1 mm. The sand there also has to be at rest, with each grain slower
+  than 0.01 √(grain width × gravity), or 1 mm a second. If it keeps shifting, it gets ten such waits.
 
 ## A step
 - **The grid** (src/grid.stet) counting-sorts the grains by the hash of their cells, at every step.
@@ -62,9 +63,10 @@ Proved, of calls that return:
   stops there: its vector path, which finds nearly all the pairs, is only tested, and so is the
   code that takes a step through the tiles and borders.
 - **The verdict.** After every step, the count of grains above the neck is right. A pour is drained
-  exactly when that's zero, and otherwise jammed exactly when its count has gone the whole wait without
-  a new low. The wait's length is only tested.
-- **A pour's steps are bounded,** at any size, by one wait for each grain and one more. Without
+  exactly when that's zero, and otherwise jammed exactly when its count has gone without a new low
+  for the whole wait and the sand above is at rest, or for ten waits. The wait's length and the speed
+  that counts as rest are only tested.
+- **A pour's steps are bounded,** at any size, by ten waits for each grain and ten more. Without
   `--steps` it can only end as jammed or drained, unless a check below stops it.
 - **A step allocates nothing and ends,** below 8,192 grains. From there up, that's proved of the work
   on each part and of the work between the parallel loops. Stet can't check allocation through a
@@ -84,7 +86,7 @@ Only tested:
   eight pours give the reports that they gave before the program was tuned.
 - Steps agree with checking every pair, and with the textbook on falling, skidding and rolling.
 - Sand stays in the glass and never has more energy than it began with, and an arch that's called a
-  jam stays up and, if there's friction, comes to rest. checks/physics.stet tries that on 39 pours of
+  jam is at rest and stays up. checks/physics.stet tries that on 39 pours of
   200 to 9,000 grains.
 - Step time grows in line with the number of grains.
 - The memory that a large pour or a sweep uses and reserves (test/memory.sh).

@@ -1,55 +1,64 @@
-// Decides whether a pour has jammed, from the number of grains above the neck after each step.
+// Decides whether a pour has jammed, from the number of grains above the neck after each step and
+// from whether they're at rest.
 
 pub type Verdict = flowing | jammed | drained
+
+// Sand that's still shifting may yet bring its arch down, so it's given this many waits. The limit
+// is only there so that every pour ends, as even sand with no friction settles in about three.
+pub const most_waits = 10
 
 // Only a new low counts as flow, so a grain that rattles in the neck can't keep a pour going.
 pub type FlowWatch {
   pub readonly patience: Size,
   fewest_above: Size,
-  quiet_steps: Size = 0,
+  quiet_steps: Int = 0,
   // For proofs, the count at the start and after each step.
   pub readonly counts: ProofOnly<List<Int>>,
 }
-  claim @quiet_steps <= @patience and @quiet_steps < @counts.size
+  claim 0 <= @quiet_steps <= most_waits * @patience and @quiet_steps < @counts.size
   claim every count in @counts { count >= @fewest_above }
   // The low was first reached just before the quiet steps, unless there were more than it counts.
   claim @counts[..@counts.size - @quiet_steps].has(@fewest_above)
-  claim @quiet_steps == @patience
+  claim @quiet_steps == most_waits * @patience
     or not @counts[..@counts.size - @quiet_steps - 1].has(@fewest_above)
 
-// The jam rule, from the counts alone: none of the last `patience` steps made a new low.
-pub spec fn has_stopped(counts: [Int], patience: Int) -> Bool {
-  0 <= patience < counts.size and any k in 0..counts.size - patience {
+// True if none of the last `steps` steps made a new low.
+pub spec fn has_stopped(counts: [Int], steps: Int) -> Bool {
+  0 <= steps < counts.size and any k in 0..counts.size - steps {
     every count in counts { count >= counts[k] }
   }
 }
 
-pub spec fn verdict_on(counts: [Int], patience: Int) -> Verdict {
+// The jam rule.
+pub spec fn verdict_on(counts: [Int], patience: Int, is_at_rest: Bool) -> Verdict {
   if counts.last() == 0 {
     :drained
-  } else if has_stopped(counts, patience) {
+  } else if has_stopped(counts, if is_at_rest { patience } else { most_waits * patience }) {
     :jammed
   } else {
     :flowing
   }
 }
 
-// `patience` is the number of steps with no flow that makes a jam.
+// `patience` is the number of steps with no flow that makes a jam of sand that's at rest.
 pub fn FlowWatch.new(above: Size, patience: Size) -> FlowWatch {
   FlowWatch { patience, fewest_above: above, counts: proof_only([above]) }
 }
 
 // An upper bound on the steps before a verdict.
 pub spec fn FlowWatch.steps_left(self) -> Int {
-  @fewest_above * (@patience + 1) + @patience - @quiet_steps
+  @fewest_above * (most_waits * @patience + 1) + most_waits * @patience - @quiet_steps
 }
 
-pub fn FlowWatch.observe(edit self, above: Size) -> Verdict {
+// `is_at_rest` is only called once the flow has stopped, since it may look at every grain.
+pub fn FlowWatch.observe(edit self, above: Size, is_at_rest: fn() -> Bool) -> Verdict {
   claim @counts == old @counts + [above]
-  claim if @patience > 0 { result == verdict_on(@counts, @patience) }
+  claim if @patience > 0 { result == verdict_on(@counts, @patience, is_at_rest()) }
   claim (result == :drained) == (above == 0)
   claim (result == :jammed)
-    == (above > 0 and above >= old @fewest_above and old @quiet_steps + 1 >= @patience)
+    == (above > 0
+      and above >= old @fewest_above
+      and old @quiet_steps + 1 >= (if is_at_rest() { @patience } else { most_waits * @patience }))
 
   // Sand that has just got through isn't called jammed, and has the full wait ahead of it again.
   claim if above < old @fewest_above { result != :jammed and @quiet_steps == 0 }
@@ -66,6 +75,9 @@ pub fn FlowWatch.observe(edit self, above: Size) -> Verdict {
     return if above == 0 { :drained } else { :flowing }
   }
 
-  if @quiet_steps < @patience { @quiet_steps += 1 }
-  if above == 0 { :drained } else if @quiet_steps == @patience { :jammed } else { :flowing }
+  longest_wait = most_waits * @patience
+  if @quiet_steps < longest_wait { @quiet_steps += 1 }
+  if above == 0 { return :drained }
+  if @quiet_steps < @patience { return :flowing }
+  if @quiet_steps == longest_wait or is_at_rest() { :jammed } else { :flowing }
 }

@@ -1,14 +1,19 @@
 // One pour: a glass is filled, its neck is opened, and the sand runs until it jams or drains.
 import random
 import ./bed
-import ./flow { FlowWatch, Verdict, verdict_on }
+import ./flow { FlowWatch, Verdict, most_waits, verdict_on }
 import ./glass { Glass }
+import ./grains { Grains }
 import ./motion { above_neck }
 import ./sand { Sand }
 
 // The flow has stopped once no grain has got through for this long. In that time a grain could fall
 // over 100 times its width. Pauses from which the flow recovers seldom last half as long.
 const jam_time: F64 = 15.0
+
+// A grain that's slower than this is at rest. On an arch that gives way after a longer pause, some
+// grain has been seen to keep moving at over twice this speed.
+const rest_speed: F32 = 0.01
 
 pub type Hundredths = Decimal(2)
 
@@ -34,10 +39,11 @@ pub type Pour {
   claim @sand.is_ready()
   // The watch has seen every step's count, and the verdict is the jam rule's.
   claim @watch.counts.size == @steps + 1 and @watch.counts.last() == @above
-  claim @watch.patience > 0 and @verdict == verdict_on(@watch.counts, @watch.patience)
-  // No pour, however large, takes more steps than a full wait for each grain and one more.
+  claim @watch.patience > 0
+    and @verdict == verdict_on(@watch.counts, @watch.patience, is_still_above_neck(@sand.grains))
+  // No pour, however large, takes more steps than the longest wait for each grain and one more.
   claim @steps + (if @verdict == :flowing { @watch.steps_left() + 1 } else { 0 })
-    <= (@sand.grains.size + 1) * (@watch.patience + 1)
+    <= (@sand.grains.size + 1) * (most_waits * @watch.patience + 1)
   // From the first step on, the count is of the grains that are there.
   claim @steps == 0 or @above == above_neck(@sand.grains.centers[..@sand.grains.size])
 
@@ -88,8 +94,27 @@ inline fn Pour.run_by(edit self, max_steps: Int?, step: fn(edit Sand)) {
     step(edit @sand)
     @steps += 1
     @above = @sand.above
-    @verdict = @watch.observe(@above)
+    @verdict = @watch.observe(@above, () => is_at_rest(@sand.grains))
   }
+}
+
+spec fn is_still_above_neck(grains: Grains) -> Bool {
+  grains.is_filled_out() and every i in 0..grains.size {
+    (vx, vy) = (grains.motions[i].vx, grains.motions[i].vy)
+    if grains.centers[i].y > 0.0 { vx * vx + vy * vy < rest_speed * rest_speed } else { true }
+  }
+}
+
+fn is_at_rest(grains: Grains) -> Bool {
+  claim if grains.is_filled_out() { result == is_still_above_neck(grains) }
+
+  for i in 0..grains.size {
+    grain = grains.get(i)
+    is_slow = grain.vx * grain.vx + grain.vy * grain.vy < rest_speed * rest_speed
+    if grain.y > 0.0 and not is_slow { return false }
+  }
+
+  true
 }
 
 pub fn Pour.touching_pairs(self) -> Size { @sand.touching_pairs }
