@@ -22,10 +22,11 @@ pub fn of_pour(setup: Setup, neck: Neck, trial: Int, pour: Pour) -> Text {
 
 pub fn of_sweep(setup: Setup, trials: Int, rows: [Row]) -> Text {
   var text = "{describe(setup)}, {counted(trials, "pour")} at each width\n\n"
-  text.add("{columns("neck", "sand through", "jammed")}\n")
+  layout = Layout.fitting(trials, rows)
+  text.add("{layout.line("neck", "sand through", "jammed")}\n")
   for row in rows {
     through = percent(row.grains_through, setup.grains * trials)
-    text.add(columns("{row.neck}", through, "{row.jams}/{trials}"))
+    text.add(layout.line("{row.neck}", through, jam_count(row, trials)))
     if row.jams > 0 {
       text.add("  {"#".repeat((bar_width * row.jams).ceil_div(trials))}")
     }
@@ -36,8 +37,23 @@ pub fn of_sweep(setup: Setup, trials: Int, rows: [Row]) -> Text {
   "{text}\n{conclusion(rows)}"
 }
 
-fn columns(neck: Str, through: Str, jammed: Str) -> Text {
-  "{neck.pad_start(6)}  {through.pad_start(12)}  {jammed.pad_start(9)}"
+fn jam_count(row: Row, trials: Int) -> Text { "{row.jams}/{trials}" }
+
+// The widths of a sweep's columns.
+data Layout { neck: Size = 6, through: Size = 12, jammed: Size = 9 }
+
+fn Layout.fitting(trials: Int, rows: [Row]) -> Layout {
+  var layout = Layout {}
+  for row in rows {
+    layout.neck = max(layout.neck, "{row.neck}".size)
+    layout.jammed = max(layout.jammed, jam_count(row, trials).size)
+  }
+
+  layout
+}
+
+fn Layout.line(self, neck: Str, through: Str, jammed: Str) -> Text {
+  "{neck.pad_start(@neck)}  {through.pad_start(@through)}  {jammed.pad_start(@jammed)}"
 }
 
 // Rounds down, so that 100% means all of it.
