@@ -86,8 +86,8 @@ Only tested:
   eight pours give the reports that they gave before the program was tuned.
 - Steps agree with checking every pair, and with the textbook on falling, skidding and rolling.
 - Sand stays in the glass and never has more energy than it began with, and an arch that's called a
-  jam is at rest and stays up. checks/physics.stet tries that on 39 pours of
-  200 to 9,000 grains.
+  jam is at rest and stays up. checks/physics.stet tries that on 41 pours of
+  200 to 9,000 grains, and counts their touching pairs without the grid at every hundredth step.
 - Step time grows in line with the number of grains.
 - The memory that a large pour or a sweep uses and reserves (test/memory.sh).
 

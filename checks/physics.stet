@@ -1,4 +1,4 @@
-// Checks rules 4 and 5 of NOTES.md on pours that are too large for a plain test, in which grains
+// Checks rules 2, 4 and 5 of NOTES.md on pours that are too large for a plain test, in which grains
 // fall far and fast, and press hard on each other.
 import parallel
 import /src/glass { Glass }
@@ -13,7 +13,9 @@ const least_jams = 20
 
 fn cases() -> List<Case> {
   var all: List<Case> = [
-    Case { grains: 9000, neck: 60, friction: 0.5 },  // These three are in parts.
+    Case { grains: 9000, neck: 60, friction: 0.5 },  // These five are in parts.
+    Case { grains: 9000, neck: 500, friction: 0.5 },
+    Case { grains: 9000, neck: 1500, friction: 0.5 },
     Case { grains: 9000, neck: 60, friction: 0 },
     Case { grains: 9000, neck: 2.5, friction: 0.5 },
     Case { grains: 1000, neck: 12, friction: 0 },
@@ -66,6 +68,21 @@ fn energy(glass: Glass, grains: [Grain]) -> F64 {
   total
 }
 
+// This uses no grid.
+fn touching_pairs(grains: [Grain]) -> Int {
+  by_x = grains.sorted_by(grain => grain.x)
+  var count = 0
+  for i, a in by_x {
+    for b in by_x[i + 1..] {
+      (dx, dy, reach) = (b.x - a.x, b.y - a.y, F64(a.radius) + F64(b.radius))
+      if dx > 1.2 { break }
+      count += Int(dx * dx + dy * dy < reach * reach)
+    }
+  }
+
+  count
+}
+
 fn speed(grain: Grain) -> F32 { grain.vx.hypot(grain.vy) }
 
 data Outcome { top_speed: F32, is_jammed: Bool }
@@ -81,7 +98,12 @@ fn check(case: Case) -> Outcome {
   slack = 0.001 * F64(case.grains)
   var most_energy = energy(glass, start), top_speed = F32(0)
   while pour.verdict == :flowing {
-    pour.run(pour.steps + 100)
+    // A step counts the pairs that touch before it moves them.
+    touching = touching_pairs(pour.sand.grains.list())
+    pour.run(pour.steps + 1)
+    must(pour.touching_pairs() == touching, case, "the grid finds as many pairs as touch")
+
+    pour.run(pour.steps + 99)
     grains = pour.sand.grains.list()
     must(grains.map(grain => grain.radius).sorted() == radii, case, "every grain is kept")
     must(pour.above == grains.count(grain => grain.y > 0.0), case, "the count above is right")
