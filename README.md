@@ -67,14 +67,15 @@ Proved, of calls that return:
   for the whole wait and the sand above is at rest, or for ten waits. The wait's length and the speed
   that counts as rest are only tested.
 - **A pour's steps are bounded,** at any size, by ten waits for each grain and ten more. Without
-  `--steps` it can only end as jammed or drained, unless a check below stops it.
+  `--steps` it can only end as jammed or drained, unless a check below stops it. With it, it
+  never takes more steps than that.
 - **A step allocates nothing and ends,** below 8,192 grains. From there up, that's proved of the work
   on each part and of the work between the parallel loops. Stet can't check allocation through a
   parallel loop, or prove that one ends if it may panic, so the loops and the lines that call them
   are only tested.
-- **A sweep** has a row for each width, which adds up each of its trials once. The search behind its
-  last line finds the last row with a jam. Reading a pour's result into a row, and printing the rows,
-  are only tested.
+- **A sweep's** widths are all the `--by` steps from `--from` that aren't past `--to`. Each has a row,
+  which adds up each of its trials once. The search behind its last line finds the last row with a
+  jam. Passing on the options, reading a pour's result into a row, and printing are only tested.
 
 src/order.stet says where a sort has to put each grain, and src/proofs/ has most of the reasons why
 it does.
@@ -88,7 +89,8 @@ Only tested:
 - Sand stays in the glass and never has more energy than it began with, and an arch that's called a
   jam is at rest and stays up. checks/physics.stet tries that on 41 pours of
   200 to 9,000 grains, and counts their touching pairs without the grid at every hundredth step.
-- Step time grows in line with the number of grains.
+- Step time grows in line with the number of grains, and each grain is tested against only a few
+  others, in beds from a heap to a single row.
 - The memory that a large pour or a sweep uses and reserves (test/memory.sh).
 
 Checked at run time, where a failure would be a bug and stops the program: the sand fits in its bulb,

@@ -55,7 +55,7 @@ inline fn cell_of(position: F64) -> i32 {
 
 // The point has to be in range.
 pub inline fn CellHash.bucket_at(self, x: F64, y: F64) -> u32 {
-  claim result < @bucket_count
+  claim result < @bucket_count and result == @bucket_of_cell(cell_of(x), cell_of(y))
 
   @bucket_in(cell_of(x), cell_of(y))
 }

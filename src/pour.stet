@@ -50,6 +50,7 @@ pub type Pour {
 // Each trial of a seed has its own bed.
 pub fn Pour.new(setup: Setup, neck: Neck, trial: Int) -> Pour {
   claim result.sand.grains.size == setup.grains
+  claim result.steps == 0 and result.above == setup.grains
 
   glass = Glass.new(to_float(neck), setup.grains)
   var rng = random.stream(setup.seed, trial)
@@ -62,7 +63,7 @@ pub fn Pour.new(setup: Setup, neck: Neck, trial: Int) -> Pour {
 
 // Runs until there's a verdict, or until the pour has taken `max_steps`.
 pub fn Pour.run(edit self, max_steps: Int? = none) {
-  claim @is_over(max_steps)
+  claim @is_over(max_steps, old @steps)
   claim @sand.grains.size == old @sand.grains.size
 
   if @sand.is_in_parts() {
@@ -72,8 +73,11 @@ pub fn Pour.run(edit self, max_steps: Int? = none) {
   }
 }
 
-spec fn Pour.is_over(self, max_steps: Int?) -> Bool {
-  @verdict != :flowing or (max_steps is some(limit) and @steps >= limit)
+// True if a run that began at step `first` has a verdict or is at its limit, and didn't step past
+// that.
+spec fn Pour.is_over(self, max_steps: Int?, first: Int) -> Bool {
+  limit = max_steps else return @verdict != :flowing
+  @steps <= max(first, limit) and (@verdict != :flowing or @steps >= limit)
 }
 
 // This is apart because the first two claims can't be proved through a parallel loop. A step in
@@ -81,7 +85,7 @@ spec fn Pour.is_over(self, max_steps: Int?) -> Bool {
 fn Pour.run_whole(edit self, max_steps: Int?) {
   claim never allocates
   claim terminates
-  claim @is_over(max_steps) and @sand.grains.size == old @sand.grains.size
+  claim @is_over(max_steps, old @steps) and @sand.grains.size == old @sand.grains.size
 
   @run_by(max_steps, (edit sand) => sand.step_whole())
 }

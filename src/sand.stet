@@ -114,12 +114,14 @@ proof fn no_movers_is_sorting(grid: Grid, grains: Grains) {
 
 pub fn Sand.new<T: AsGrain>(glass: Glass, laid: [T], friction: F32) -> Sand {
   claim result.is_ready() and result.grains.size == laid.size
+  claim if laid.size < 8192 { not result.is_in_parts() }
 
   Sand.in_parts(glass, laid, friction, (laid.size / min_part_size).clamp(1, max_parts))
 }
 
 fn Sand.in_parts<T: AsGrain>(glass: Glass, laid: [T], friction: F32, most_parts: Size) -> Sand {
   claim result.is_ready() and result.grains.size == laid.size
+  claim if most_parts == 1 { not result.is_in_parts() }
 
   count = laid.size
   part_size = max(count.ceil_div(most_parts).round_up(lanes), lanes)

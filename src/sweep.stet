@@ -11,6 +11,9 @@ pub data Row { neck: Neck, jams: Int = 0, grains_through: Int = 0 }
 // The widths from `from` up to `to`, which is included if a whole number of steps reaches it.
 pub fn necks(from: Neck, to: Neck, step: Neck) -> List<Neck> {
   require from <= to
+  claim result.size > 0
+    and every k in 0..result.size { result[k].units == from.units + k * step.units }
+  claim 0 <= to.units - result[result.size - 1].units < step.units
 
   List.filled_by((to - from).units / step.units + 1, i => Neck(from + step * i))
 }
