@@ -1,6 +1,8 @@
 #!/bin/sh
 # Checks the memory that the built program, $PROGRAM, takes. It's only this small because spare lists
 # are left unwritten, which leans on a threshold in the runtime (src/spare.stet).
+# It needs the optimized build that `stet test --thorough --scripts` makes. The quick build of a plain
+# `--scripts` uses far more memory, and fails here.
 set -eu
 
 if [ ! -r /proc/self/status ]; then
