@@ -21,3 +21,43 @@ check '29,672 0 1,837' pour --neck 9 --grains 1500
 check '2,500 39,282 51,011' pour --neck 150 --grains 40000 --steps 2500
 check '300 79,980 1,718' pour --neck 20000 --grains 100000 --steps 300
 check '60 1,000,000 1,936,964' pour --neck 5 --grains 1000000 --steps 60
+
+# Takes the options, and reads the whole report that's expected.
+check_report() {
+  echo "$*"
+  timeout 120 "$PROGRAM" "$@" > report < /dev/null
+  diff - report
+}
+
+check_report pour --neck 5 --grains 10000 --steps 5 << 'END'
+10,000 grains, friction 0.50, seed 1, neck 5.00, trial 1
+Stopped, with no verdict, after 5 steps
+Grains above the neck: 10,000
+Grains through: 0
+Touching pairs: 19,483
+END
+
+check_report pour --neck 5 --grains 100000 --steps 5 << 'END'
+100,000 grains, friction 0.50, seed 1, neck 5.00, trial 1
+Stopped, with no verdict, after 5 steps
+Grains above the neck: 100,000
+Grains through: 0
+Touching pairs: 196,666
+END
+
+check_report pour --neck 5 --grains 1000000 --steps 48 << 'END'
+1,000,000 grains, friction 0.50, seed 1, neck 5.00, trial 1
+Stopped, with no verdict, after 48 steps
+Grains above the neck: 1,000,000
+Grains through: 0
+Touching pairs: 1,939,793
+END
+
+check_report sweep --from 2 --to 2 --grains 10000 --trials 4 << 'END'
+10,000 grains, friction 0.50, seed 1, 4 pours at each width
+
+  neck  sand through     jammed
+  2.00           <1%        4/4  ####################
+
+Even the widest neck jammed. Try a larger --to.
+END

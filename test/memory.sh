@@ -44,3 +44,21 @@ measure pour --neck 60 --grains 10000 --steps 1000
 short=$used
 measure pour --neck 60 --grains 10000 --steps 10000
 test "$used" -le $((short + 2))
+
+# The runs below have to fit under a cap of 1,000,000 KB, or 976 MB, on address space. No cap is set
+# here, since what the runtime reserves for itself depends on the machine. So a small sweep shows how
+# much that is, and the limit is on the rest. It leaves 226 MB for the runtime, which takes 166 under
+# the cap.
+measure sweep
+runtime=$reserved
+
+fits_under_cap() {
+  measure "$@"
+  test $((reserved - runtime)) -le 750
+}
+
+# The first two take enough steps to be measured.
+fits_under_cap pour --neck 5 --grains 10000 --steps 2000
+fits_under_cap pour --neck 5 --grains 100000 --steps 200
+fits_under_cap pour --neck 5 --grains 1000000 --steps 48
+fits_under_cap sweep --from 2 --to 2 --grains 10000 --trials 4
