@@ -1,3 +1,5 @@
+import sim
+
 fn finished(grains: GrainCount, neck: Neck, friction: Friction = 0.5, trial: Int = 1) -> Pour {
   var pour = Pour.new(Setup { grains, friction, seed: 1 }, neck, trial)
   pour.run()
@@ -48,4 +50,19 @@ test "an arch that's about to give way isn't called a jam" {
   paused_at = pour.above
   pour.run(9000)
   expect pour.above < paused_at
+}
+
+// A cap on address space counts all that's asked for, whether or not it's used. This allows 720 MB
+// for a million grains, and 127 MB for each pour of a sweep of 10,000. Steps ask for nothing more.
+fn expect_modest_request(grains: GrainCount, neck: Neck) {
+  bytes = sim.bytes_allocated(() => {
+    expect Pour.new(Setup { grains, friction: 0.5, seed: 1 }, neck, 1).above == grains
+  })
+
+  expect bytes <= 120_000_000 + 600 * grains
+}
+
+test "a pour of any size asks for memory in line with its grains" (grains: u16, neck: u16) {
+  set_time_limit(120s)
+  expect_modest_request(1 + Int(grains), Neck(1 + Int(neck)))
 }

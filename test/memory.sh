@@ -11,15 +11,19 @@ if [ ! -r /proc/self/status ]; then
 fi
 
 # Runs the program on 4 cores, and sets `used` and `reserved` to its peaks in MB. The kernel keeps
-# the peaks, so only a rise in the last hundredth of a second could be missed.
+# the peaks, so only a rise in the last hundredth of a second could be missed. A run that ends before
+# the first look is made again.
 measure() {
-  STET_CORES=4 "$PROGRAM" "$@" > report &
-  pid=$!
-  while peaks=$(grep -E '^Vm(Peak|HWM):' "/proc/$pid/status" 2> /dev/null); do
-    last=$peaks
-    sleep 0.01
+  last=
+  while [ -z "$last" ]; do
+    STET_CORES=4 "$PROGRAM" "$@" > report &
+    pid=$!
+    while peaks=$(grep -E '^Vm(Peak|HWM):' "/proc/$pid/status" 2> /dev/null); do
+      last=$peaks
+      sleep 0.01
+    done
+    wait $pid
   done
-  wait $pid
   used=$(echo "$last" | awk '/^VmHWM/ { print int($2 / 1024) }')
   reserved=$(echo "$last" | awk '/^VmPeak/ { print int($2 / 1024) }')
   echo "$*: $used MB used, $reserved MB reserved"
@@ -62,3 +66,14 @@ fits_under_cap pour --neck 5 --grains 10000 --steps 2000
 fits_under_cap pour --neck 5 --grains 100000 --steps 200
 fits_under_cap pour --neck 5 --grains 1000000 --steps 48
 fits_under_cap sweep --from 2 --to 2 --grains 10000 --trials 4
+
+# So does a pour of any size up to a million, from a heap to a single row.
+for grains in 3000 8191 30000 65536 150000 300000 600000 1000000; do
+  for neck in 0.01 3000 1000000; do
+    fits_under_cap pour --neck $neck --grains $grains --steps $((5000000 / grains))
+  done
+done
+
+# A sweep holds only a few pours at a time, however many widths and trials it has.
+fits_under_cap sweep --from 10000 --to 1000000 --by 110000 --grains 10000 --trials 2
+fits_under_cap sweep --from 10000 --to 10002 --grains 10000 --trials 40
