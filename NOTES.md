@@ -14,6 +14,9 @@
    drained only when none is left there. Every pour ends as one or the other.
 5. Sand stays inside the glass, and never gains energy from nowhere.
 6. A step allocates nothing, and its time grows in line with the number of grains.
+7. Under a cap of about 1 GB on address space (`ulimit -v 1000000`), on up to 4 cores, a pour of up
+   to a million grains and a sweep of up to 10,000 grains a pour give the same report as with no cap,
+   and exit with 0. No option is needed. Memory doesn't grow with the number of steps.
 
 ## Other rules that a user would notice
 - A grain is above the neck while its center is. Flow means a new low in the number of such grains,
@@ -25,9 +28,10 @@
 - "Sand through" is rounded down, and shows as `<1%` if it's more than none.
 - Grains are stiffer in a taller glass, so a step of a larger pour covers less time.
 - A pour that reaches `--steps` first has no verdict.
-- A pour reserves far more address space than the memory that it uses, so it may fail under
-  `ulimit -v` or strict overcommit. On 4 cores that's about 0.5 GB for a small pour, 2 GB for 10,000
-  grains, and 8 GB for 100,000 (which use 15 MB) or a million (75 MB). A sweep reserves about that
-  for each pour that's running.
+- A cap on address space, or strict overcommit, counts what's reserved and not what's used. Under a
+  1 GB cap on 4 cores, a pour of 10,000 grains reserves about 170 MB, one of 100,000 about 270 MB and
+  one of a million 710 to 760 MB. They use 6, 29 and 75 MB at a narrow neck. A sweep of 10,000 grains
+  reserves 190 to 400 MB. With no cap, the runtime reserves about 700 MB more for itself.
+- A run that doesn't fit stops with "Memory" and exit code 102, and gives no report.
 - `--timing` goes to standard error, so that the report is the same on every run.
 - The exit code is 0 whether or not anything jams, and 2 for a wrong option.

@@ -32,6 +32,20 @@ grains above take about 0.8, of which a third goes on laying the sand. From a mi
 million, a step costs 10 to 15 ns a grain, and memory is about 75 bytes a grain. A neck so wide that
 the sand lies in a shallow bed can take two or three times that time, and twice the memory.
 
+A pour of up to a million grains, or a sweep of up to 10,000 a pour, runs on 4 cores under a 1 GB cap
+on address space (`ulimit -v 1000000`). Under that cap:
+
+| Run | Memory used | Address space |
+|-|-:|-:|
+| `pour --neck 5 --grains 10000` | 6 MB | 172 MB |
+| `pour --neck 5 --grains 100000` | 29 MB | 272 MB |
+| `pour --neck 5 --grains 1000000` | 75 MB | 707 MB |
+| `pour --neck 1000000 --grains 1000000` | 120 MB | 761 MB |
+| `sweep --from 2 --to 2 --grains 10000 --trials 4` | 17 MB | 187 MB |
+
+A sweep runs one pour on each core. Its later pours reuse the memory of earlier ones, which has to be
+cleared, so each of those can use up to about 1 KB a grain.
+
 ## The model
 - **Grains** are discs from 0.85 to 1.15 wide, which move and spin. They start as a random packed bed.
 - **The glass** is two triangular bulbs, sized to hold the sand, whose sides slope at 60 degrees.
@@ -91,7 +105,9 @@ Only tested:
   200 to 9,000 grains, and counts their touching pairs without the grid at every hundredth step.
 - Step time grows in line with the number of grains, and each grain is tested against only a few
   others, in beds from a heap to a single row.
-- The memory that a large pour or a sweep uses and reserves (test/memory.sh).
+- The memory that a large pour or a sweep uses, and that the address space it reserves would fit under
+  the 1 GB cap (test/memory.sh). No test sets the cap itself, since the runtime's own share depends on
+  the machine. The runs under a real cap were made by hand.
 
 Checked at run time, where a failure would be a bug and stops the program: the sand fits in its bulb,
 no grain strays far from the glass, the sort has a place for every grain, and there's room for every

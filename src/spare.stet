@@ -1,35 +1,45 @@
 // Lists that ask for more memory than they use, so as to take up less.
 //
-// The runtime gets a block of over 32 MB straight from the system, and gives it back when it's
-// dropped. Only the pages of it that are written take up memory. A smaller block may be kept for
-// use again, and be written all through to clear it.
-const mapped_bytes = 1 << 25
+// All that's asked for counts against a cap on address space, so a list that a pour has many of may
+// be padded only a little.
 
-// A list that's smaller than this isn't worth a call to the system.
-const small_bytes = 1 << 16
+// The runtime gets a new block of over 1 MB straight from the system, and only the pages of it that
+// are written take up memory. A smaller block, or one that's used again, is written all through to
+// clear it.
+const unwritten_bytes = 1 << 20
 
-fn room_for(size: Size, item_bytes: Size) -> Size {
+// Padding makes a list at most this many times as large. More would save memory in a single pour,
+// but cost more in a sweep, whose later pours get blocks that are used again.
+const most_padding = 4
+
+// A block of over 32 MB is never kept for use again, but given back when it's dropped.
+const returned_bytes = 1 << 25
+
+// The room for a list that's padded to over `to_bytes`, if it has at least `from_bytes`.
+fn room_for(size: Size, item_bytes: Size, from_bytes: Size, to_bytes: Size) -> Size {
   require item_bytes > 0
   claim result >= size
 
-  if size < small_bytes / item_bytes { size } else { max(size, mapped_bytes / item_bytes + 1) }
+  if size < from_bytes / item_bytes { size } else { max(size, to_bytes / item_bytes + 1) }
 }
 
 // Returns `size` copies of `zero`, for a list that has room for the worst case and is seldom much
-// used.
+// used. A large pour has over 200 of these.
 pub fn spare_list<T: Plain>(size: Size, zero: T, item_bytes: Size) -> List<T> {
   require item_bytes > 0
 
-  var list = List.filled(room_for(size, item_bytes), zero)
+  room = room_for(size, item_bytes, unwritten_bytes / most_padding, unwritten_bytes)
+  var list = List.filled(room, zero)
   list.truncate(size)
   list
 }
 
 // Returns an empty list with room for `size` items, whose memory won't be held once it's dropped.
+// A pour has only one of these.
 pub fn passing_list<T>(size: Size, item_bytes: Size) -> List<T> {
   require item_bytes > 0
 
   var list = List<T>()
-  list.reserve_exact(if size * item_bytes < 1 << 22 { size } else { room_for(size, item_bytes) })
+  list.reserve_exact(room_for(size, item_bytes, returned_bytes / 8, returned_bytes))
   list
 }

@@ -29,30 +29,10 @@ measure() {
   echo "$*: $used MB used, $reserved MB reserved"
 }
 
-# If the spare lists were written, this would use nearly 8,000 MB. If they weren't padded, 48.
-measure pour --neck 5 --grains 100000 --steps 400
-test "$used" -le 25
-test "$reserved" -le 9000
-
-# README.md says about 75 bytes a grain.
-measure pour --neck 5 --grains 1000000 --steps 60
-test "$used" -le 90
-test "$reserved" -le 9500
-
-# A sweep drops its lists and makes them again, when the runtime might clear them.
-measure sweep --from 100000 --to 100000 --grains 20000 --trials 12
-test "$used" -le 45
-
-# Ten times the steps take no more memory, beyond a few more pages of the spare lists.
-measure pour --neck 60 --grains 10000 --steps 1000
-short=$used
-measure pour --neck 60 --grains 10000 --steps 10000
-test "$used" -le $((short + 2))
-
-# The runs below have to fit under a cap of 1,000,000 KB, or 976 MB, on address space. No cap is set
-# here, since what the runtime reserves for itself depends on the machine. So a small sweep shows how
-# much that is, and the limit is on the rest. It leaves 226 MB for the runtime, which takes 166 under
-# the cap.
+# Runs have to fit under a cap of 1,000,000 KB, or 976 MB, on address space. No cap is set here,
+# since what the runtime reserves for itself depends on the machine. So a small sweep shows how much
+# that is, and the limit is on the rest. It leaves 226 MB for the runtime, which takes 166 under the
+# cap.
 measure sweep
 runtime=$reserved
 
@@ -61,13 +41,30 @@ fits_under_cap() {
   test $((reserved - runtime)) -le 750
 }
 
-# The first two take enough steps to be measured.
+# This takes enough steps to be measured, as does the next.
 fits_under_cap pour --neck 5 --grains 10000 --steps 2000
-fits_under_cap pour --neck 5 --grains 100000 --steps 200
-fits_under_cap pour --neck 5 --grains 1000000 --steps 48
+
+# If the spare lists weren't padded, this would use 48 MB.
+fits_under_cap pour --neck 5 --grains 100000 --steps 400
+test "$used" -le 35
+
+# README.md says about 75 bytes a grain. If the spare lists were written, this would use over 500 MB.
+fits_under_cap pour --neck 5 --grains 1000000 --steps 60
+test "$used" -le 90
+
 fits_under_cap sweep --from 2 --to 2 --grains 10000 --trials 4
 
-# So does a pour of any size up to a million, from a heap to a single row.
+# A sweep drops its lists and makes them again, and the runtime then clears them.
+fits_under_cap sweep --from 100000 --to 100000 --grains 20000 --trials 12
+test "$used" -le 100
+
+# Ten times the steps take no more memory, beyond a few more pages of the spare lists.
+measure pour --neck 60 --grains 10000 --steps 1000
+short=$used
+measure pour --neck 60 --grains 10000 --steps 10000
+test "$used" -le $((short + 2))
+
+# A pour of any size up to a million fits, from a heap to a single row.
 for grains in 3000 8191 30000 65536 150000 300000 600000 1000000; do
   for neck in 0.01 3000 1000000; do
     fits_under_cap pour --neck $neck --grains $grains --steps $((5000000 / grains))
