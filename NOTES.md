@@ -1,10 +1,5 @@
 # Notes
 
-## Open questions
-- Should a jam wait for the sand to come to rest? SPEC.md says only that flow stops, and leaves the
-  threshold to the builder. It does wait, since with no friction an arch that's still shifting can
-  give way. Going by the pause alone is simpler, and wrong for about 1 in 300 frictionless jams.
-
 ## Rules that must always hold
 1. Sorting never loses or duplicates a grain.
 2. The grid finds exactly the touching pairs that checking every pair would, each once, even when
@@ -17,10 +12,16 @@
 7. Under a cap of about 1 GB on address space (`ulimit -v 1000000`), on up to 4 cores, a pour of up
    to a million grains and a sweep of up to 10,000 grains a pour give the same report as with no cap,
    and exit with 0. No option is needed. Memory doesn't grow with the number of steps.
+8. A jam waits for rest. A pour with sand above the neck is jammed once none has got through for one
+   whole wait and every grain above the neck is at rest, or once none has got through for ten waits.
+   So sand that's still moving there isn't called jammed before ten waits. A wait is
+   15 √(grain width / gravity), and a grain is at rest when it's slower than
+   0.01 √(grain width × gravity).
 
 ## Other rules that a user would notice
 - A grain is above the neck while its center is. Flow means a new low in the number of such grains,
   so one that rattles in the neck doesn't count twice.
+- A grain's speed is that of its center, so one that only spins is at rest.
 - Widths and friction have at most two decimal places. A neck is above 0 and at most 1,000,000, and a
   pour has 1 to 1,000,000,000 grains, if memory allows. The upper limits come from 32-bit indexes.
 - A sweep includes `--to` only if a whole number of `--by` steps reaches it.
