@@ -52,6 +52,22 @@ test "an arch that's about to give way isn't called a jam" {
   expect pour.above < paused_at
 }
 
+fn top_speed_above_neck(pour: Pour) -> F32 {
+  above = pour.sand.grains.list().filter(grain => grain.y > 0.0)
+  above.map(grain => grain.vx.hypot(grain.vy)).max() else panic("there's sand above the neck")
+}
+
+// No grain can get through, and with no friction the sand goes on shifting after the first wait.
+test "a jam is called at the first step at which every grain is slower than 0.01" {
+  set_time_limit(120s)
+  var pour = Pour.new(Setup { grains: 200, friction: 0, seed: 1 }, 0.5, 1)
+  pour.run(7718)
+  expect pour.verdict == :flowing and top_speed_above_neck(pour) >= 0.01
+
+  pour.run()
+  expect pour.verdict == :jammed and pour.steps == 7719 and top_speed_above_neck(pour) < 0.01
+}
+
 // A cap on address space counts all that's asked for, whether or not it's used. This allows 720 MB
 // for a million grains, and 127 MB for each pour of a sweep of 10,000. Steps ask for nothing more.
 fn expect_modest_request(grains: GrainCount, neck: Neck) {

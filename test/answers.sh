@@ -61,3 +61,22 @@ check_report sweep --from 2 --to 2 --grains 10000 --trials 4 << 'END'
 
 Even the widest neck jammed. Try a larger --to.
 END
+
+# This sand is still shifting after its first wait, so the step depends on the speed that counts as
+# rest.
+check_report pour --neck 0.5 --friction 0 << 'END'
+200 grains, friction 0.00, seed 1, neck 0.50, trial 1
+Jammed after 7,719 steps
+Grains above the neck: 200
+Grains through: 0
+Touching pairs: 370
+END
+
+# The last grains splash back up through the neck, and aren't a jam while they're in flight.
+check_report pour --neck 200 --grains 9000 --trial 2 << 'END'
+9,000 grains, friction 0.50, seed 1, neck 200.00, trial 2
+Drained after 17,671 steps
+Grains above the neck: 0
+Grains through: 9,000
+Touching pairs: 13,566
+END
