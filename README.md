@@ -78,8 +78,8 @@ Proved, of calls that return:
   code that takes a step through the tiles and borders.
 - **The verdict.** After every step, the count of grains above the neck is right. A pour is drained
   exactly when that's zero, and otherwise jammed exactly when its count has gone without a new low
-  for the whole wait and the sand above is at rest, or for ten waits. The wait's length and the speed
-  that counts as rest are only tested.
+  for the whole wait and each grain above is slower than 0.01, or for ten waits. The wait's length is
+  only tested.
 - **A pour's steps are bounded,** at any size, by ten waits for each grain and ten more. Without
   `--steps` it can only end as jammed or drained, unless a check below stops it. With it, it
   never takes more steps than that.

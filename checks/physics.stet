@@ -122,19 +122,23 @@ fn check(case: Case) -> Outcome {
   Outcome { top_speed, is_jammed: pour.verdict == :jammed }
 }
 
-// The sand has to be still when a jam is called, and stay up for twice the usual wait after that.
+// The sand has to be at rest when a jam is called. For twice the usual wait after that, it has to
+// stay up, though it may tremble a little.
 fn check_jam(case: Case, pour: Pour) {
   var sand = copy pour.sand
-  must(is_still(sand.grains.list()), case, "sand that's still shifting isn't called jammed")
+  must(is_slower(sand.grains.list(), 0.01), case, "sand that's still shifting isn't called jammed")
   for _ in 0..(30.0 / sand.material.time_step).to_int_clamped() {
     if sand.is_in_parts() { sand.step_in_parts() } else { sand.step_whole() }
     must(sand.above >= pour.above, case, "a jam stays up")
   }
 
-  must(is_still(sand.grains.list()), case, "jammed sand stays at rest")
+  must(is_slower(sand.grains.list(), 0.02), case, "jammed sand stays at rest")
 }
 
-fn is_still(grains: [Grain]) -> Bool { grains.all(grain => grain.y <= 0.0 or speed(grain) < 0.02) }
+// Only the grains above the neck count.
+fn is_slower(grains: [Grain], limit: F32) -> Bool {
+  grains.all(grain => grain.y <= 0.0 or speed(grain) < limit)
+}
 
 fn must(holds: Bool, case: Case, rule: Str) {
   if not holds { panic("{case} breaks the rule that {rule}") }

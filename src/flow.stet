@@ -29,11 +29,11 @@ pub spec fn has_stopped(counts: [Int], steps: Int) -> Bool {
   }
 }
 
-// The jam rule.
+// The jam rule. It has its own number of waits, so that a slip in `most_waits` can't change both.
 pub spec fn verdict_on(counts: [Int], patience: Int, is_at_rest: Bool) -> Verdict {
   if counts.last() == 0 {
     :drained
-  } else if has_stopped(counts, if is_at_rest { patience } else { most_waits * patience }) {
+  } else if has_stopped(counts, if is_at_rest { patience } else { 10 * patience }) {
     :jammed
   } else {
     :flowing

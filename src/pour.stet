@@ -102,10 +102,12 @@ inline fn Pour.run_by(edit self, max_steps: Int?, step: fn(edit Sand)) {
   }
 }
 
+// The speed is the jam rule's own and not `rest_speed`, so that a slip in that can't change both.
 spec fn is_still_above_neck(grains: Grains) -> Bool {
+  limit: F32 = 0.01
   grains.is_filled_out() and every i in 0..grains.size {
     (vx, vy) = (grains.motions[i].vx, grains.motions[i].vy)
-    if grains.centers[i].y > 0.0 { vx * vx + vy * vy < rest_speed * rest_speed } else { true }
+    if grains.centers[i].y > 0.0 { vx * vx + vy * vy < limit * limit } else { true }
   }
 }
 
