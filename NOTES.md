@@ -10,21 +10,36 @@
 5. Sand stays inside the glass, and never gains energy from nowhere.
 6. A step allocates nothing, and its time grows in line with the number of grains.
 7. Under a cap of about 1 GB on address space (`ulimit -v 1000000`), on up to 4 cores, a pour of up
-   to a million grains and a sweep of up to 10,000 grains a pour give the same report as with no cap,
-   and exit with 0. No option is needed. Memory doesn't grow with the number of steps.
+   to a million grains, and a sweep or a `find` of up to 10,000 grains a pour, give the same report as
+   with no cap, and exit with 0. No option is needed. Memory doesn't grow with the number of steps.
 8. A jam waits for rest. A pour with sand above the neck is jammed once none has got through for one
    whole wait and every grain above the neck is at rest, or once none has got through for ten waits.
    So sand that's still moving there isn't called jammed before ten waits. A wait is
    15 √(grain width / gravity), and a grain is at rest when it's slower than
    0.01 √(grain width × gravity).
+9. `find` calls a neck safe only if it, and every wider one in the range, drained n pours before any
+   jam but a false start. n is the least whole number with (1 − risk/100)^n ≤ 0.05, exactly, and a
+   false start is a jam with fewer than `--start` grains through.
+10. Any trial that `find` counts or names ends the same way under `pour`.
 
 ## Other rules that a user would notice
 - A grain is above the neck while its center is. Flow means a new low in the number of such grains,
   so one that rattles in the neck doesn't count twice.
 - A grain's speed is that of its center, so one that only spins is at rest.
-- Widths and friction have at most two decimal places. A neck is above 0 and at most 1,000,000, and a
-  pour has 1 to 1,000,000,000 grains, if memory allows. The upper limits come from 32-bit indexes.
-- A sweep includes `--to` only if a whole number of `--by` steps reaches it.
+- Widths, friction, `--risk` and `--grain-mm` have at most two decimal places. A neck is above 0 and
+  at most 1,000,000, and a pour has 1 to 1,000,000,000 grains, if memory allows. The upper limits come
+  from 32-bit indexes.
+- `--risk` is above 0 and below 100, `--start` is at least 0 and below `--grains`, and `--grain-mm` is
+  above 0 and at most 1000.
+- A sweep or a `find` includes `--to` only if a whole number of `--by` steps reaches it.
+- `find` counts a width's trials in order, until n have drained, one jams and isn't a false start, or
+  n have been false starts. Only the first of those passes. Later trials count for nothing, and aren't
+  waited for. The search ends at the first width that fails, even if a narrower one would pass.
+- A pour's time is what all its steps cover, with gravity at 9.81 m/s², so a jam's includes its wait.
+  `find` gives the times of the n drained pours alone. `--grain-mm` changes no pour.
+- Times are rounded only when printed, to the nearest thousandth. A neck's millimeters are rounded up
+  to a hundredth.
+- Counts are printed with commas. Trial numbers, seeds, widths, millimeters and times have none.
 - A seed's trial has the same sequence of grain sizes at every width.
 - "Sand through" is rounded down, and shows as `<1%` if it's more than none.
 - Grains are stiffer in a taller glass, so a step of a larger pour covers less time.
