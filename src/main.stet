@@ -2,6 +2,7 @@ import cli
 import io
 import ./pour { Friction, GrainCount, Neck, Pour, Setup }
 import ./report
+import ./scale { GrainMm }
 import ./sweep
 
 const default_grains = 200
@@ -27,13 +28,14 @@ data SweepOptions {
 } where from <= to, "--from is above --to"
 
 data PourOptions {
-  neck: Neck,                             // the neck's width
-  grains: GrainCount = default_grains,    // how many grains to pour
+  neck: Neck,  // the neck's width
+  grains: GrainCount = default_grains,  // how many grains to pour
   friction: Friction = default_friction,  // the coefficient of friction
-  seed: Int = default_seed,               // chooses the grains' sizes and places
-  trial: Positive = 1,                    // which of the seed's pours to run
-  steps: Positive?,                       // stop after this many steps
-  timing: Bool,                           // print the time per step on standard error
+  seed: Int = default_seed,  // chooses the grains' sizes and places
+  trial: Positive = 1,  // which of the seed's pours to run
+  steps: Positive?,  // stop after this many steps
+  grain_mm: GrainMm?,  // an average grain's width in millimeters, to report the time
+  timing: Bool,  // print the time per step on standard error
 }
 
 Command is cli.Cli
@@ -52,6 +54,7 @@ fn run_pour(options: PourOptions) {
   elapsed = Clock.monotonic() - start
 
   Console.print(report.of_pour(setup, options.neck, options.trial, pour))
+  if options.grain_mm is some(grain_mm) { Console.print(report.of_time(pour, grain_mm)) }
   if options.timing {
     step_ns = elapsed.float_seconds() * 1e9 / F64(pour.steps)
     io.print_error(

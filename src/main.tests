@@ -33,12 +33,42 @@ test "timing a pour leaves its report as it was" with scenarios {
   })
 }
 
+test "a pour says how long it took, given the size of its grains" with scenarios {
+  set_time_limit(120s)
+  with_tool(() => {
+    expect run_command("pour --neck 4 --trial 8 --grain-mm 2") == printed([
+      "200 grains, friction 0.50, seed 1, neck 4.00, trial 8",
+      "Jammed after 4,857 steps",
+      "Grains above the neck: 198",
+      "Grains through: 2",
+      "Touching pairs: 319",
+      "Time: 0.227 s",
+    ])
+  })
+}
+
+test "the time is one more line, whatever the outcome" with scenarios {
+  (options, time) = each(
+    ("--neck 5 --grains 12", "1.062"),
+    ("--neck 0.5 --grains 1", "4.791"),
+    ("--neck 5 --grains 12 --steps 1", "0.002"),
+  )
+  with_tool(() => {
+    expect run_command("pour {options} --grain-mm 1000").stdout
+      == run_command("pour {options}").stdout + "Time: {time} s\n"
+  })
+}
+
 test "a pour's numbers have to be in range" with scenarios {
   with_tool(() => {
     expect run_command("pour --neck 0") == refused("--neck: must be above 0, and at most 1000000")
     expect run_command("pour --neck 3 --grains 0") == refused("--grains must be 1 to 1000000000")
     expect run_command("pour --neck 3 --friction -1") == refused("--friction: can't be negative")
     expect run_command("pour --neck 3 --steps 0") == refused("--steps: must be at least 1")
+    for size in ["0", "1000.01"] {
+      expect run_command("pour --neck 3 --grain-mm {size}")
+        == refused("--grain-mm: must be above 0, and at most 1000")
+    }
   })
 }
 

@@ -125,4 +125,7 @@ fn is_at_rest(grains: Grains) -> Bool {
 
 pub fn Pour.touching_pairs(self) -> Size { @sand.touching_pairs }
 
-fn to_float(number: Hundredths) -> F64 { F64(number.units) / 100.0 }
+// The time that all its steps cover, in the sand's own units.
+pub fn Pour.time(self) -> F64 { F64(@steps) * F64(@sand.material.time_step) }
+
+pub fn to_float(number: Hundredths) -> F64 { F64(number.units) / 100.0 }

@@ -1,5 +1,6 @@
 // The text of the reports. Nothing here depends on the clock or the machine.
 import ./pour { Neck, Pour, Setup }
+import ./scale { GrainMm }
 import ./sweep { Row }
 
 const bar_width = 20
@@ -19,6 +20,8 @@ pub fn of_pour(setup: Setup, neck: Neck, trial: Int, pour: Pour) -> Text {
     Touching pairs: {pour.touching_pairs().with_commas()}
     """
 }
+
+pub fn of_time(pour: Pour, grain_mm: GrainMm) -> Text { "Time: {seconds(pour.time(), grain_mm)} s" }
 
 pub fn of_sweep(setup: Setup, trials: Int, rows: [Row]) -> Text {
   var text = "{describe(setup)}, {counted(trials, "pour")} at each width\n\n"
@@ -73,6 +76,8 @@ fn conclusion(rows: [Row]) -> Text {
 fn describe(setup: Setup) -> Text {
   "{counted(setup.grains, "grain")}, friction {setup.friction}, seed {setup.seed}"
 }
+
+fn seconds(time: F64, grain_mm: GrainMm) -> Text { scale.seconds(time, grain_mm).to_fixed(3) }
 
 fn counted(count: Int, noun: Str) -> Text {
   "{count.with_commas()} {noun}{if count == 1 { "" } else { "s" }}"

@@ -1,0 +1,12 @@
+// Turns the sand's own units, in which a grain's width and gravity are both 1, into real ones.
+import ./pour { Hundredths }
+
+// In millimeters per second squared.
+const gravity: F64 = 9810.0
+
+// An average grain's width in millimeters.
+pub type GrainMm = Hundredths where 0 < it <= 1000, "must be above 0, and at most 1000"
+
+pub fn seconds(time: F64, grain_mm: GrainMm) -> F64 {
+  time * (pour.to_float(grain_mm) / gravity).sqrt()
+}
