@@ -1,31 +1,50 @@
 import cli
 import io
+import ./find
 import ./pour { Friction, GrainCount, Neck, Pour, Setup }
 import ./report
 import ./scale { GrainMm }
 import ./sweep
+import ./tally { Risk, Rule }
 
+const default_from: Neck = 2
+const default_to: Neck = 6
+const default_by: Neck = 0.5
 const default_grains = 200
 const default_friction: Friction = 0.5
 const default_seed = 1
 
 type Positive = Int where it >= 1, "must be at least 1"
+type Count = Int where it >= 0, "can't be negative"
 
 // Pours round grains through an hourglass, to find which necks jam. A neck's width is measured in
 // average grains.
 type Command =
   | sweep(SweepOptions)  // run several pours at each of a range of widths
+  | find(FindOptions)    // find the narrowest safe neck, in millimeters and seconds
   | pour(PourOptions)    // run one pour
 
 data SweepOptions {
-  from: Neck = 2,                         // the narrowest neck
-  to: Neck = 6,                           // the widest neck
-  by: Neck = 0.5,                         // the gap between widths
+  from: Neck = default_from,              // the narrowest neck
+  to: Neck = default_to,                  // the widest neck
+  by: Neck = default_by,                  // the gap between widths
   trials: Positive = 10,                  // how many pours to run at each width
   grains: GrainCount = default_grains,    // how many grains to pour
   friction: Friction = default_friction,  // the coefficient of friction
   seed: Int = default_seed,               // chooses the grains' sizes and places
 } where from <= to, "--from is above --to"
+
+data FindOptions {
+  from: Neck = default_from,              // the narrowest neck
+  to: Neck = default_to,                  // the widest neck
+  by: Neck = default_by,                  // the gap between widths
+  grains: GrainCount = default_grains,    // how many grains to pour
+  friction: Friction = default_friction,  // the coefficient of friction
+  seed: Int = default_seed,               // chooses the grains' sizes and places
+  risk: Risk = 5,                         // the percent chance of a jam that you can accept
+  start: Count = 0,                       // a jam with fewer grains through is a false start
+  grain_mm: GrainMm = 1,                  // an average grain's width in millimeters
+} where from <= to, "--from is above --to", start < grains, "--start must be below --grains"
 
 data PourOptions {
   neck: Neck,  // the neck's width
@@ -44,6 +63,13 @@ fn run_sweep(options: SweepOptions) {
   setup = Setup { grains: options.grains, friction: options.friction, seed: options.seed }
   rows = sweep.run(setup, sweep.necks(options.from, options.to, options.by), options.trials)
   Console.print(report.of_sweep(setup, options.trials, rows))
+}
+
+fn run_find(options: FindOptions) {
+  setup = Setup { grains: options.grains, friction: options.friction, seed: options.seed }
+  rule = Rule { pours_to_pass: tally.pours_to_pass(options.risk), start: options.start }
+  tallies = find.run(setup, sweep.necks(options.from, options.to, options.by), rule)
+  Console.print(report.of_find(setup, options.risk, rule, options.grain_mm, tallies))
 }
 
 fn run_pour(options: PourOptions) {
@@ -67,6 +93,7 @@ fn main() -> u8 {
   command = cli.read<Command>("hourglass") catch e { return cli.report(e) }
   match command {
     :sweep(options) => run_sweep(options)
+    :find(options) => run_find(options)
     :pour(options) => run_pour(options)
   }
 

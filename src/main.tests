@@ -94,3 +94,56 @@ test "a sweep needs at least one width and one trial" with scenarios {
     expect run_command("sweep --trials 0") == refused("--trials: must be at least 1")
   })
 }
+
+test "a search ends at the first width that fails" with scenarios {
+  set_time_limit(120s)
+  with_tool(() => {
+    expect run_command("find --from 5 --grains 60 --seed 5 --risk 10") == printed([
+      "60 grains, friction 0.50, seed 5, risk 10.00%, 29 pours to pass",
+      "Neck 6.00 passed: 0.072 to 0.106 s, mean 0.084, 0 false starts",
+      "Neck 5.50 failed: trial 2 jammed with 4 grains through",
+      "The narrowest safe neck is 6.00, or 6.00 mm.",
+    ])
+  })
+}
+
+test "a width that has failed doesn't get the rest of its pours" with scenarios {
+  set_time_limit(120s)
+  with_tool(() => {
+    expect run_command("find --from 0.5 --to 2.5 --risk 0.01") == printed([
+      "200 grains, friction 0.50, seed 1, risk 0.01%, 29,956 pours to pass",
+      "Neck 2.50 failed: trial 1 jammed with 0 grains through",
+      "No neck is safe. Try a larger --to.",
+    ])
+  })
+}
+
+test "a width can fail by false starts alone" with scenarios {
+  set_time_limit(120s)
+  with_tool(() => {
+    expect run_command("find --from 0.5 --to 0.5 --risk 50 --start 1") == printed([
+      "200 grains, friction 0.50, seed 1, risk 50.00%, 5 pours to pass",
+      "Neck 0.50 failed: 5 false starts",
+      "No neck is safe. Try a larger --to.",
+    ])
+  })
+}
+
+test "a search's numbers have to be in range" with scenarios {
+  with_tool(() => {
+    for risk in ["0", "100", "-1"] {
+      expect run_command("find --risk {risk}") == refused("--risk: must be above 0 and below 100")
+    }
+
+    expect run_command("find --start -1") == refused("--start: can't be negative")
+    expect run_command("find --grains 50 --start 50") == refused("--start must be below --grains")
+    expect run_command("find --from 3 --to 2") == refused("--from is above --to")
+    for option in [
+      "--risk 5.001", "--grain-mm 0.005", "--grain-mm 0", "--start 1.5", "--trials 3",
+    ] {
+      result = run_command("find {option}")
+      expect result.exit_code == 2 and result.stdout == ""
+      expect result.stderr.contains(option.cut(' ').0)
+    }
+  })
+}

@@ -1,7 +1,9 @@
 // The text of the reports. Nothing here depends on the clock or the machine.
+import ./find
 import ./pour { Neck, Pour, Setup }
 import ./scale { GrainMm }
 import ./sweep { Row }
+import ./tally { Risk, Rule, Tally }
 
 const bar_width = 20
 
@@ -71,6 +73,39 @@ fn conclusion(rows: [Row]) -> Text {
   if clear == rows.size { return "Even the widest neck jammed. Try a larger --to." }
   "The widest neck that jammed was {rows[clear - 1].neck}. "
     + "From {rows[clear].neck} up, every pour drained."
+}
+
+pub fn of_find(setup: Setup, risk: Risk, rule: Rule, grain_mm: GrainMm, tallies: [Tally]) -> Text {
+  var text = "{describe(setup)}, risk {risk}%, {counted(rule.pours_to_pass, "pour")} to pass\n"
+  for tally in tallies { text.add("Neck {tally.neck} {finding(tally, grain_mm)}\n") }
+
+  text + advice(tallies, grain_mm)
+}
+
+fn finding(tally: Tally, grain_mm: GrainMm) -> Text {
+  false_starts = counted(tally.false_starts, "false start")
+  match tally.outcome {
+    :passed => {
+      shortest = seconds(tally.times.shortest, grain_mm)
+      longest = seconds(tally.times.longest, grain_mm)
+      mean = seconds(tally.mean_time(), grain_mm)
+      "passed: {shortest} to {longest} s, mean {mean}, {false_starts}"
+    }
+    :jammed(through) =>
+      "failed: trial {tally.trials} jammed with {counted(through, "grain")} through"
+    :too_many_false_starts => "failed: {false_starts}"
+    :undecided => panic("a search decides each width that it tries")
+  }
+}
+
+fn advice(tallies: [Tally], grain_mm: GrainMm) -> Text {
+  neck = find.narrowest_safe(tallies) else return "No neck is safe. Try a larger --to."
+  answer = "The narrowest safe neck is {neck}, or {scale.millimeters(neck, grain_mm)} mm."
+  if tallies.all(tally => tally.outcome == :passed) {
+    "{answer} Try a smaller --from."
+  } else {
+    answer
+  }
 }
 
 fn describe(setup: Setup) -> Text {

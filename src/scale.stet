@@ -1,5 +1,5 @@
 // Turns the sand's own units, in which a grain's width and gravity are both 1, into real ones.
-import ./pour { Hundredths }
+import ./pour { Hundredths, Neck }
 
 // In millimeters per second squared.
 const gravity: F64 = 9810.0
@@ -9,4 +9,9 @@ pub type GrainMm = Hundredths where 0 < it <= 1000, "must be above 0, and at mos
 
 pub fn seconds(time: F64, grain_mm: GrainMm) -> F64 {
   time * (pour.to_float(grain_mm) / gravity).sqrt()
+}
+
+// Rounds up, since a neck that's made any narrower isn't the one that was tried.
+pub fn millimeters(neck: Neck, grain_mm: GrainMm) -> Hundredths {
+  Hundredths.units((neck.units * grain_mm.units).ceil_div(100))
 }

@@ -1,0 +1,34 @@
+#!/bin/sh
+# Runs `find` through the built program, $PROGRAM.
+set -eu
+
+# Takes the options, and reads the whole report that's expected.
+check_report() {
+  echo "$*"
+  timeout 120 "$PROGRAM" "$@" > report < /dev/null
+  diff - report
+}
+
+check_report find --to 5 << 'END'
+200 grains, friction 0.50, seed 1, risk 5.00%, 59 pours to pass
+Neck 5.00 passed: 0.247 to 0.305 s, mean 0.282, 0 false starts
+Neck 4.50 passed: 0.299 to 0.370 s, mean 0.333, 0 false starts
+Neck 4.00 failed: trial 8 jammed with 2 grains through
+The narrowest safe neck is 4.50, or 4.50 mm.
+END
+
+check_report find --from 3 --to 4.25 --by 0.25 --grains 80 --risk 10 --start 30 --grain-mm 0.35 << 'END'
+80 grains, friction 0.50, seed 1, risk 10.00%, 29 pours to pass
+Neck 4.25 passed: 0.090 to 0.120 s, mean 0.099, 1 false start
+Neck 4.00 passed: 0.096 to 0.126 s, mean 0.110, 5 false starts
+Neck 3.75 passed: 0.100 to 0.165 s, mean 0.124, 23 false starts
+Neck 3.50 failed: trial 23 jammed with 30 grains through
+The narrowest safe neck is 3.75, or 1.32 mm.
+END
+
+check_report find --from 7.25 --to 9 --by 1 --grains 1000 --friction 0.3 --risk 95 --grain-mm 12.5 << 'END'
+1,000 grains, friction 0.30, seed 1, risk 95.00%, 1 pour to pass
+Neck 8.25 passed: 1.537 to 1.537 s, mean 1.537, 0 false starts
+Neck 7.25 passed: 1.915 to 1.915 s, mean 1.915, 0 false starts
+The narrowest safe neck is 7.25, or 90.63 mm. Try a smaller --from.
+END
