@@ -1,6 +1,7 @@
 import cli
 import io
-import ./find
+import ./find { Search }
+import ./pool
 import ./pour { Friction, GrainCount, Neck, Pour, Setup }
 import ./report
 import ./scale { GrainMm }
@@ -68,8 +69,8 @@ fn run_sweep(options: SweepOptions) {
 fn run_find(options: FindOptions) {
   setup = Setup { grains: options.grains, friction: options.friction, seed: options.seed }
   rule = Rule { pours_to_pass: tally.pours_to_pass(options.risk), start: options.start }
-  tallies = find.run(setup, sweep.necks(options.from, options.to, options.by), rule)
-  Console.print(report.of_find(setup, options.risk, rule, options.grain_mm, tallies))
+  search = Search.new(sweep.necks(options.from, options.to, options.by), rule)
+  Console.print(report.of_find(setup, options.risk, options.grain_mm, pool.run(setup, search)))
 }
 
 fn run_pour(options: PourOptions) {

@@ -1,9 +1,9 @@
 // The text of the reports. Nothing here depends on the clock or the machine.
-import ./find
+import ./find { Search }
 import ./pour { Neck, Pour, Setup }
 import ./scale { GrainMm }
 import ./sweep { Row }
-import ./tally { Risk, Rule, Tally }
+import ./tally { Risk, Tally }
 
 const bar_width = 20
 
@@ -75,11 +75,14 @@ fn conclusion(rows: [Row]) -> Text {
     + "From {rows[clear].neck} up, every pour drained."
 }
 
-pub fn of_find(setup: Setup, risk: Risk, rule: Rule, grain_mm: GrainMm, tallies: [Tally]) -> Text {
-  var text = "{describe(setup)}, risk {risk}%, {counted(rule.pours_to_pass, "pour")} to pass\n"
-  for tally in tallies { text.add("Neck {tally.neck} {finding(tally, grain_mm)}\n") }
+pub fn of_find(setup: Setup, risk: Risk, grain_mm: GrainMm, search: Search) -> Text {
+  pours = counted(search.rule.pours_to_pass, "pour")
+  var text = "{describe(setup)}, risk {risk}%, {pours} to pass\n"
+  for tally in search.passed + [search.current] {
+    text.add("Neck {tally.neck} {finding(tally, grain_mm)}\n")
+  }
 
-  text + advice(tallies, grain_mm)
+  text + advice(search, grain_mm)
 }
 
 fn finding(tally: Tally, grain_mm: GrainMm) -> Text {
@@ -98,14 +101,10 @@ fn finding(tally: Tally, grain_mm: GrainMm) -> Text {
   }
 }
 
-fn advice(tallies: [Tally], grain_mm: GrainMm) -> Text {
-  neck = find.narrowest_safe(tallies) else return "No neck is safe. Try a larger --to."
+fn advice(search: Search, grain_mm: GrainMm) -> Text {
+  neck = search.narrowest_safe() else return "No neck is safe. Try a larger --to."
   answer = "The narrowest safe neck is {neck}, or {scale.millimeters(neck, grain_mm)} mm."
-  if tallies.all(tally => tally.outcome == :passed) {
-    "{answer} Try a smaller --from."
-  } else {
-    answer
-  }
+  if search.current.outcome == :passed { "{answer} Try a smaller --from." } else { answer }
 }
 
 fn describe(setup: Setup) -> Text {

@@ -1,4 +1,4 @@
-import ./tally { Ending }
+import ./tally { Ending, Rule }
 
 fn conclusion_of(jams: [Int]) -> Text {
   conclusion(List.filled_by(jams.size, i => Row {
