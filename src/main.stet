@@ -1,4 +1,5 @@
 import cli
+import cores
 import io
 import ./find { Search }
 import ./pool
@@ -69,8 +70,9 @@ fn run_sweep(options: SweepOptions) {
 fn run_find(options: FindOptions) {
   setup = Setup { grains: options.grains, friction: options.friction, seed: options.seed }
   rule = Rule { pours_to_pass: tally.pours_to_pass(options.risk), start: options.start }
-  search = Search.new(sweep.necks(options.from, options.to, options.by), rule)
-  Console.print(report.of_find(setup, options.risk, options.grain_mm, pool.run(setup, search)))
+  widths = sweep.necks(options.from, options.to, options.by)
+  search = pool.run(setup, Search.new(widths, rule), at_once: cores.count())
+  Console.print(report.of_find(setup, options.risk, options.grain_mm, search))
 }
 
 fn run_pour(options: PourOptions) {

@@ -1,17 +1,63 @@
-// Runs the pours that a search needs.
+// Runs the pours that a search needs, on all cores. Each takes a few steps at a turn, so that one
+// that's no longer needed can be dropped partway.
+import parallel
 import ./find { Search, Trial }
 import ./pour { Pour, Setup }
 import ./tally { Ending }
 
-// Returns the search once it's over.
-pub fn run(setup: Setup, take search: Search) -> Search {
-  while search.upcoming(1).first() is some(trial) { search.record(trial, ending_of(setup, trial)) }
+// That's about a millisecond for 200 grains, and a small share of a jam's wait at any size.
+const steps_per_turn = 256
 
-  search
+type Pool {
+  search: Search,
+  at_once: Int,
+  // The trials that are taking a turn, and the jobs that are between turns.
+  busy: Set<Trial> = Set(),
+  paused: List<Job> = [],
 }
 
-fn ending_of(setup: Setup, trial: Trial) -> Ending {
-  var pour = Pour.new(setup, trial.neck, trial.number)
-  pour.run()
-  if pour.verdict == :drained { :drained(pour.time()) } else { :jammed(setup.grains - pour.above) }
+// The sand is laid in the first turn, so that the cores share that work too.
+type Job { setup: Setup, trial: Trial, pour: Pour? = none }
+
+// Returns the search once it's over. No more than `at_once` pours are in memory at a time.
+pub fn run(setup: Setup, take search: Search, at_once: Int) -> Search {
+  require at_once >= 1
+
+  pool = parallel.work_through(
+    Pool { search, at_once },
+    at_once: at_once,
+    next: pool => pool.next_job(setup),
+    run: job => job.after_turn(),
+    finish: (pool, job) => pool.take_back(job),
+  )
+
+  pool.search
+}
+
+fn Pool.next_job(edit self, setup: Setup) -> Job? {
+  wanted = @search.upcoming(@at_once)
+  @paused.retain(job => wanted.has(job.trial))
+  job = @paused.pop() else Job { setup, trial: try wanted.first_where(each => not @busy.has(each)) }
+  _ = @busy.add(job.trial)
+  job
+}
+
+fn Pool.take_back(edit self, take job: Job) {
+  _ = @busy.swap_remove(job.trial)
+  if job.ending() is some(ending) { @search.record(job.trial, ending) } else { @paused.push(job) }
+}
+
+fn Job.after_turn(take self) -> Job {
+  if @pour is none { @pour = Pour.new(@setup, @trial.neck, @trial.number) }
+  if edit @pour is some(pour) { pour.run(pour.steps + steps_per_turn) }
+  self
+}
+
+fn Job.ending(self) -> Ending? {
+  pour = try @pour
+  match pour.verdict {
+    :flowing => none
+    :drained => :drained(pour.time())
+    :jammed => :jammed(@setup.grains - pour.above)
+  }
 }

@@ -32,3 +32,43 @@ Neck 8.25 passed: 1.537 to 1.537 s, mean 1.537, 0 false starts
 Neck 7.25 passed: 1.915 to 1.915 s, mean 1.915, 0 false starts
 The narrowest safe neck is 7.25, or 90.63 mm. Try a smaller --from.
 END
+
+# The report is the same on any number of cores.
+sand="--grains 80 --seed 2 --grain-mm 1000"
+small="find --from 3 --to 4 --by 0.25 --risk 30 --start 15 $sand"
+"$PROGRAM" $small > all_cores
+cat all_cores
+for cores in 1 2 3; do STET_CORES=$cores "$PROGRAM" $small | diff all_cores -; done
+
+# Each width's line is what its trials come to under `pour`. The mean is left out, since the times
+# that `pour` prints are rounded.
+line_from_pours() {
+  for trial in $(seq 17); do "$PROGRAM" pour --neck "$1" --trial "$trial" $sand; done | awk -v neck="$1" '
+    function finish(finding) { print "Neck " neck " " finding; exit }
+    function counted(count, noun) { return count + 0 " " noun (count == 1 ? "" : "s") }
+    /^(Jammed|Drained)/ { trial++; jammed = $1 == "Jammed" }
+    /^Grains through:/ { through = $3 }
+    /^Time:/ && jammed {
+      if (through >= 15) finish("failed: trial " trial " jammed with " through " grains through")
+      if (++false_starts == 9) finish("failed: 9 false starts")
+    }
+    /^Time:/ && !jammed {
+      if (!drained++ || $2 < shortest) shortest = $2
+      if ($2 > longest) longest = $2
+      if (drained == 9) finish("passed: " shortest " to " longest " s, " counted(false_starts, "false start"))
+    }'
+}
+
+grep -q 'passed: .* [1-9] false starts$' all_cores
+grep -q 'failed: trial' all_cores
+for neck in $(awk '/^Neck/ { print $2 }' all_cores); do line_from_pours "$neck"; done > from_pours
+sed -n '/^Neck/ { s/ mean [0-9.]*,//; p; }' all_cores | diff from_pours -
+
+# A width that has failed isn't waited for. Trial 1 jams within seconds, and each of the next three
+# would run for minutes.
+export STET_CORES=4
+check_report find --from 4.75 --to 4.75 --grains 10000 --seed 6 << 'END'
+10,000 grains, friction 0.50, seed 6, risk 5.00%, 59 pours to pass
+Neck 4.75 failed: trial 1 jammed with 4 grains through
+No neck is safe. Try a larger --to.
+END
