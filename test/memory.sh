@@ -74,3 +74,9 @@ done
 # A sweep holds only a few pours at a time, however many widths and trials it has.
 fits_under_cap sweep --from 10000 --to 1000000 --by 110000 --grains 10000 --trials 2
 fits_under_cap sweep --from 10000 --to 10002 --grains 10000 --trials 40
+
+# So does `find`, whose pours move from core to core, and may be dropped partway.
+fits_under_cap find --from 2 --to 2 --grains 10000
+fits_under_cap find --from 10000 --to 1000000 --by 110000 --grains 10000 --risk 80
+fits_under_cap find --from 10000 --to 10002 --grains 10000 --risk 10
+test "$used" -le 100
