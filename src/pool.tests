@@ -1,6 +1,6 @@
 import random
 import ./pour { Neck }
-import ./tally { Rule, Tally }
+import ./tally { Outcome, Rule, Tally, Times }
 
 const setup = Setup { grains: 8, friction: 0.5, seed: 3 }
 
@@ -36,12 +36,18 @@ fn tally_alone(neck: Neck, rule: Rule) -> Tally {
   tally
 }
 
+fn summary(tally: Tally) -> (Outcome, Int, Int, Int, Times) {
+  (tally.outcome, tally.trials, tally.drained, tally.false_starts, tally.times)
+}
+
 test "pours that take turns count the same as pours that run alone" {
   set_time_limit(120s)
   rule = Rule { pours_to_pass: 4, start: each(0, 7) }
   search = run_shuffled(Search.new([0.5, 1.9, 2.4, 6], rule), each(1, 2, 4, 16), each(1, 2))
   expect search.passed.size > 0 and search.current.outcome != :undecided
-  for tally in search.passed + [search.current] { expect tally == tally_alone(tally.neck, rule) }
+  for tally in search.passed + [search.current] {
+    expect summary(tally) == summary(tally_alone(tally.neck, rule))
+  }
 }
 
 test "a pour that's under way is dropped once its width has failed" {

@@ -13,5 +13,8 @@ pub fn seconds(time: F64, grain_mm: GrainMm) -> F64 {
 
 // Rounds up, since a neck that's made any narrower isn't the one that was tried.
 pub fn millimeters(neck: Neck, grain_mm: GrainMm) -> Hundredths {
+  // In ten-thousandths of a millimeter.
+  claim 0 <= result.units * 100 - neck.units * grain_mm.units < 100
+
   Hundredths.units((neck.units * grain_mm.units).ceil_div(100))
 }

@@ -31,6 +31,29 @@ pub type Tally {
   pub readonly drained: Int = 0,
   pub readonly false_starts: Int = 0,
   pub readonly times: Times = Times {},
+  // How each counted trial ended, in order.
+  pub readonly endings: ProofOnly<List<Ending>> = proof_only([]),
+}
+  claim @trials == @endings.size
+  claim @drained == @endings.count(ending => ending is :drained(_))
+  claim @false_starts == @endings.count(ending => is_false_start(ending, @rule))
+  // Counting stops at the first of the three things that decide a width.
+  claim @drained <= @rule.pours_to_pass and @false_starts <= @rule.pours_to_pass
+  claim (@outcome == :passed) == (@drained == @rule.pours_to_pass)
+  claim (@outcome == :too_many_false_starts) == (@false_starts == @rule.pours_to_pass)
+  claim every k, ending in @endings {
+    is_real_jam(ending, @rule) == (@outcome is :jammed(_) and k == @trials - 1)
+  }
+  claim if @outcome is :jammed(through) {
+    @endings.last() is some(:jammed(last)) and last == through
+  }
+
+spec fn is_false_start(ending: Ending, rule: Rule) -> Bool {
+  ending is :jammed(through) and through < rule.start
+}
+
+spec fn is_real_jam(ending: Ending, rule: Rule) -> Bool {
+  ending is :jammed(through) and through >= rule.start
 }
 
 // The least n with (1 - risk / 100)^n <= 0.05. Rounding never changes it, as a test of every risk
@@ -46,13 +69,20 @@ pub fn pours_to_pass(risk: Risk) -> Int {
   pours
 }
 
-pub fn Tally.new(neck: Neck, rule: Rule) -> Tally { Tally { neck, rule } }
+pub fn Tally.new(neck: Neck, rule: Rule) -> Tally {
+  claim result.neck == neck and result.rule == rule and result.trials == 0
+
+  Tally { neck, rule }
+}
 
 // Counts the next trial.
 pub fn Tally.count(edit self, ending: Ending) {
   require @outcome == :undecided
+  claim identical(@endings, old @endings + [ending])
+  claim @neck == old @neck and @rule == old @rule
 
   @trials += 1
+  @endings = proof_only(@endings + [ending])
   match ending {
     :drained(time) => {
       @drained += 1
