@@ -1,5 +1,10 @@
 # Notes
 
+## Open question
+Does rule 7 have to hold for millions of widths? It's taken not to. A report is kept until it's
+printed, at about 65 bytes a width for a sweep and 250 for a `find`. Both fit under the cap with a
+million widths, and neither can with the hundred million that the options allow.
+
 ## Rules that must always hold
 1. Sorting never loses or duplicates a grain.
 2. The grid finds exactly the touching pairs that checking every pair would, each once, even when
@@ -46,8 +51,8 @@
 - A pour that reaches `--steps` first has no verdict.
 - A cap on address space, or strict overcommit, counts what's reserved and not what's used. Under a
   1 GB cap on 4 cores, a pour of 10,000 grains reserves about 170 MB, one of 100,000 about 270 MB and
-  one of a million 710 to 760 MB. They use 6, 29 and 75 MB at a narrow neck. A sweep of 10,000 grains
-  reserves 190 to 400 MB. With no cap, the runtime reserves about 700 MB more for itself.
+  one of a million 710 to 760 MB. They use 6, 29 and 75 MB at a narrow neck. A sweep or a `find` of
+  10,000 grains reserves 190 to 430 MB. With no cap, the runtime reserves about 700 MB more for itself.
 - A run that doesn't fit stops with "Memory" and exit code 102, and gives no report.
 - `--timing` goes to standard error, so that the report is the same on every run.
 - The exit code is 0 whether or not anything jams, and 2 for a wrong option.

@@ -20,20 +20,44 @@ a two-dimensional glass, and reports which neck widths jam. Widths are measured 
     The widest neck that jammed was 4.00. From 4.50 up, every pour drained.
 
 Jamming is a matter of chance, so more `--trials` or more `--grains` will turn up jams at somewhat
-wider necks. `pour` runs a single pour, which can be any trial of a sweep, or a very large one:
+wider necks. `find` looks for the narrowest neck that you can trust, and says how long its sand runs:
 
-    $ tmp/hourglass pour --neck 3.5 --trial 2
+    $ tmp/hourglass find --to 5
+    200 grains, friction 0.50, seed 1, risk 5.00%, 59 pours to pass
+    Neck 5.00 passed: 0.247 to 0.305 s, mean 0.282, 0 false starts
+    Neck 4.50 passed: 0.299 to 0.370 s, mean 0.333, 0 false starts
+    Neck 4.00 failed: trial 8 jammed with 2 grains through
+    The narrowest safe neck is 4.50, or 4.50 mm.
+
+**"Safe" means that, with 95% confidence, a pour of this many grains that isn't a false start jams
+with less than the given risk. It promises nothing about more sand.**
+- `--risk` is the percent chance of a jam that you can accept. It sets how many pours have to drain
+  for a width to pass: 59 at the default of 5, and 299 at 1.
+- `--start` makes a jam with fewer than that many grains through a false start, which you'd clear with
+  a tap. By default no jam is. A width fails at its first other jam, or once it has had as many false
+  starts as it needs pours to pass.
+- `--grain-mm` is an average grain's width in millimeters, and is 1 by default. It scales the times
+  and the neck's millimeters, and changes no pour.
+
+The search goes from the widest neck down, on all cores, and ends at the first that fails. The times
+are the shortest, longest and mean of the pours that drained.
+
+`pour` runs a single pour, which can be any trial of a sweep or a `find`, or a very large one. Given
+`--grain-mm`, it also reports its time:
+
+    $ tmp/hourglass pour --neck 3.5 --trial 2 --grain-mm 0.35
     $ tmp/hourglass pour --neck 5 --grains 1000000 --steps 48 --timing
 
-Both take `--grains`, `--friction` and `--seed`, and `--help` after either lists the rest.
+All three take `--grains`, `--friction` and `--seed`, and `--help` after each lists the rest.
 
-On a 4-core Xeon with AVX-512, the default sweep of 90 pours takes about 0.7 seconds. The million
-grains above take about 0.8, of which a third goes on laying the sand. From a million grains to 16
-million, a step costs 10 to 15 ns a grain, and memory is about 75 bytes a grain. A neck so wide that
-the sand lies in a shallow bed can take two or three times that time, and twice the memory.
+On a 4-core Xeon with AVX-512, the default sweep of 90 pours takes about 0.7 seconds, and the default
+`find` about 2. The million grains above take about 0.8, of which a third goes on laying the sand.
+From a million grains to 16 million, a step costs 10 to 15 ns a grain, and memory is about 75 bytes a
+grain. A neck so wide that the sand lies in a shallow bed can take two or three times that time, and
+twice the memory.
 
-A pour of up to a million grains, or a sweep of up to 10,000 a pour, runs on 4 cores under a 1 GB cap
-on address space (`ulimit -v 1000000`). Under that cap:
+A pour of up to a million grains, or a sweep or a `find` of up to 10,000 a pour, runs on 4 cores under
+a 1 GB cap on address space (`ulimit -v 1000000`). Under that cap:
 
 | Run | Memory used | Address space |
 |-|-:|-:|
@@ -42,9 +66,12 @@ on address space (`ulimit -v 1000000`). Under that cap:
 | `pour --neck 5 --grains 1000000` | 75 MB | 707 MB |
 | `pour --neck 1000000 --grains 1000000` | 120 MB | 761 MB |
 | `sweep --from 2 --to 2 --grains 10000 --trials 4` | 17 MB | 187 MB |
+| `find --from 2 --to 2 --grains 10000` | 17 MB | 188 MB |
 
-A sweep runs one pour on each core. Its later pours reuse the memory of earlier ones, which has to be
-cleared, so each of those can use up to about 1 KB a grain.
+A sweep or a `find` runs one pour on each core. Its later pours reuse the memory of earlier ones,
+which has to be cleared, so each of those can use about 1 KB a grain, or 5 KB at the very widest
+necks. Each width in the report takes memory too. A million widths fit under the cap, but a hundred
+million don't.
 
 ## The model
 - **Grains** are discs from 0.85 to 1.15 wide, which move and spin. They start as a random packed bed.
@@ -90,6 +117,12 @@ Proved, of calls that return:
 - **A sweep's** widths are all the `--by` steps from `--from` that aren't past `--to`. Each has a row,
   which adds up each of its trials once. The search behind its last line finds the last row with a
   jam. Passing on the options, reading a pour's result into a row, and printing are only tested.
+- **`find` calls a neck safe only if** it, and every wider one in the range, drained the required
+  number of pours before any jam but a false start. It names the narrowest that it has seen do so. A
+  width's trials are counted in order, in whatever order they end, and counting stops at the first
+  thing that decides the width. The neck's millimeters are rounded up to a hundredth. All that is of
+  the endings that the search is given. Running the pours, reading their endings, going on until the
+  search is over, the required number itself, the times and printing are only tested.
 
 src/order.stet says where a sort has to put each grain, and src/proofs/ has most of the reasons why
 it does.
@@ -97,6 +130,9 @@ it does.
 Only tested:
 - The whole search finds exactly the pairs that checking every pair does, each once.
 - The same seed gives the same report, on one core or several.
+- A trial that `find` counts or names ends the same way under `pour`, and `find` doesn't wait for the
+  other pours of a width that has failed.
+- The number of pours to pass is exactly the least that's enough. That's tried at all 9,999 risks.
 - The bed and the steps match plain versions to the last bit, with the sand whole or in parts, and
   eight pours give the reports that they gave before the program was tuned.
 - Steps agree with checking every pair, and with the textbook on falling, skidding and rolling.
@@ -105,9 +141,9 @@ Only tested:
   200 to 9,000 grains, and counts their touching pairs without the grid at every hundredth step.
 - Step time grows in line with the number of grains, and each grain is tested against only a few
   others, in beds from a heap to a single row.
-- The memory that a large pour or a sweep uses, and that the address space it reserves would fit under
-  the 1 GB cap (test/memory.sh). No test sets the cap itself, since the runtime's own share depends on
-  the machine. The runs under a real cap were made by hand.
+- The memory that a large pour, a sweep or a `find` uses, and that the address space it reserves would
+  fit under the 1 GB cap (test/memory.sh). No test sets the cap itself, since the runtime's own share
+  depends on the machine. The runs under a real cap were made by hand.
 
 Checked at run time, where a failure would be a bug and stops the program: the sand fits in its bulb,
 no grain strays far from the glass, the sort has a place for every grain, and there's room for every
