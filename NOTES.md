@@ -1,10 +1,5 @@
 # Notes
 
-## Open question
-Does rule 7 have to hold for millions of widths? It's taken not to. A report is kept until it's
-printed, at about 65 bytes a width for a sweep and 250 for a `find`. Both fit under the cap with a
-million widths, and neither can with the hundred million that the options allow.
-
 ## Rules that must always hold
 1. Sorting never loses or duplicates a grain.
 2. The grid finds exactly the touching pairs that checking every pair would, each once, even when
@@ -15,17 +10,22 @@ million widths, and neither can with the hundred million that the options allow.
 5. Sand stays inside the glass, and never gains energy from nowhere.
 6. A step allocates nothing, and its time grows in line with the number of grains.
 7. Under a cap of about 1 GB on address space (`ulimit -v 1000000`), on up to 4 cores, a pour of up
-   to a million grains, and a sweep or a `find` of up to 10,000 grains a pour, give the same report as
-   with no cap, and exit with 0. No option is needed. Memory doesn't grow with the number of steps.
+   to a million grains, and a sweep or a `find` of up to 10,000 grains a pour and a million widths,
+   give the same report as with no cap, and exit with 0. No option is needed. Memory doesn't grow with
+   the number of steps.
 8. A jam waits for rest. A pour with sand above the neck is jammed once none has got through for one
    whole wait and every grain above the neck is at rest, or once none has got through for ten waits.
    So sand that's still moving there isn't called jammed before ten waits. A wait is
    15 √(grain width / gravity), and a grain is at rest when it's slower than
-   0.01 √(grain width × gravity).
+   0.01 √(grain width × gravity). The width in both is the average grain's, at any spread.
 9. `find` calls a neck safe only if it, and every wider one in the range, drained n pours before any
    jam but a false start. n is the least whole number with (1 − risk/100)^n ≤ 0.05, exactly, and a
    false start is a jam with fewer than `--start` grains through.
 10. Any trial that `find` counts or names ends the same way under `pour`.
+11. Every grain's width is within the spread that was asked for: from 1 − s/100 to 1 + s/100 of the
+    average, at a `--spread` of s.
+12. With a spread of 15, given or not, every report is the same as before there was a `--spread`, and
+    as fast.
 
 ## Other rules that a user would notice
 - A grain is above the neck while its center is. Flow means a new low in the number of such grains,
@@ -36,6 +36,8 @@ million widths, and neither can with the hundred million that the options allow.
   from 32-bit indexes.
 - `--risk` is above 0 and below 100, `--start` is at least 0 and below `--grains`, and `--grain-mm` is
   above 0 and at most 1000.
+- `--spread` is a whole number from 0 to 40, and 15 by default. Widths are drawn evenly within it. A
+  report's first line gives it just after the grains, unless it's 15.
 - A sweep or a `find` includes `--to` only if a whole number of `--by` steps reaches it.
 - `find` counts a width's trials in order, until n have drained, one jams and isn't a false start, or
   n have been false starts. Only the first of those passes. Later trials count for nothing, and aren't
@@ -53,6 +55,8 @@ million widths, and neither can with the hundred million that the options allow.
   1 GB cap on 4 cores, a pour of 10,000 grains reserves about 170 MB, one of 100,000 about 270 MB and
   one of a million 710 to 760 MB. They use 6, 29 and 75 MB at a narrow neck. A sweep or a `find` of
   10,000 grains reserves 190 to 430 MB. With no cap, the runtime reserves about 700 MB more for itself.
+- A report is kept until it's printed, at about 65 bytes a width for a sweep and 250 for a `find`. One
+  of more than a million widths needn't fit under the cap.
 - A run that doesn't fit stops with "Memory" and exit code 102, and gives no report.
 - `--timing` goes to standard error, so that the report is the same on every run.
 - The exit code is 0 whether or not anything jams, and 2 for a wrong option.
