@@ -4,7 +4,7 @@
 // grains already lean on each other, so no time is spent simulating the filling.
 import random
 import ./glass { Glass }
-import ./grain { max_radius, min_radius }
+import ./grain { default_spread, max_radius, min_radius }
 import ./grains { prefer_avx512 }
 import ./hollow { look_ahead, scan, scan_step }
 import ./pile { Pile }
@@ -18,7 +18,10 @@ pub fn lay(glass: Glass, count: Size, edit rng: random.Rng) -> Pile {
   var pile = Pile.new(glass, count), level = 0.0, radius = random_radius(edit rng)
   while pile.laid().size < count {
     level += level_step
-    if level > glass.bulb_height - F64(max_radius) { panic("a bulb has room for its sand") }
+    if level > glass.bulb_height - F64(max_radius(default_spread)) {
+      panic("a bulb has room for its sand")
+    }
+
     radius = fill_to(level, count, radius, edit pile, edit rng)
   }
 
@@ -60,5 +63,6 @@ simd fn fill_to(
 }
 
 fn random_radius(edit rng: random.Rng) -> F32 {
-  min_radius + F32(rng.float()) * (max_radius - min_radius)
+  min_radius(default_spread)
+    + F32(rng.float()) * (max_radius(default_spread) - min_radius(default_spread))
 }

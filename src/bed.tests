@@ -26,7 +26,7 @@ test "every grain is laid in the upper bulb, clear of the others" (
 
   most_overlap = preload + 1e-6
   for i, grain in grains {
-    expect min_radius <= grain.radius <= max_radius
+    expect min_radius(default_spread) <= grain.radius <= max_radius(default_spread)
     expect grain.y >= F64(grain.radius) - most_overlap
     each_touch(glass, grain, (_, touch) => { expect F64(touch.overlap) <= most_overlap })
     expect grains[..i].all(

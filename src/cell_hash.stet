@@ -1,12 +1,12 @@
 // The plane is divided into square cells, and the cell at (column, row) hashes to bucket
 // (column + row * stride) mod the number of buckets. So neighbors in a row have consecutive
 // buckets, and their grains are one run in memory. Cells that are far apart may share a bucket.
-import ./grain { is_within, max_radius }
+import ./grain { Spread, is_within, max_radius }
 import ./grains { Center }
 
 // A cell is a little wider than the largest grain, so that even with rounding, grains that touch
 // are in the same cell or in neighboring ones.
-pub const cells_per_unit: F64 = 1.0 / (2.001 * F64(max_radius))
+fn cells_per_unit(spread: Spread) -> F64 { 1.0 / (2.001 * F64(max_radius(spread))) }
 
 // With fewer, two of a cell's neighbors could share a bucket, and a pair would be found twice.
 const min_buckets = 16
@@ -16,32 +16,44 @@ const min_buckets = 16
 // between parts.
 const thin_bed = 10
 
-// Within this distance of either axis, a cell's column and row fit in 32 bits.
-const max_distance: F64 = F64((1 << 31) - 2) / cells_per_unit
+// Within this distance of either axis, a cell's column and row fit in 32 bits, since no cell is
+// less than 1 wide.
+const max_distance = F64((1 << 31) - 2)
 
 // No two grains touch from farther apart than this, even once their radii have been rounded.
-pub const max_reach: F64 = 2.0 * F64(max_radius) + 1e-6
+pub spec fn max_reach(spread: Spread) -> F64 { 2.0 * F64(max_radius(spread)) + 1e-6 }
 
-pub type CellHash { pub readonly bucket_count: u32, pub readonly stride: u32 }
-  where bucket_count.is_power_of_two()
+pub type CellHash {
+  pub readonly bucket_count: u32,
+  pub readonly stride: u32,
+  // The cells are sized for grains of this spread.
+  pub readonly spread: Spread,
+  pub readonly cells_per_unit: F64,
+} where bucket_count.is_power_of_two()
   // The three rows of a cell's neighbors don't overlap, even where the buckets wrap around.
   claim @stride >= 5 and 2 * (@stride + 1) < @bucket_count
+  claim identical(@cells_per_unit, cells_per_unit(@spread))
 
 // The buckets tile the plane with a patch that's a stride wide. If that's nearly square, the grains
 // of a heap seldom share a bucket unless they share a cell. But a shallow bed would fill only a few
 // of the patch's rows, many times over, so there the patch is as wide as the sand.
 //
 // The stride is odd so that a falling column doesn't share buckets either.
-pub fn CellHash.new(grain_count: Size, sand_width: F64) -> CellHash {
-  claim result.bucket_count >= grain_count
+pub fn CellHash.new(grain_count: Size, sand_width: F64, spread: Spread) -> CellHash {
+  claim result.bucket_count >= grain_count and result.spread == spread
 
   var bucket_count = min_buckets
   while bucket_count < grain_count { bucket_count *= 2 }
   root = bucket_count.isqrt()
   prove root >= 4 and 4 * root <= bucket_count
-  columns = (sand_width * cells_per_unit).to_int_clamped()
+  columns = (sand_width * cells_per_unit(spread)).to_int_clamped()
   patch_width = if 2 * root < columns <= grain_count / thin_bed { columns } else { root }
-  CellHash { bucket_count: u32(bucket_count), stride: u32(patch_width | 1) }
+  CellHash {
+    bucket_count: u32(bucket_count),
+    stride: u32(patch_width | 1),
+    spread,
+    cells_per_unit: cells_per_unit(spread),
+  }
 }
 
 pub inline fn is_in_range(x: F64, y: F64) -> Bool {
@@ -49,15 +61,15 @@ pub inline fn is_in_range(x: F64, y: F64) -> Bool {
 }
 
 // The column of an x, or the row of a y.
-inline fn cell_of(position: F64) -> i32 {
-  i32((position * cells_per_unit).floor().to_int_clamped(-(1 << 31), (1 << 31) - 1))
+inline fn CellHash.cell_of(self, position: F64) -> i32 {
+  i32((position * @cells_per_unit).floor().to_int_clamped(-(1 << 31), (1 << 31) - 1))
 }
 
 // The point has to be in range.
 pub inline fn CellHash.bucket_at(self, x: F64, y: F64) -> u32 {
-  claim result < @bucket_count and result == @bucket_of_cell(cell_of(x), cell_of(y))
+  claim result < @bucket_count and result == @bucket_of_cell(@cell_of(x), @cell_of(y))
 
-  @bucket_in(cell_of(x), cell_of(y))
+  @bucket_in(@cell_of(x), @cell_of(y))
 }
 
 // True if the center is in range, and hashes to this bucket.
@@ -89,20 +101,22 @@ spec fn CellHash.bucket_of_cell(self, column: Int, row: Int) -> Int {
 }
 
 // Positions that are within reach are in the same column or row, or in neighboring ones.
-proof fn cells_in_reach(a: F64, b: F64) {
-  require a.abs() < max_distance, b.abs() < max_distance, (b - a).abs() <= max_reach + 1e-6
-  claim -1 <= Int(cell_of(b)) - cell_of(a) <= 1
+proof fn cells_in_reach(hash: CellHash, a: F64, b: F64) {
+  require a.abs() < max_distance,
+    b.abs() < max_distance,
+    (b - a).abs() <= max_reach(hash.spread) + 1e-6
+  claim -1 <= Int(hash.cell_of(b)) - hash.cell_of(a) <= 1
 }
 
 // Grains that touch are in the same cell or in neighboring ones.
-pub proof fn touching_cells_are_neighbors(a: Center, b: Center, reach: F64) {
-  require is_in_range(a.x, a.y), is_in_range(b.x, b.y), 0.0 <= reach <= max_reach
+pub proof fn touching_cells_are_neighbors(hash: CellHash, a: Center, b: Center, reach: F64) {
+  require is_in_range(a.x, a.y), is_in_range(b.x, b.y), 0.0 <= reach <= max_reach(hash.spread)
   require is_within(b.x - a.x, b.y - a.y, reach)
-  claim -1 <= Int(cell_of(b.x)) - cell_of(a.x) <= 1
-  claim -1 <= Int(cell_of(b.y)) - cell_of(a.y) <= 1
+  claim -1 <= Int(hash.cell_of(b.x)) - hash.cell_of(a.x) <= 1
+  claim -1 <= Int(hash.cell_of(b.y)) - hash.cell_of(a.y) <= 1
 
-  cells_in_reach(a.x, b.x)
-  cells_in_reach(a.y, b.y)
+  cells_in_reach(hash, a.x, b.x)
+  cells_in_reach(hash, a.y, b.y)
 }
 
 // The nine cells around any cell are in nine different buckets, since no two of them are more than
@@ -126,12 +140,12 @@ pub spec fn CellHash.is_ahead(self, own: Int, other: Int) -> Bool {
 
 // Grains that touch share a bucket, or else the bucket of just one is ahead of the other's.
 pub proof fn touching_buckets_are_neighbors(hash: CellHash, a: Center, b: Center, reach: F64) {
-  require is_in_range(a.x, a.y), is_in_range(b.x, b.y), 0.0 <= reach <= max_reach
+  require is_in_range(a.x, a.y), is_in_range(b.x, b.y), 0.0 <= reach <= max_reach(hash.spread)
   require is_within(b.x - a.x, b.y - a.y, reach)
 
   spec own = hash.bucket_at(a.x, a.y)
   spec other = hash.bucket_at(b.x, b.y)
   claim own == other or hash.is_ahead(own, other) != hash.is_ahead(other, own)
 
-  touching_cells_are_neighbors(a, b, reach)
+  touching_cells_are_neighbors(hash, a, b, reach)
 }

@@ -3,9 +3,13 @@ test "a cell's bucket is its column plus its row times the stride" (
   row: i32,
   grain_count: u32,
   width: u16,
+  spread: Spread,
 ) {
-  hash = CellHash.new(grain_count % 1_000_000_001, F64(width))
-  bucket = hash.bucket_at((F64(column) + 0.5) / cells_per_unit, (F64(row) + 0.5) / cells_per_unit)
+  hash = CellHash.new(grain_count % 1_000_000_001, F64(width), spread)
+  bucket = hash.bucket_at(
+    (F64(column) + 0.5) / hash.cells_per_unit,
+    (F64(row) + 0.5) / hash.cells_per_unit,
+  )
   expect bucket == (Int(column) + Int(row) * hash.stride).floor_mod(hash.bucket_count)
 }
 

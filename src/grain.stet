@@ -1,9 +1,19 @@
 // A grain is a disc. Everything is measured in the sand's own units, in which the average grain is
 // 1 wide and weighs 1, and gravity is 1.
 
-// Sizes vary, because equal discs would lock into a crystal.
-pub const min_radius: F32 = 0.425
-pub const max_radius: F32 = 0.575
+// The percent by which a grain's width may differ from the average.
+pub type Spread = Int where 0 <= it <= 40
+
+// Sizes vary by default, because equal discs lock into a crystal.
+pub const default_spread: Spread = 15
+
+pub fn min_radius(spread: Spread) -> F32 { 0.5 - max_excess(spread) }
+
+pub fn max_radius(spread: Spread) -> F32 { 0.5 + max_excess(spread) }
+
+// This is rounded down to a number that both radii can hold exactly, so that rounding puts neither
+// outside the spread.
+fn max_excess(spread: Spread) -> F32 { F32((spread << 24) / 200) / F32(1 << 24) }
 
 // The position is in F64 because, high in a large glass, one step's movement is too small to change
 // an F32.

@@ -8,7 +8,7 @@ part proofs/sort
 import parallel
 import sorted
 import ./cell_hash { CellHash, is_in_range }
-import ./grain { AsGrain, is_within }
+import ./grain { AsGrain, Spread, is_within }
 import ./grains { Grains, lanes, prefer_avx512, unrolled }
 import ./order { below, place_of, tally }
 import ./runs { Runs, is_new_order }
@@ -154,8 +154,9 @@ pub spec fn Grid.has_sorted(self, buckets: [u32]) -> Bool {
 }
 
 // Sorts grains that are in any order, and allocates all that's needed to sort them again. Those
-// that share a bucket stay in the same order, now and in later sorts.
-pub fn Grid.new<T: AsGrain>(unsorted: [T]) -> (Grid, Grains) {
+// that share a bucket stay in the same order, now and in later sorts. No grain may be larger than
+// the spread allows.
+pub fn Grid.new<T: AsGrain>(unsorted: [T], spread: Spread) -> (Grid, Grains) {
   spec buckets = buckets_of(unsorted, result.0.hash)
 
   // Each grain is there, unchanged, at a place of its own.
@@ -163,7 +164,7 @@ pub fn Grid.new<T: AsGrain>(unsorted: [T]) -> (Grid, Grains) {
   claim every i in 0..unsorted.size { result.1.has_at(place_of(buckets, i), unsorted[i].grain()) }
   claim result.0.holds(result.1)
 
-  hash = CellHash.new(unsorted.size, width_of(unsorted))
+  hash = CellHash.new(unsorted.size, width_of(unsorted), spread)
   var starts = List.filled(hash.bucket_count + hash.stride + 2 + 2 * lanes, u32(0))
   origins = find_origins(unsorted, hash, edit starts[..hash.bucket_count + 1])
   grains = Grains.gather(unsorted, origins, hash)
@@ -604,7 +605,7 @@ pub proof fn touching_pair_is_tested_once(grid: Grid, grains: Grains, i: Int, j:
   require grid.holds(grains),
     0 <= i < grains.size,
     0 <= j < grains.size,
-    0.0 <= reach <= cell_hash.max_reach
+    0.0 <= reach <= cell_hash.max_reach(grid.hash.spread)
   require is_within(
     grains.centers[j].x - grains.centers[i].x,
     grains.centers[j].y - grains.centers[i].y,

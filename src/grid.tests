@@ -24,9 +24,12 @@ fn expect_sorted(grid: Grid, grains: Grains, unsorted: [Grain]) {
   }
 }
 
-test "sorting keeps every grain once, with each bucket's together" (spots: List<Spot>) {
-  unsorted = spots.map(spot => spot.grain())
-  (grid, grains) = Grid.new(unsorted)
+test "sorting keeps every grain once, with each bucket's together" (
+  spots: List<Spot>,
+  spread: Spread,
+) {
+  unsorted = spots.map(spot => spot.grain(spread))
+  (grid, grains) = Grid.new(unsorted, spread)
   expect_sorted(grid, grains, unsorted)
 }
 
@@ -73,10 +76,11 @@ test "so does sorting again, however many grains have moved and however far" (
   seed: Int,
   count: u8,
   range_size: u8,
+  spread: Spread,
 ) {
   (share, distance) = each((0.0, 0.0), (0.03, 1.2), (0.3, 1.2), (0.03, 60.0), (1.0, 60.0))
   var rng = random.new(seed)
-  var (grid, grains) = Grid.new(scatter(seed, count, each(3.0, 20.0), 12.0))
+  var (grid, grains) = Grid.new(scatter(seed, count, each(3.0, 20.0), 12.0, spread), spread)
   for _ in 0..2 {
     moved = grains.list().map(grain => {
       way = if rng.float() < share { distance } else { 0.0 }
@@ -90,5 +94,5 @@ test "so does sorting again, however many grains have moved and however far" (
 
 test "grains that share a cell stay in order" {
   grains = List.filled_by(40, i => Grain { x: 0.5, y: 0.5, radius: 0.5, spin: F32(i) })
-  expect Grid.new(grains).1.list() == grains
+  expect Grid.new(grains, 0).1.list() == grains
 }

@@ -6,7 +6,7 @@
 // halving would end. Wherever rounding or a third disc might change the answer, it leaves that to
 // the rule.
 import masks
-import ./grain { max_radius }
+import ./grain { default_spread, max_radius }
 import ./grains { Row, lanes, zeros }
 import ./pile { Disc, Landing, Pile, column_width, preload }
 
@@ -65,7 +65,7 @@ data Circles { xs: Row, ys: Row, reaches: Row, doubt: F32 }
 // What the rule would find, scanning from x.
 pub inline fn look_ahead(pile: Pile, x: F64, radius: F32, level: F64) -> Outlook {
   pressed = F64(radius) - preload
-  column = pile.column_of(x - 2.0 * F64(max_radius))
+  column = pile.column_of(x - 2.0 * F64(max_radius(default_spread)))
   start = F32(pile.start_of(column) - x)
   circles = Circles.new(pile, column, start, F32(level), F32(pressed))
 
@@ -234,7 +234,7 @@ inline fn is_above_the_rest(
   (middle, half) = ((from + to) / 2.0, (to - from + F32(column_width)) / 2.0)
   near = masks.bitmask_x16(k => {
     gap = ((F32(k) + 0.5) * F32(column_width) - middle).abs() - half
-    is_under(positive(gap), y - ys[k], pressed + (max_radius + x_doubt))
+    is_under(positive(gap), y - ys[k], pressed + (max_radius(default_spread) + x_doubt))
   })
 
   near == 0

@@ -1,6 +1,6 @@
 // The grains that have been laid so far, by column, and where another would land on them.
 import ./glass { Glass }
-import ./grain { AsGrain, Grain, max_radius }
+import ./grain { AsGrain, Grain, default_spread, max_radius }
 import ./grains { lanes }
 import ./spare { passing_list }
 
@@ -100,7 +100,7 @@ pub fn Pile.landing(self, x: F64, radius: F32) -> Landing {
   on_side = @glass.resting_height(x, pressed)
   if on_side > landing.y { landing = Landing { x, y: on_side, rolls_right: x < 0.0 } }
 
-  farthest = pressed + F64(max_radius)
+  farthest = pressed + F64(max_radius(default_spread))
   (first, last) = (@column_of(x - farthest), @column_of(x + farthest))
 
   // The grain can't miss the top of its own column, which saves looking deep into the others.

@@ -5,10 +5,8 @@
 // code.
 import ./contact { Material }
 import ./glass { Glass, Touch }
-import ./grain { Grain, max_radius }
+import ./grain { Grain, Spread, max_radius }
 import ./plain_glass { each_touch }
-
-const cells_per_unit: F64 = 1.0 / (2.001 * F64(max_radius))
 
 data Load { x: F32 = 0.0, y: F32 = 0.0, rub: F32 = 0.0 }
 
@@ -18,6 +16,7 @@ data Named { name: Int, grain: Grain, load: Load = Load {} }
 pub type ExactSand {
   glass: Glass,
   material: Material,
+  cells_per_unit: F64,
   bucket_count: Int,
   stride: Int,
   named: List<Named>,
@@ -26,7 +25,8 @@ pub type ExactSand {
   pub readonly touching_pairs: Int = 0,
 }
 
-pub fn ExactSand.new(glass: Glass, grains: [Grain], friction: F32) -> ExactSand {
+pub fn ExactSand.new(glass: Glass, grains: [Grain], spread: Spread, friction: F32) -> ExactSand {
+  cells_per_unit = 1.0 / (2.001 * F64(max_radius(spread)))
   var bucket_count = 16
   while bucket_count < grains.size { bucket_count *= 2 }
   xs = grains.map(grain => grain.x)
@@ -35,6 +35,7 @@ pub fn ExactSand.new(glass: Glass, grains: [Grain], friction: F32) -> ExactSand 
   ExactSand {
     glass,
     material: Material.new(glass.bulb_height, friction),
+    cells_per_unit,
     bucket_count,
     stride: (if is_shallow { columns } else { bucket_count.isqrt() }) | 1,
     named: List.filled_by(grains.size, name => Named { name, grain: grains[name] }),
@@ -44,8 +45,8 @@ pub fn ExactSand.new(glass: Glass, grains: [Grain], friction: F32) -> ExactSand 
 pub fn ExactSand.grains(self) -> List<Grain> { @named.map(named => named.grain) }
 
 fn ExactSand.bucket_of(self, grain: Grain) -> Int {
-  column = (grain.x * cells_per_unit).floor().to_int_clamped()
-  row = (grain.y * cells_per_unit).floor().to_int_clamped()
+  column = (grain.x * @cells_per_unit).floor().to_int_clamped()
+  row = (grain.y * @cells_per_unit).floor().to_int_clamped()
   (column + row * @stride).floor_mod(@bucket_count)
 }
 

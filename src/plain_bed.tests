@@ -1,7 +1,7 @@
 // The plain version of laying the bed, which the tuned one has to match to the last bit.
 import random
 import ./glass { Glass }
-import ./grain { Grain, max_radius, min_radius }
+import ./grain { Grain, default_spread, max_radius, min_radius }
 
 // Grains are pressed together by this much, which is about what the sand's weight will do.
 const preload: F64 = 0.001
@@ -28,7 +28,9 @@ pub fn plain_lay(glass: Glass, count: Size, edit rng: random.Rng) -> List<Grain>
   var radius = random_radius(edit rng)
   while grains.size < count {
     level += level_step
-    if level > glass.bulb_height - F64(max_radius) { panic("a bulb has room for its sand") }
+    if level > glass.bulb_height - F64(max_radius(default_spread)) {
+      panic("a bulb has room for its sand")
+    }
 
     right_edge = glass.half_width(level)
     var left = bed.landing(-right_edge, radius)
@@ -49,7 +51,10 @@ pub fn plain_lay(glass: Glass, count: Size, edit rng: random.Rng) -> List<Grain>
 }
 
 fn random_radius(edit rng: random.Rng) -> F64 {
-  F64(min_radius + F32(rng.float()) * (max_radius - min_radius))
+  F64(
+    min_radius(default_spread)
+      + F32(rng.float()) * (max_radius(default_spread) - min_radius(default_spread))
+  )
 }
 
 fn Bed.new(glass: Glass) -> Bed {
@@ -88,7 +93,7 @@ fn Bed.landing(self, x: F64, radius: F64) -> Landing {
   on_side = @glass.resting_height(x, pressed)
   if on_side > landing.y { landing = Landing { x, y: on_side, rolls_right: x < 0.0 } }
 
-  farthest = pressed + F64(max_radius)
+  farthest = pressed + F64(max_radius(default_spread))
   for column in @columns[@column_of(x - farthest)..@column_of(x + farthest) + 1] {
     for disc in reverse column {
       if disc.y + farthest <= landing.y { break }

@@ -3,6 +3,7 @@ import random
 import ./bed
 import ./flow { FlowWatch, Verdict, most_waits, verdict_on }
 import ./glass { Glass }
+import ./grain { default_spread }
 import ./grains { Grains }
 import ./motion { above_neck }
 import ./sand { Sand }
@@ -55,7 +56,7 @@ pub fn Pour.new(setup: Setup, neck: Neck, trial: Int) -> Pour {
   glass = Glass.new(to_float(neck), setup.grains)
   var rng = random.stream(setup.seed, trial)
   pile = bed.lay(glass, setup.grains, edit rng)
-  sand = Sand.new(glass, pile.laid(), F32(to_float(setup.friction)))
+  sand = Sand.new(glass, pile.laid(), default_spread, F32(to_float(setup.friction)))
   patience = (jam_time / F64(sand.material.time_step)).ceil().to_int(1, 1 << 40)
     else panic("a time step is a small positive number")
   Pour { sand, watch: FlowWatch.new(setup.grains, patience), above: setup.grains }

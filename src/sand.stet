@@ -2,7 +2,7 @@
 import parallel
 import ./contact { Material }
 import ./glass { Glass }
-import ./grain { AsGrain }
+import ./grain { AsGrain, Spread }
 import ./grains { Center, Grains, Motion, lanes }
 import ./grid { Grid, Movers, movers_join }
 import ./motion { above_neck }
@@ -112,14 +112,20 @@ proof fn no_movers_is_sorting(grid: Grid, grains: Grains) {
   }
 }
 
-pub fn Sand.new<T: AsGrain>(glass: Glass, laid: [T], friction: F32) -> Sand {
+pub fn Sand.new<T: AsGrain>(glass: Glass, laid: [T], spread: Spread, friction: F32) -> Sand {
   claim result.is_ready() and result.grains.size == laid.size
   claim if laid.size < 8192 { not result.is_in_parts() }
 
-  Sand.in_parts(glass, laid, friction, (laid.size / min_part_size).clamp(1, max_parts))
+  Sand.in_parts(glass, laid, spread, friction, (laid.size / min_part_size).clamp(1, max_parts))
 }
 
-fn Sand.in_parts<T: AsGrain>(glass: Glass, laid: [T], friction: F32, most_parts: Size) -> Sand {
+fn Sand.in_parts<T: AsGrain>(
+  glass: Glass,
+  laid: [T],
+  spread: Spread,
+  friction: F32,
+  most_parts: Size,
+) -> Sand {
   claim result.is_ready() and result.grains.size == laid.size
   claim if most_parts == 1 { not result.is_in_parts() }
 
@@ -127,7 +133,7 @@ fn Sand.in_parts<T: AsGrain>(glass: Glass, laid: [T], friction: F32, most_parts:
   part_size = max(count.ceil_div(most_parts).round_up(lanes), lanes)
   part_count = max(count.ceil_div(part_size), 1)
   shared_parts = if part_count == 1 { 0 } else { part_count }
-  (grid, grains) = Grid.new(laid)
+  (grid, grains) = Grid.new(laid, spread)
   Sand {
     grains,
     glass,

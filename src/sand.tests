@@ -21,7 +21,7 @@ fn Sand.run_for(edit self, time: F32) {
 }
 
 fn after(time: F32, grains: [Grain], friction: F32, glass: Glass = roomy) -> List<Grain> {
-  var sand = Sand.new(glass, grains, friction)
+  var sand = Sand.new(glass, grains, 15, friction)
   sand.run_for(time)
   sand.grains.list().sorted_by(grain => grain.x)
 }
@@ -48,6 +48,16 @@ test "a glancing collision keeps the momentum, and sets both grains spinning" {
   [a, b] = after(0.4, grains, 0.5) else panic("there are two")
   expect (a.mass() * a.vx + b.mass() * b.vx).is_near(grains[0].mass() * 2.0, 1e-4)
   expect b.vx > 0.5 and a.spin < -0.1 and b.spin < -0.1
+}
+
+test "the largest grains rebound from each other too" {
+  grains = [
+    Grain { x: -0.01, y: 5.0, radius: 0.699, vx: 1.0 },
+    Grain { x: 1.39, y: 5.0, radius: 0.699, vx: -1.0 },
+  ]
+  var sand = Sand.new(roomy, grains, 40, 0.5)
+  sand.run_for(0.1)
+  expect sand.grains.list().all(grain => 0.4 < grain.vx * F32(grain.x.sign()) < 0.7)
 }
 
 // These are the textbook results for a uniform disc.
@@ -109,7 +119,7 @@ test "a pour keeps its grains, stays inside the glass and gains no energy" {
   (neck, friction): (F64, F32) = each((0.5, 0.5), (2.5, 0.0), (4.0, 0.5), (12.0, 2.0))
   glass = Glass.new(neck, 30)
   var rng = random.new(1)
-  var sand = Sand.new(glass, laid(glass, 30, edit rng), friction)
+  var sand = Sand.new(glass, laid(glass, 30, edit rng), 15, friction)
   radii = sand.grains.list().map(grain => grain.radius).sorted()
   preloaded = 30.0 * 0.01
   most_energy = sand.energy() + preloaded
@@ -169,7 +179,7 @@ test "steps agree with the plain version, over several batches of pairs" {
   grains = laid(glass, 120, edit rng)
     .map(grain => Grain { ..grain, vx: F32(rng.normal()), spin: F32(rng.normal()) })
 
-  var sand = Sand.new(glass, grains, 0.5), plain = PlainSand { grains }
+  var sand = Sand.new(glass, grains, 15, 0.5), plain = PlainSand { grains }
   for step in 0..40 {
     sand.step()
     plain.step(glass, sand.material)
@@ -185,8 +195,8 @@ test "steps agree with the plain version, over several batches of pairs" {
 }
 
 fn expect_exact(glass: Glass, grains: [Grain], friction: F32, steps: Int, parts: Size = 1) {
-  var sand = Sand.in_parts(glass, grains, friction, parts)
-  var exact = ExactSand.new(glass, grains, friction)
+  var sand = Sand.in_parts(glass, grains, 15, friction, parts)
+  var exact = ExactSand.new(glass, grains, 15, friction)
   for _ in 0..steps {
     sand.step()
     exact.step()
@@ -235,14 +245,14 @@ test "and one whose parts have several tiles" {
 
 test "a step allocates nothing, whole or in parts" {
   glass = Glass.new(4.0, 150)
-  var sand = Sand.in_parts(glass, shaken(glass, 150, 1, 12.0), 0.5, each(1, 4))
+  var sand = Sand.in_parts(glass, shaken(glass, 150, 1, 12.0), 15, 0.5, each(1, 4))
   for _ in 0..10 { expect sim.bytes_allocated(() => sand.step()) == 0 }
 }
 
 test "nor does a step of sand that's large enough to be put in parts" {
   set_time_limit(120s)
   glass = Glass.new(40.0, 2 * min_part_size)
-  var sand = Sand.new(glass, shaken(glass, 2 * min_part_size, 1, 12.0), 0.5)
+  var sand = Sand.new(glass, shaken(glass, 2 * min_part_size, 1, 12.0), 15, 0.5)
   expect sand.is_in_parts()
   for _ in 0..6 { expect sim.bytes_allocated(() => sand.step()) == 0 }
 }
@@ -271,6 +281,6 @@ test "a grain is tested against only a few others, whatever the bed's size and s
   // This goes from a heap to a single row.
   glass = Glass.new(F64(count).pow(F64(each(6..=17)) / 16.0), count)
   var rng = random.new(1)
-  sand = Sand.new(glass, laid(glass, count, edit rng), 0.5)
+  sand = Sand.new(glass, laid(glass, count, edit rng), 15, 0.5)
   expect sand.pairs_to_test() <= most_tests_per_grain(glass, count) * count
 }

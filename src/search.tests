@@ -1,9 +1,9 @@
-import ./cell_hash { CellHash, cells_per_unit }
+import ./cell_hash { CellHash }
 import ./clouds { Spot, bucket_of, scatter }
 import ./contact { Material }
 import ./contacts { Upcoming }
 import ./forces { Gathered, Load, press_pairs }
-import ./grain { Grain, max_radius }
+import ./grain { Grain, Spread, max_radius }
 
 // The plain version. It calls nothing of the grid's or the grain's.
 fn check_every_pair(grains: [Grain]) -> List<(Int, Int)> {
@@ -22,9 +22,10 @@ fn check_every_pair(grains: [Grain]) -> List<(Int, Int)> {
 
 // The pairs that the search finds and the forces take as touching, as indexes into `grains`, in the
 // plain version's order. Repeats are kept.
-fn ask_grid(grains: [Grain]) -> List<(Int, Int)> {
+fn ask_grid(grains: [Grain], spread: Spread) -> List<(Int, Int)> {
   // Each grain's index is kept in its spin.
-  (grid, sorted) = Grid.new(List.filled_by(grains.size, i => Grain { ..grains[i], spin: F32(i) }))
+  numbered = List.filled_by(grains.size, i => Grain { ..grains[i], spin: F32(i) })
+  (grid, sorted) = Grid.new(numbered, spread)
   var search = Search.new()
   var found = Contacts.new(grains.size * grains.size + slots * lanes)
   for from in 0..grains.size by tile_size {
@@ -53,9 +54,9 @@ fn ask_grid(grains: [Grain]) -> List<(Int, Int)> {
   touching.sorted()
 }
 
-test "the grid finds the pairs that checking every pair does" (spots: List<Spot>) {
-  grains = spots.map(spot => spot.grain())
-  expect ask_grid(grains) == check_every_pair(grains)
+test "the grid finds the pairs that checking every pair does" (spots: List<Spot>, spread: Spread) {
+  grains = spots.map(spot => spot.grain(spread))
+  expect ask_grid(grains, spread) == check_every_pair(grains)
 }
 
 table Cloud | width: F64 | height: F64 {
@@ -66,49 +67,54 @@ table Cloud | width: F64 | height: F64 {
   column    | 1.5        | 200.0
 }
 
-test "it does so in clouds of every shape" (seed: Int, count: u8, cloud: Cloud) {
-  grains = scatter(seed, count, cloud.width, cloud.height)
-  expect ask_grid(grains) == check_every_pair(grains)
+test "it does so in clouds of every shape" (seed: Int, count: u8, cloud: Cloud, spread: Spread) {
+  grains = scatter(seed, count, cloud.width, cloud.height, spread)
+  expect ask_grid(grains, spread) == check_every_pair(grains)
 }
 
 // Moving the clump through a whole patch puts it in every bucket, including those that wrap around.
 test "it does so wherever a clump is, when another shares its buckets" {
-  hash = CellHash.new(each(16, 32, 64), sand_width: 3.0)
-  cell_width = 1.0 / cells_per_unit
-  clump = scatter(1, hash.bucket_count / 2, 3.0, 3.0)
+  spread = each(0, 15, 40)
+  hash = CellHash.new(each(16, 32, 64), sand_width: 3.0, spread: spread)
+  cell_width = 1.0 / hash.cells_per_unit
+  clump = scatter(1, hash.bucket_count / 2, 3.0, 3.0, spread)
   for shift in 0..hash.bucket_count {
     near = clump.map(grain => Grain { ..grain, x: grain.x + F64(shift) * cell_width })
     far = near.map(grain => Grain { ..grain, y: grain.y - F64(hash.bucket_count) * cell_width })
     expect near.map(grain => bucket_of(hash, grain)) == far.map(grain => bucket_of(hash, grain))
-    expect ask_grid(near + far) == check_every_pair(near + far)
+    expect ask_grid(near + far, spread) == check_every_pair(near + far)
   }
 }
 
 test "the largest grains are found when they barely touch, across any edge of a cell" {
-  edge = F64(each(-1_000_000, -1, 0, 1, 1_000_000)) / cells_per_unit
+  spread = each(0, 15, 16, 40)
+  radius = max_radius(spread)
+  edge = F64(each(-1_000_000, -1, 0, 1, 1_000_000)) / CellHash.new(2, 0.0, spread).cells_per_unit
   at = edge + each(-1e-9, 0.0, 1e-9)
   (right, up) = each((1.0, 0.0), (-1.0, 0.0), (0.0, 1.0), (0.0, -1.0), (0.6, 0.8), (-0.6, 0.8))
   gap = each(-1e-8, 1e-8)
-  distance = 2.0 * F64(max_radius) + gap
+  distance = 2.0 * F64(radius) + gap
   grains = [
-    Grain { x: at, y: at, radius: max_radius },
-    Grain { x: at + right * distance, y: at + up * distance, radius: max_radius },
+    Grain { x: at, y: at, radius },
+    Grain { x: at + right * distance, y: at + up * distance, radius },
   ]
-  expect ask_grid(grains).size == Int(gap < 0.0)
+  expect ask_grid(grains, spread).size == Int(gap < 0.0)
 }
 
 test "it does so over several tiles, near the origin or far from it" {
   set_time_limit(120s)
   (width, height) = each((32.0, 32.0), (900.0, 1.5), (1.5, 900.0), (11.0, 11.0), (150.0, 150.0))
-  far = each(0.0, 5e5)
-  grains = scatter(1, 1100, width, height).map(grain => Grain { ..grain, x: grain.x + far })
-  expect ask_grid(grains) == check_every_pair(grains)
+  (far, spread) = (each(0.0, 5e5), each(15, 40))
+  grains = scatter(1, 1100, width, height, spread).map(grain => Grain { ..grain, x: grain.x + far })
+  expect ask_grid(grains, spread) == check_every_pair(grains)
 }
 
 test "it does so when a tile has more neighbors than there's room to trace" {
   set_time_limit(120s)
-  lone = scatter(1, tile_size, 2.0, 0.5).map(grain => Grain { ..grain, x: grain.x + 9.0, y: 0.8 })
-  crowd = scatter(2, max_outlines, 3.0, 0.5)
+  spread = 15
+  lone = scatter(1, tile_size, 2.0, 0.5, spread)
+    .map(grain => Grain { ..grain, x: grain.x + 9.0, y: 0.8 })
+  crowd = scatter(2, max_outlines, 3.0, 0.5, spread)
     .map(grain => Grain { ..grain, x: grain.x + 9.0, y: grain.y + 1.9 })
-  expect ask_grid(lone + crowd) == check_every_pair(lone + crowd)
+  expect ask_grid(lone + crowd, spread) == check_every_pair(lone + crowd)
 }

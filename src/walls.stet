@@ -5,7 +5,6 @@ import ./contact { Material }
 import ./contacts { Contacts, first_wall }
 import ./forces { Load, far_apart, press }
 import ./glass { Glass, Touch, Wall, slope_nx, slope_ny }
-import ./grain { max_radius }
 import ./grains { Center, Motion, View, average_radius, first_lanes, lanes, prefer_avx512, zeros }
 import ./search { Outlines, tile_size }
 
@@ -85,7 +84,7 @@ pub fn WallBatch.find(edit self, glass: Glass, grains: View, from: Size, to: Siz
       (center, motion) = (grains.centers[i], grains.motions[i])
       if (sides >> k) & 1 != 0 {
         // A grain can only touch both sides if it's over the middle.
-        if center.x.abs() < F64(max_radius) {
+        if center.x.abs() < F64(average_radius + motion.excess) {
           @add(grain, left_wall, center, motion)
           @add(grain, right_wall, center, motion)
         } else {
