@@ -4,25 +4,23 @@
 // grains already lean on each other, so no time is spent simulating the filling.
 import random
 import ./glass { Glass }
-import ./grain { default_spread, max_radius, min_radius }
+import ./grain { Spread, max_radius, min_radius }
 import ./grains { prefer_avx512 }
-import ./hollow { look_ahead, scan, scan_step }
+import ./hollow { look_ahead, places_in_view, scan, scan_step }
 import ./pile { Pile }
 
 // Each pass across the bulb fills the hollows up to a level that's this much above the last.
 const level_step: F64 = 0.5
 
-pub fn lay(glass: Glass, count: Size, edit rng: random.Rng) -> Pile {
+pub fn lay(glass: Glass, count: Size, spread: Spread, edit rng: random.Rng) -> Pile {
   claim result.discs.size == count + 1
 
-  var pile = Pile.new(glass, count), level = 0.0, radius = random_radius(edit rng)
+  var pile = Pile.new(glass, count, spread), level = 0.0, radius = random_radius(spread, edit rng)
   while pile.laid().size < count {
     level += level_step
-    if level > glass.bulb_height - F64(max_radius(default_spread)) {
-      panic("a bulb has room for its sand")
-    }
+    if level > glass.bulb_height - F64(max_radius(spread)) { panic("a bulb has room for its sand") }
 
-    radius = fill_to(level, count, radius, edit pile, edit rng)
+    radius = fill_to(level, count, spread, radius, edit pile, edit rng)
   }
 
   pile
@@ -32,6 +30,7 @@ pub fn lay(glass: Glass, count: Size, edit rng: random.Rng) -> Pile {
 simd fn fill_to(
   level: F64,
   count: Size,
+  spread: Spread,
   first_radius: F32,
   edit pile: Pile,
   edit rng: random.Rng,
@@ -39,10 +38,10 @@ simd fn fill_to(
   claim if old pile.discs.size <= count + 1 { pile.discs.size <= count + 1 }
 
   prefer_avx512()
-  right_edge = pile.glass.half_width(level)
+  (right_edge, places) = (pile.glass.half_width(level), places_in_view(pile))
   var x = -right_edge, radius = first_radius
   while pile.laid().size < count and x < right_edge {
-    spot = match look_ahead(pile, x, radius, level) {
+    spot = match look_ahead(pile, places, x, radius, level) {
       :found(spot) => spot
       :blocked(steps) => {
         x += F64(steps) * scan_step
@@ -56,13 +55,13 @@ simd fn fill_to(
 
     pile.add(spot.x, spot.y, radius)
     x = spot.x + scan_step
-    radius = random_radius(edit rng)
+    radius = random_radius(spread, edit rng)
   }
 
   radius
 }
 
-fn random_radius(edit rng: random.Rng) -> F32 {
-  min_radius(default_spread)
-    + F32(rng.float()) * (max_radius(default_spread) - min_radius(default_spread))
+fn random_radius(spread: Spread, edit rng: random.Rng) -> F32 {
+  (smallest, largest) = (min_radius(spread), max_radius(spread))
+  smallest + F32(rng.float()) * (largest - smallest)
 }

@@ -10,23 +10,24 @@ table Neck | width: F64 {
   wide     | 40.0
 }
 
-fn laid(glass: Glass, count: Size, seed: Int) -> List<Grain> {
+fn laid(glass: Glass, count: Size, spread: Spread, seed: Int) -> List<Grain> {
   var rng = random.new(seed)
-  lay(glass, count, edit rng).laid().map(disc => disc.grain())
+  lay(glass, count, spread, edit rng).laid().map(disc => disc.grain())
 }
 
 test "every grain is laid in the upper bulb, clear of the others" (
   seed: Int,
   count: u8,
   neck: Neck,
+  spread: Spread,
 ) {
   glass = Glass.new(neck.width, count)
-  grains = laid(glass, count, seed)
+  grains = laid(glass, count, spread, seed)
   expect grains.size == count
 
   most_overlap = preload + 1e-6
   for i, grain in grains {
-    expect min_radius(default_spread) <= grain.radius <= max_radius(default_spread)
+    expect F64(100 - spread) <= 200.0 * F64(grain.radius) <= F64(100 + spread)
     expect grain.y >= F64(grain.radius) - most_overlap
     each_touch(glass, grain, (_, touch) => { expect F64(touch.overlap) <= most_overlap })
     expect grains[..i].all(
@@ -37,7 +38,7 @@ test "every grain is laid in the upper bulb, clear of the others" (
 }
 
 test "the bed is packed, so most grains rest on two others" {
-  grains = laid(Glass.new(3.0, 600), 600, 1)
+  grains = laid(Glass.new(3.0, 600), 600, each(0, 1, 15, 40), 1)
   var contacts = 0
   for i, grain in grains { contacts += grains[..i].count(other => grain.touches(other)) }
   expect contacts > 600 * 3 / 2
@@ -45,23 +46,45 @@ test "the bed is packed, so most grains rest on two others" {
 
 test "each seed lays its own bed" {
   glass = Glass.new(3.0, 20)
-  expect laid(glass, 20, 1) == laid(glass, 20, 1)
-  expect laid(glass, 20, 1) != laid(glass, 20, 2)
+  expect laid(glass, 20, 15, 1) == laid(glass, 20, 15, 1)
+  expect laid(glass, 20, 15, 1) != laid(glass, 20, 15, 2)
 }
 
-fn expect_plain(neck: F64, count: Size, seed: Int) {
+test "widths are drawn evenly from the whole spread" {
+  spread = each(1, 15, 40)
+  var tenths = [0; 10]
+  for grain in laid(Glass.new(3.0, 2000), 2000, spread, 1) {
+    share = (200.0 * F64(grain.radius) - F64(100 - spread)) / F64(2 * spread)
+    tenths[(10.0 * share).floor().to_int_clamped()] += 1
+  }
+
+  // That's within three standard deviations of 200.
+  expect tenths.all(count => 160 <= count <= 240)
+}
+
+test "a seed has the same sequence of sizes at every neck" (seed: Int, neck: Neck, spread: Spread) {
+  expect laid(Glass.new(neck.width, 40), 40, spread, seed).map(grain => grain.radius)
+    == laid(Glass.new(5.0, 40), 40, spread, seed).map(grain => grain.radius)
+}
+
+fn expect_plain(neck: F64, count: Size, spread: Spread, seed: Int) {
   glass = Glass.new(neck, count)
   var rng = random.new(seed)
-  expect laid(glass, count, seed) == plain_lay(glass, count, edit rng)
+  expect laid(glass, count, spread, seed) == plain_lay(glass, count, spread, edit rng)
 }
 
-test "the bed matches the plain version to the last bit" (seed: Int, count: u8, hundredths: u16) {
+test "the bed matches the plain version to the last bit" (
+  seed: Int,
+  count: u8,
+  hundredths: u16,
+  spread: Spread,
+) {
   set_time_limit(120s)
-  expect_plain(F64(hundredths % 4000 + 1) / 100.0, 2 * Int(count), seed)
+  expect_plain(F64(hundredths % 4000 + 1) / 100.0, 2 * Int(count), spread, seed)
 }
 
 test "so does a large one" {
   set_time_limit(120s)
   (neck, count) = each((5.0, 30_000), (1000.0, 5000), (1e6, 1000))
-  expect_plain(neck, count, 1)
+  expect_plain(neck, count, each(0, 15, 40), 1)
 }

@@ -6,9 +6,8 @@
 // halving would end. Wherever rounding or a third disc might change the answer, it leaves that to
 // the rule.
 import masks
-import ./grain { default_spread, max_radius }
 import ./grains { Row, lanes, zeros }
-import ./pile { Disc, Landing, Pile, column_width, preload }
+import ./pile { Disc, Landing, Pile, preload }
 
 pub const scan_step: F64 = 0.25
 const halvings = 9
@@ -49,8 +48,11 @@ fn hollow_between(pile: Pile, left: Landing, right: Landing, radius: F32, level:
 pub type Outlook = found(Spot) | blocked(Int) | unsure(Int)
 
 // A look sees the top two discs of half a block of columns, which are all that can be reached from
-// this many of the scan's places.
-const places = 12
+// this many of the scan's places. That's 12 by default, and 6 at the widest spread.
+pub fn places_in_view(pile: Pile) -> Int {
+  span = F64(lanes / 2 - 1) * pile.column_width - 4.0 * F64(pile.max_radius)
+  1 + ((span / scan_step).floor().to_int(1, 30) else panic("a look sees past its first place"))
+}
 
 // F32 gets distances along x right to well within this. So where a grain is this far inside a
 // disc's reach, it gets the grain's height right to within `height_doubt`, but for the disc's own
@@ -62,10 +64,10 @@ const height_doubt: F32 = 4e-4
 // starts and from the level. `doubt` is more than rounding has moved any of them.
 data Circles { xs: Row, ys: Row, reaches: Row, doubt: F32 }
 
-// What the rule would find, scanning from x.
-pub inline fn look_ahead(pile: Pile, x: F64, radius: F32, level: F64) -> Outlook {
+// What the rule would find, scanning from x. `places` is how many are in view.
+pub inline fn look_ahead(pile: Pile, places: Int, x: F64, radius: F32, level: F64) -> Outlook {
   pressed = F64(radius) - preload
-  column = pile.column_of(x - 2.0 * F64(max_radius(default_spread)))
+  column = pile.column_of(x - 2.0 * F64(pile.max_radius))
   start = F32(pile.start_of(column) - x)
   circles = Circles.new(pile, column, start, F32(level), F32(pressed))
 
@@ -73,7 +75,7 @@ pub inline fn look_ahead(pile: Pile, x: F64, radius: F32, level: F64) -> Outlook
   free = (~circles.covered_places()).trailing_zeros()
   if free >= places { return :blocked(free - 1) }
   skipped = max(free - 1, 0)
-  var gap = circles.first_gap(skipped)
+  var gap = circles.first_gap(skipped, places)
     else return if skipped > 0 { :blocked(skipped) } else { :unsure(0) }
   (from, to) = (F32(skipped) * F32(scan_step), gap.right.x)
 
@@ -113,7 +115,7 @@ inline fn Circles.new(pile: Pile, column: Int, start: F32, level: F32, pressed: 
   }
 
   for k in 0..lanes {
-    circles.xs[k] = xs[k] + (F32(k / 2) * F32(column_width) + start)
+    circles.xs[k] = xs[k] + (F32(k / 2) * F32(pile.column_width) + start)
     circles.ys[k] = ys[k] - level
     circles.reaches[k] = radii[k] + pressed
   }
@@ -139,8 +141,8 @@ inline fn Circles.covered_places(self) -> u32 {
 // landed in the scan.
 data Gap { left: Touchdown, right: Touchdown, lowest: F32 }
 
-// The first gap from place `from` on, if the grain surely fits under the level at one end of it.
-inline fn Circles.first_gap(self, from: Int) -> Gap? {
+// The first gap in from..places, if the grain surely fits under the level at one end of it.
+inline fn Circles.first_gap(self, from: Int, places: Int) -> Gap? {
   var last = Touchdown { x: 0.0, y: 0.0, lane: 0, rolls_right: false }, lowest: F32 = 0.0
   for place in from..places {
     next = try @touchdown(F32(place) * F32(scan_step))
@@ -231,10 +233,10 @@ inline fn is_above_the_rest(
   pressed: F32,
 ) -> Bool {
   ys = pile.third_ys[column..column + lanes]
-  (middle, half) = ((from + to) / 2.0, (to - from + F32(column_width)) / 2.0)
+  (middle, half) = ((from + to) / 2.0, (to - from + F32(pile.column_width)) / 2.0)
   near = masks.bitmask_x16(k => {
-    gap = ((F32(k) + 0.5) * F32(column_width) - middle).abs() - half
-    is_under(positive(gap), y - ys[k], pressed + (max_radius(default_spread) + x_doubt))
+    gap = ((F32(k) + 0.5) * F32(pile.column_width) - middle).abs() - half
+    is_under(positive(gap), y - ys[k], pressed + (pile.max_radius + x_doubt))
   })
 
   near == 0

@@ -1,14 +1,14 @@
 // The grains that have been laid so far, by column, and where another would land on them.
 import ./glass { Glass }
-import ./grain { AsGrain, Grain, default_spread, max_radius }
+import ./grain { AsGrain, Grain, Spread, max_radius, min_radius }
 import ./grains { lanes }
 import ./spare { passing_list }
 
 // Grains are pressed together by this much, which is about what the sand's weight will do.
 pub const preload: F64 = 0.001
 
-// This is less than any grain's width, so each grain in a column is above those laid before it.
-pub const column_width: F64 = 0.75
+// A column is narrower than any grain, so each grain in it is above those laid before it.
+fn column_width(spread: Spread) -> F64 { min(2.0 * F64(min_radius(spread)) - 0.01, 0.75) }
 
 // `below` is the index of the next disc down its column.
 pub data Disc { x: F64, y: F64, radius: F32, below: u32 }
@@ -30,6 +30,9 @@ pub data Surface { indexes: List<u32>, xs: List<F32>, ys: List<F32>, radii: List
 
 pub type Pile {
   pub readonly glass: Glass,
+  pub readonly max_radius: F32,
+  pub readonly column_width: F64,
+  columns_per_unit: F64,
   pub readonly discs: List<Disc>,
   // Where column 0 starts.
   left_edge: F64,
@@ -40,14 +43,18 @@ pub type Pile {
 
 // The columns go far enough beyond the glass for all that a grain at its edge could reach, and then
 // for a block more.
-pub fn Pile.new(glass: Glass, capacity: Size) -> Pile {
+pub fn Pile.new(glass: Glass, capacity: Size, spread: Spread) -> Pile {
+  columns_per_unit = 1.0 / column_width(spread)
   left_edge = -glass.half_width(glass.bulb_height) - 2.0
-  count = 2 * column_at(-left_edge) + 2 + lanes
+  count = 2 * column_at(-left_edge, columns_per_unit) + 2 + lanes
   nothing = List.filled(2 * count, F32(0))
   var discs = passing_list<Disc>(capacity + 1, item_bytes: 24)
   discs.push(bedrock)
   Pile {
     glass,
+    max_radius: max_radius(spread),
+    column_width: column_width(spread),
+    columns_per_unit,
     discs,
     left_edge,
     surface: Surface {
@@ -62,13 +69,13 @@ pub fn Pile.new(glass: Glass, capacity: Size) -> Pile {
 
 pub fn Pile.laid(self) -> [Disc] { @discs[1..] }
 
-inline fn column_at(distance: F64) -> Int {
-  (distance * (1.0 / column_width)).to_int(0, 1 << 40) else panic("the glass has a finite width")
+inline fn column_at(distance: F64, columns_per_unit: F64) -> Int {
+  (distance * columns_per_unit).to_int(0, 1 << 40) else panic("the glass has a finite width")
 }
 
-pub inline fn Pile.column_of(self, x: F64) -> Int { column_at(x - @left_edge) }
+pub inline fn Pile.column_of(self, x: F64) -> Int { column_at(x - @left_edge, @columns_per_unit) }
 
-pub inline fn Pile.start_of(self, column: Int) -> F64 { @left_edge + F64(column) * column_width }
+pub inline fn Pile.start_of(self, column: Int) -> F64 { @left_edge + F64(column) * @column_width }
 
 pub inline fn Pile.add(edit self, x: F64, y: F64, radius: F32) {
   column = @column_of(x)
@@ -100,7 +107,7 @@ pub fn Pile.landing(self, x: F64, radius: F32) -> Landing {
   on_side = @glass.resting_height(x, pressed)
   if on_side > landing.y { landing = Landing { x, y: on_side, rolls_right: x < 0.0 } }
 
-  farthest = pressed + F64(max_radius(default_spread))
+  farthest = pressed + F64(@max_radius)
   (first, last) = (@column_of(x - farthest), @column_of(x + farthest))
 
   // The grain can't miss the top of its own column, which saves looking deep into the others.

@@ -1,7 +1,7 @@
 // The plain version of laying the bed, which the tuned one has to match to the last bit.
 import random
 import ./glass { Glass }
-import ./grain { Grain, default_spread, max_radius, min_radius }
+import ./grain { Grain, Spread, max_radius, min_radius }
 
 // Grains are pressed together by this much, which is about what the sand's weight will do.
 const preload: F64 = 0.001
@@ -14,23 +14,21 @@ const halvings = 9
 const level_step: F64 = 0.5
 
 // This is less than any grain's width, so each grain in a column is above those laid before it.
-const column_width: F64 = 0.75
+const column_width: F64 = 0.5
 
 data Disc { x: F64, y: F64, radius: F64 }
 
 // Where a grain that's lowered at some x first meets something, and which way it would then roll.
 data Landing { x: F64, y: F64, rolls_right: Bool }
 
-type Bed { glass: Glass, columns: List<List<Disc>> }
+type Bed { glass: Glass, spread: Spread, columns: List<List<Disc>> }
 
-pub fn plain_lay(glass: Glass, count: Size, edit rng: random.Rng) -> List<Grain> {
-  var bed = Bed.new(glass), grains = List<Grain>(), level = 0.0
-  var radius = random_radius(edit rng)
+pub fn plain_lay(glass: Glass, count: Size, spread: Spread, edit rng: random.Rng) -> List<Grain> {
+  var bed = Bed.new(glass, spread), grains = List<Grain>(), level = 0.0
+  var radius = random_radius(spread, edit rng)
   while grains.size < count {
     level += level_step
-    if level > glass.bulb_height - F64(max_radius(default_spread)) {
-      panic("a bulb has room for its sand")
-    }
+    if level > glass.bulb_height - F64(max_radius(spread)) { panic("a bulb has room for its sand") }
 
     right_edge = glass.half_width(level)
     var left = bed.landing(-right_edge, radius)
@@ -39,7 +37,7 @@ pub fn plain_lay(glass: Glass, count: Size, edit rng: random.Rng) -> List<Grain>
       if bed.hollow_between(left, right, radius, level) is some(hollow) {
         bed.add(Disc { x: hollow.x, y: hollow.y, radius })
         grains.push(Grain { x: hollow.x, y: hollow.y, radius: F32(radius) })
-        radius = random_radius(edit rng)
+        radius = random_radius(spread, edit rng)
         left = bed.landing(hollow.x + scan_step, radius)
       } else {
         left = right
@@ -50,15 +48,13 @@ pub fn plain_lay(glass: Glass, count: Size, edit rng: random.Rng) -> List<Grain>
   grains
 }
 
-fn random_radius(edit rng: random.Rng) -> F64 {
-  F64(
-    min_radius(default_spread)
-      + F32(rng.float()) * (max_radius(default_spread) - min_radius(default_spread))
-  )
+fn random_radius(spread: Spread, edit rng: random.Rng) -> F64 {
+  (smallest, largest) = (min_radius(spread), max_radius(spread))
+  F64(smallest + F32(rng.float()) * (largest - smallest))
 }
 
-fn Bed.new(glass: Glass) -> Bed {
-  var bed = Bed { glass, columns: [] }
+fn Bed.new(glass: Glass, spread: Spread) -> Bed {
+  var bed = Bed { glass, spread, columns: [] }
   bed.columns.grow_to(2 * bed.column_of(0.0) + 2, [])
   bed
 }
@@ -93,7 +89,7 @@ fn Bed.landing(self, x: F64, radius: F64) -> Landing {
   on_side = @glass.resting_height(x, pressed)
   if on_side > landing.y { landing = Landing { x, y: on_side, rolls_right: x < 0.0 } }
 
-  farthest = pressed + F64(max_radius(default_spread))
+  farthest = pressed + F64(max_radius(@spread))
   for column in @columns[@column_of(x - farthest)..@column_of(x + farthest) + 1] {
     for disc in reverse column {
       if disc.y + farthest <= landing.y { break }

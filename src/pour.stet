@@ -55,7 +55,7 @@ pub fn Pour.new(setup: Setup, neck: Neck, trial: Int) -> Pour {
 
   glass = Glass.new(to_float(neck), setup.grains)
   var rng = random.stream(setup.seed, trial)
-  pile = bed.lay(glass, setup.grains, edit rng)
+  pile = bed.lay(glass, setup.grains, default_spread, edit rng)
   sand = Sand.new(glass, pile.laid(), default_spread, F32(to_float(setup.friction)))
   patience = (jam_time / F64(sand.material.time_step)).ceil().to_int(1, 1 << 40)
     else panic("a time step is a small positive number")

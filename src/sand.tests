@@ -8,8 +8,8 @@ import ./plain_glass { each_touch }
 
 const roomy = Glass { half_neck: 5.0, bulb_height: 20.0 }
 
-fn laid(glass: Glass, count: Size, edit rng: random.Rng) -> List<Grain> {
-  bed.lay(glass, count, edit rng).laid().map(disc => disc.grain())
+fn laid(glass: Glass, count: Size, spread: Spread, edit rng: random.Rng) -> List<Grain> {
+  bed.lay(glass, count, spread, edit rng).laid().map(disc => disc.grain())
 }
 
 fn Sand.step(edit self) {
@@ -117,9 +117,9 @@ fn Sand.energy(self) -> F64 {
 test "a pour keeps its grains, stays inside the glass and gains no energy" {
   set_time_limit(120s)
   (neck, friction): (F64, F32) = each((0.5, 0.5), (2.5, 0.0), (4.0, 0.5), (12.0, 2.0))
-  glass = Glass.new(neck, 30)
+  (glass, spread) = (Glass.new(neck, 30), each(0, 15, 40))
   var rng = random.new(1)
-  var sand = Sand.new(glass, laid(glass, 30, edit rng), 15, friction)
+  var sand = Sand.new(glass, laid(glass, 30, spread, edit rng), spread, friction)
   radii = sand.grains.list().map(grain => grain.radius).sorted()
   preloaded = 30.0 * 0.01
   most_energy = sand.energy() + preloaded
@@ -176,7 +176,7 @@ fn PlainSand.step(edit self, glass: Glass, material: Material) {
 test "steps agree with the plain version, over several batches of pairs" {
   glass = Glass.new(4.0, 120)
   var rng = random.new(each(1..4))
-  grains = laid(glass, 120, edit rng)
+  grains = laid(glass, 120, 15, edit rng)
     .map(grain => Grain { ..grain, vx: F32(rng.normal()), spin: F32(rng.normal()) })
 
   var sand = Sand.new(glass, grains, 15, 0.5), plain = PlainSand { grains }
@@ -194,9 +194,16 @@ test "steps agree with the plain version, over several batches of pairs" {
   }
 }
 
-fn expect_exact(glass: Glass, grains: [Grain], friction: F32, steps: Int, parts: Size = 1) {
-  var sand = Sand.in_parts(glass, grains, 15, friction, parts)
-  var exact = ExactSand.new(glass, grains, 15, friction)
+fn expect_exact(
+  glass: Glass,
+  grains: [Grain],
+  spread: Spread,
+  friction: F32,
+  steps: Int,
+  parts: Size = 1,
+) {
+  var sand = Sand.in_parts(glass, grains, spread, friction, parts)
+  var exact = ExactSand.new(glass, grains, spread, friction)
   for _ in 0..steps {
     sand.step()
     exact.step()
@@ -208,15 +215,15 @@ fn expect_exact(glass: Glass, grains: [Grain], friction: F32, steps: Int, parts:
 test "a real pour matches the exact plain version to the last bit" {
   set_time_limit(120s)
   (neck, count, steps) = each((6.0, 24, 1200), (2.5, 200, 100), (0.5, 1, 100), (1e6, 40, 300))
-  glass = Glass.new(neck, count)
+  (glass, spread) = (Glass.new(neck, count), each(0, 15, 40))
   var rng = random.new(1)
-  expect_exact(glass, laid(glass, count, edit rng), 0.5, steps)
+  expect_exact(glass, laid(glass, count, spread, edit rng), spread, 0.5, steps)
 }
 
 // A bed whose grains are thrown about, so that many change their cells and contacts at each step.
-fn shaken(glass: Glass, count: Size, seed: Int, speed: F32) -> List<Grain> {
+fn shaken(glass: Glass, count: Size, spread: Spread, seed: Int, speed: F32) -> List<Grain> {
   var rng = random.new(seed)
-  laid(glass, count, edit rng).map(grain => Grain {
+  laid(glass, count, spread, edit rng).map(grain => Grain {
     ..grain,
     vx: speed * F32(rng.normal()),
     vy: speed * F32(rng.normal()),
@@ -224,35 +231,49 @@ fn shaken(glass: Glass, count: Size, seed: Int, speed: F32) -> List<Grain> {
   })
 }
 
-test "so does a shaken bed" (seed: Int, count: u8, neck: u8, speed: u8, friction: u8) {
+test "so does a shaken bed" (
+  seed: Int,
+  count: u8,
+  neck: u8,
+  speed: u8,
+  friction: u8,
+  spread: Spread,
+) {
   set_time_limit(120s)
   glass = Glass.new(0.5 + F64(neck) / 8.0, count)
-  expect_exact(glass, shaken(glass, count, seed, F32(speed) / 16.0), F32(friction) / 100.0, 12)
+  grains = shaken(glass, count, spread, seed, F32(speed) / 16.0)
+  expect_exact(glass, grains, spread, F32(friction) / 100.0, 12)
 }
 
-test "and so does one that's divided into parts" (seed: Int, count: u8, neck: u8, parts: u8) {
+test "and so does one that's divided into parts" (
+  seed: Int,
+  count: u8,
+  neck: u8,
+  parts: u8,
+  spread: Spread,
+) {
   set_time_limit(120s)
   glass = Glass.new(0.5 + F64(neck), count)
-  expect_exact(glass, shaken(glass, count, seed, 12.0), 0.5, 12, 2 + parts % 15)
+  expect_exact(glass, shaken(glass, count, spread, seed, 12.0), spread, 0.5, 12, 2 + parts % 15)
 }
 
 test "and one whose parts have several tiles" {
   set_time_limit(120s)
   (neck, parts) = each((5.0, 1), (5.0, 3), (200.0, 1), (200.0, 16), (300.0, 2), (1e6, 2))
-  glass = Glass.new(neck, 2100)
-  expect_exact(glass, shaken(glass, 2100, 1, 6.0), 0.5, 20, parts)
+  (glass, spread) = (Glass.new(neck, 2100), each(15, 40))
+  expect_exact(glass, shaken(glass, 2100, spread, 1, 6.0), spread, 0.5, 20, parts)
 }
 
 test "a step allocates nothing, whole or in parts" {
   glass = Glass.new(4.0, 150)
-  var sand = Sand.in_parts(glass, shaken(glass, 150, 1, 12.0), 15, 0.5, each(1, 4))
+  var sand = Sand.in_parts(glass, shaken(glass, 150, 15, 1, 12.0), 15, 0.5, each(1, 4))
   for _ in 0..10 { expect sim.bytes_allocated(() => sand.step()) == 0 }
 }
 
 test "nor does a step of sand that's large enough to be put in parts" {
   set_time_limit(120s)
   glass = Glass.new(40.0, 2 * min_part_size)
-  var sand = Sand.new(glass, shaken(glass, 2 * min_part_size, 1, 12.0), 15, 0.5)
+  var sand = Sand.new(glass, shaken(glass, 2 * min_part_size, 15, 1, 12.0), 15, 0.5)
   expect sand.is_in_parts()
   for _ in 0..6 { expect sim.bytes_allocated(() => sand.step()) == 0 }
 }
@@ -281,6 +302,6 @@ test "a grain is tested against only a few others, whatever the bed's size and s
   // This goes from a heap to a single row.
   glass = Glass.new(F64(count).pow(F64(each(6..=17)) / 16.0), count)
   var rng = random.new(1)
-  sand = Sand.new(glass, laid(glass, count, edit rng), 15, 0.5)
+  sand = Sand.new(glass, laid(glass, count, 15, edit rng), 15, 0.5)
   expect sand.pairs_to_test() <= most_tests_per_grain(glass, count) * count
 }
