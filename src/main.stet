@@ -2,6 +2,7 @@ import cli
 import cores
 import io
 import ./find { Search }
+import ./grain { Spread, default_spread }
 import ./pool
 import ./pour { Friction, GrainCount, Neck, Pour, Setup }
 import ./report
@@ -32,6 +33,7 @@ data SweepOptions {
   by: Neck = default_by,                  // the gap between widths
   trials: Positive = 10,                  // how many pours to run at each width
   grains: GrainCount = default_grains,    // how many grains to pour
+  spread: Spread = default_spread,        // the percent that a grain may be from the average width
   friction: Friction = default_friction,  // the coefficient of friction
   seed: Int = default_seed,               // chooses the grains' sizes and places
 } where from <= to, "--from is above --to"
@@ -41,6 +43,7 @@ data FindOptions {
   to: Neck = default_to,                  // the widest neck
   by: Neck = default_by,                  // the gap between widths
   grains: GrainCount = default_grains,    // how many grains to pour
+  spread: Spread = default_spread,        // the percent that a grain may be from the average width
   friction: Friction = default_friction,  // the coefficient of friction
   seed: Int = default_seed,               // chooses the grains' sizes and places
   risk: Risk = 5,                         // the percent chance of a jam that you can accept
@@ -51,6 +54,7 @@ data FindOptions {
 data PourOptions {
   neck: Neck,  // the neck's width
   grains: GrainCount = default_grains,  // how many grains to pour
+  spread: Spread = default_spread,  // the percent that a grain may be from the average width
   friction: Friction = default_friction,  // the coefficient of friction
   seed: Int = default_seed,  // chooses the grains' sizes and places
   trial: Positive = 1,  // which of the seed's pours to run
@@ -62,13 +66,25 @@ data PourOptions {
 Command is cli.Cli
 
 fn run_sweep(options: SweepOptions) {
-  setup = Setup { grains: options.grains, friction: options.friction, seed: options.seed }
+  setup = Setup {
+    grains: options.grains,
+    spread: options.spread,
+    friction: options.friction,
+    seed: options.seed,
+  }
+
   rows = sweep.run(setup, sweep.necks(options.from, options.to, options.by), options.trials)
   Console.print(report.of_sweep(setup, options.trials, rows))
 }
 
 fn run_find(options: FindOptions) {
-  setup = Setup { grains: options.grains, friction: options.friction, seed: options.seed }
+  setup = Setup {
+    grains: options.grains,
+    spread: options.spread,
+    friction: options.friction,
+    seed: options.seed,
+  }
+
   rule = Rule { pours_to_pass: tally.pours_to_pass(options.risk), start: options.start }
   widths = sweep.necks(options.from, options.to, options.by)
   search = pool.run(setup, Search.new(widths, rule), at_once: cores.count())
@@ -76,7 +92,13 @@ fn run_find(options: FindOptions) {
 }
 
 fn run_pour(options: PourOptions) {
-  setup = Setup { grains: options.grains, friction: options.friction, seed: options.seed }
+  setup = Setup {
+    grains: options.grains,
+    spread: options.spread,
+    friction: options.friction,
+    seed: options.seed,
+  }
+
   var pour = Pour.new(setup, options.neck, options.trial)
   start = Clock.monotonic()
   pour.run(options.steps)

@@ -147,3 +147,82 @@ test "a search's numbers have to be in range" with scenarios {
     }
   })
 }
+
+test "a spread of 15 isn't mentioned, and changes nothing" with scenarios {
+  set_time_limit(120s)
+  with_tool(() => {
+    expect run_command("pour --neck 4 --trial 8 --spread 15 --grain-mm 0.5") == printed([
+      "200 grains, friction 0.50, seed 1, neck 4.00, trial 8",
+      "Jammed after 4,857 steps",
+      "Grains above the neck: 198",
+      "Grains through: 2",
+      "Touching pairs: 319",
+      "Time: 0.114 s",
+    ])
+  })
+}
+
+test "any other spread comes just after the grains" with scenarios {
+  set_time_limit(120s)
+  with_tool(() => {
+    expect run_command("pour --neck 5 --grains 1 --steps 1 --spread 0") == printed([
+      "1 grain, spread 0%, friction 0.50, seed 1, neck 5.00, trial 1",
+      "Stopped, with no verdict, after 1 step",
+      "Grains above the neck: 1",
+      "Grains through: 0",
+      "Touching pairs: 0",
+    ])
+
+    expect run_command("find --from 0.5 --to 0.5 --grains 30 --risk 50 --start 1 --spread 10")
+      == printed([
+        "30 grains, spread 10%, friction 0.50, seed 1, risk 50.00%, 5 pours to pass",
+        "Neck 0.50 failed: 5 false starts",
+        "No neck is safe. Try a larger --to.",
+      ])
+  })
+}
+
+test "no grain is narrower or wider than the spread allows" with scenarios {
+  set_time_limit(120s)
+  with_tool(() => {
+    expect run_command("sweep --from 0.9 --to 1.1 --by 0.2 --grains 1 --trials 40 --spread 0")
+      == printed([
+        "1 grain, spread 0%, friction 0.50, seed 1, 40 pours at each width",
+        "",
+        "  neck  sand through     jammed",
+        "  0.90            0%      40/40  ####################",
+        "  1.10          100%       0/40",
+        "",
+        "The widest neck that jammed was 0.90. From 1.10 up, every pour drained.",
+      ])
+
+    expect run_command(
+      "sweep --from 0.86 --to 1.08 --by 0.22 --grains 1 --trials 40 --seed 7 --spread 5"
+    )
+      == printed([
+        "1 grain, spread 5%, friction 0.50, seed 7, 40 pours at each width",
+        "",
+        "  neck  sand through     jammed",
+        "  0.86            0%      40/40  ####################",
+        "  1.08          100%       0/40",
+        "",
+        "The widest neck that jammed was 0.86. From 1.08 up, every pour drained.",
+      ])
+  })
+}
+
+test "a spread has to be a whole number from 0 to 40" with scenarios {
+  command = each("sweep", "find", "pour --neck 3")
+  with_tool(() => {
+    for spread in ["41", "-1"] {
+      expect run_command("{command} --spread {spread}") == refused("--spread must be 0 to 40")
+    }
+
+    for spread in ["10.5", "10%", "wide", "99999999999999999999", ""] {
+      result = run_command("{command} --spread={spread}")
+      expect result.exit_code == 2 and result.stdout == "" and result.stderr.contains("--spread")
+    }
+
+    expect run_command("{command} --help").stdout.contains("--spread")
+  })
+}

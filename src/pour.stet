@@ -3,7 +3,7 @@ import random
 import ./bed
 import ./flow { FlowWatch, Verdict, most_waits, verdict_on }
 import ./glass { Glass }
-import ./grain { default_spread }
+import ./grain { Spread, default_spread }
 import ./grains { Grains }
 import ./motion { above_neck }
 import ./sand { Sand }
@@ -27,7 +27,12 @@ pub type GrainCount = Int where 1 <= it <= 1_000_000_000
 pub type Friction = Hundredths where it >= 0, "can't be negative"
 
 // What all the pours of a sweep have in common.
-pub data Setup { grains: GrainCount, friction: Friction, seed: Int }
+pub data Setup {
+  grains: GrainCount,
+  spread: Spread = default_spread,
+  friction: Friction,
+  seed: Int,
+}
 
 pub type Pour {
   pub readonly sand: Sand,
@@ -55,8 +60,8 @@ pub fn Pour.new(setup: Setup, neck: Neck, trial: Int) -> Pour {
 
   glass = Glass.new(to_float(neck), setup.grains)
   var rng = random.stream(setup.seed, trial)
-  pile = bed.lay(glass, setup.grains, default_spread, edit rng)
-  sand = Sand.new(glass, pile.laid(), default_spread, F32(to_float(setup.friction)))
+  pile = bed.lay(glass, setup.grains, setup.spread, edit rng)
+  sand = Sand.new(glass, pile.laid(), setup.spread, F32(to_float(setup.friction)))
   patience = (jam_time / F64(sand.material.time_step)).ceil().to_int(1, 1 << 40)
     else panic("a time step is a small positive number")
   Pour { sand, watch: FlowWatch.new(setup.grains, patience), above: setup.grains }

@@ -1,5 +1,6 @@
 // The text of the reports. Nothing here depends on the clock or the machine.
 import ./find { Search }
+import ./grain { default_spread }
 import ./pour { Neck, Pour, Setup }
 import ./scale { GrainMm }
 import ./sweep { Row }
@@ -108,7 +109,8 @@ fn advice(search: Search, grain_mm: GrainMm) -> Text {
 }
 
 fn describe(setup: Setup) -> Text {
-  "{counted(setup.grains, "grain")}, friction {setup.friction}, seed {setup.seed}"
+  spread = if setup.spread == default_spread { "" } else { ", spread {setup.spread}%" }
+  "{counted(setup.grains, "grain")}{spread}, friction {setup.friction}, seed {setup.seed}"
 }
 
 fn seconds(time: F64, grain_mm: GrainMm) -> Text { scale.seconds(time, grain_mm).to_fixed(3) }

@@ -33,6 +33,14 @@ Neck 7.25 passed: 1.915 to 1.915 s, mean 1.915, 0 false starts
 The narrowest safe neck is 7.25, or 90.63 mm. Try a smaller --from.
 END
 
+check_report find --from 3 --to 5 --risk 20 --spread 15 << 'END'
+200 grains, friction 0.50, seed 1, risk 20.00%, 14 pours to pass
+Neck 5.00 passed: 0.253 to 0.298 s, mean 0.280, 0 false starts
+Neck 4.50 passed: 0.299 to 0.358 s, mean 0.331, 0 false starts
+Neck 4.00 failed: trial 8 jammed with 2 grains through
+The narrowest safe neck is 4.50, or 4.50 mm.
+END
+
 # The report is the same on any number of cores.
 sand="--grains 80 --seed 2 --grain-mm 1000"
 small="find --from 3 --to 4 --by 0.25 --risk 30 --start 15 $sand"

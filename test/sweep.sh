@@ -26,3 +26,14 @@ through=$(awk '/^Grains through:/ { sum += $3 } END { print int(100 * sum / (70 
 
 # Friction is what lets an arch span a wide neck.
 "$PROGRAM" sweep --from 3 --to 3 --trials 4 --friction 0 | grep -q '^No pour jammed'
+
+"$PROGRAM" sweep --from 0.5 --to 12.5 --by 12 --spread 10 > report
+diff - report << 'END'
+200 grains, spread 10%, friction 0.50, seed 1, 10 pours at each width
+
+  neck  sand through     jammed
+  0.50            0%      10/10  ####################
+ 12.50          100%       0/10
+
+The widest neck that jammed was 0.50. From 12.50 up, every pour drained.
+END
