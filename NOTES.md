@@ -1,5 +1,10 @@
 # Notes
 
+## Open question
+Should trials differ at `--spread 0`? They're taken to. Sizes are all that's random in a bed, so equal
+grains would give one pour over and over, and `find` would count it as 59. So there the first grain is
+laid at a random place over the neck. The rest of that bed is still close to a crystal.
+
 ## Rules that must always hold
 1. Sorting never loses or duplicates a grain.
 2. The grid finds exactly the touching pairs that checking every pair would, each once, even when

@@ -16,6 +16,14 @@ pub fn lay(glass: Glass, count: Size, spread: Spread, edit rng: random.Rng) -> P
   claim result.discs.size == count + 1
 
   var pile = Pile.new(glass, count, spread), level = 0.0, radius = random_radius(spread, edit rng)
+
+  // It's the sizes that make one bed differ from another. Equal grains would all be laid the same
+  // way in every trial, so the first of them is put at a random place over the neck.
+  if spread == 0 and count > 0 {
+    x = (2.0 * rng.float() - 1.0) * glass.half_neck
+    pile.add(x, pile.landing(x, radius).y, radius)
+  }
+
   while pile.laid().size < count {
     level += level_step
     if level > glass.bulb_height - F64(max_radius(spread)) { panic("a bulb has room for its sand") }

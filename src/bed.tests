@@ -44,10 +44,10 @@ test "the bed is packed, so most grains rest on two others" {
   expect contacts > 600 * 3 / 2
 }
 
-test "each seed lays its own bed" {
-  glass = Glass.new(3.0, 20)
-  expect laid(glass, 20, 15, 1) == laid(glass, 20, 15, 1)
-  expect laid(glass, 20, 15, 1) != laid(glass, 20, 15, 2)
+test "each seed lays its own bed, even of equal grains" {
+  (glass, spread) = (Glass.new(3.0, 20), each(0, 15))
+  expect laid(glass, 20, spread, 1) == laid(glass, 20, spread, 1)
+  expect laid(glass, 20, spread, 1) != laid(glass, 20, spread, 2)
 }
 
 test "widths are drawn evenly from the whole spread" {

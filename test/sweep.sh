@@ -37,3 +37,6 @@ diff - report << 'END'
 
 The widest neck that jammed was 0.50. From 12.50 up, every pour drained.
 END
+
+# Trials of equal grains aren't one pour over and over, so at some width only some of them jam.
+"$PROGRAM" sweep --from 3.5 --to 3.5 --trials 40 --spread 0 | grep -E ' ([1-9]|[1-3][0-9])/40 '
