@@ -1,15 +1,24 @@
-// Checks rules 2, 4 and 5 of NOTES.md on pours that are too large for a plain test, in which grains
-// fall far and fast, and press hard on each other.
+// Checks rules 2, 4, 5 and 11 of NOTES.md on pours that are too large for a plain test, in which
+// grains fall far and fast, and press hard on each other.
 import parallel
 import /src/glass { Glass }
-import /src/grain { Grain }
+import /src/grain { Grain, Spread }
 import /src/pour { Friction, GrainCount, Neck, Pour, Setup }
 
-data Case { grains: GrainCount, neck: Neck, friction: Friction, trial: Int = 1 }
+data Case {
+  grains: GrainCount,
+  neck: Neck,
+  friction: Friction,
+  trial: Int = 1,
+  spread: Spread = 15,
+}
 
-// Grains fall at least this fast somewhere in the pours, and this many of the pours jam.
+// At each spread, grains fall at least this fast somewhere, and this many of the pours jam.
 const least_top_speed: F32 = 25.0
 const least_jams = 20
+
+// No two grains touch from farther apart than this, at any spread.
+const farthest = 1.45
 
 fn cases() -> List<Case> {
   var all: List<Case> = [
@@ -57,8 +66,8 @@ fn energy(glass: Glass, grains: [Grain]) -> F64 {
     (side, end) = depths(glass, a.x, a.y)
     var squeeze = max(radius - side, 0.0).powi(2) + max(radius - end, 0.0).powi(2)
     for b in by_height[i + 1..] {
-      if b.y - a.y > 1.2 { break }
-      if (b.x - a.x).abs() > 1.2 { continue }
+      if b.y - a.y > farthest { break }
+      if (b.x - a.x).abs() > farthest { continue }
       squeeze += max(radius + F64(b.radius) - (b.x - a.x).hypot(b.y - a.y), 0.0).powi(2)
     }
 
@@ -75,7 +84,7 @@ fn touching_pairs(grains: [Grain]) -> Int {
   for i, a in by_x {
     for b in by_x[i + 1..] {
       (dx, dy, reach) = (b.x - a.x, b.y - a.y, F64(a.radius) + F64(b.radius))
-      if dx > 1.2 { break }
+      if dx > farthest { break }
       count += Int(dx * dx + dy * dy < reach * reach)
     }
   }
@@ -88,11 +97,13 @@ fn speed(grain: Grain) -> F32 { grain.vx.hypot(grain.vy) }
 data Outcome { top_speed: F32, is_jammed: Bool }
 
 fn check(case: Case) -> Outcome {
-  var pour =
-    Pour.new(Setup { grains: case.grains, friction: case.friction, seed: 1 }, case.neck, case.trial)
+  setup = Setup { grains: case.grains, spread: case.spread, friction: case.friction, seed: 1 }
+  var pour = Pour.new(setup, case.neck, case.trial)
   glass = pour.sand.glass
   start = pour.sand.grains.list()
   radii = start.map(grain => grain.radius).sorted()
+  is_in_spread = radii.all(radius => (200.0 * F64(radius) - 100.0).abs() <= F64(case.spread))
+  must(is_in_spread, case, "every grain is within the spread")
 
   // This is the energy to lift each grain by a thousandth of its width.
   slack = 0.001 * F64(case.grains)
@@ -144,10 +155,15 @@ fn must(holds: Bool, case: Case, rule: Str) {
   if not holds { panic("{case} breaks the rule that {rule}") }
 }
 
-fn main() -> u8 {
-  outcomes = parallel.map(cases(), case => check(case))
+// Returns false if the pours were too gentle to show much.
+fn check_all(spread: Spread) -> Bool {
+  outcomes = parallel.map(cases(), case => check(Case { ..case, spread }))
   top_speed = outcomes.map(outcome => outcome.top_speed).max() else 0.0
   jams = outcomes.count(outcome => outcome.is_jammed)
-  Console.print("{outcomes.size} pours, {jams} jams, and a top speed of {top_speed.to_fixed(1)}")
-  u8(top_speed < least_top_speed or jams < least_jams)
+  Console.print(
+    "spread {spread}%: {outcomes.size} pours, {jams} jams, and a top speed of {top_speed.to_fixed(1)}"
+  )
+  top_speed >= least_top_speed and jams >= least_jams
 }
+
+fn main() -> u8 { u8(not (check_all(15) and check_all(0) and check_all(40))) }
