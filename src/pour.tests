@@ -70,15 +70,19 @@ test "a jam is called at the first step at which every grain is slower than 0.01
 
 // A cap on address space counts all that's asked for, whether or not it's used. This allows 720 MB
 // for a million grains, and 127 MB for each pour of a sweep of 10,000. Steps ask for nothing more.
-fn expect_modest_request(grains: GrainCount, neck: Neck) {
+fn expect_modest_request(grains: GrainCount, neck: Neck, spread: Spread) {
   bytes = sim.bytes_allocated(() => {
-    expect Pour.new(Setup { grains, friction: 0.5, seed: 1 }, neck, 1).above == grains
+    expect Pour.new(Setup { grains, spread, friction: 0.5, seed: 1 }, neck, 1).above == grains
   })
 
   expect bytes <= 120_000_000 + 600 * grains
 }
 
-test "a pour of any size asks for memory in line with its grains" (grains: u16, neck: u16) {
+test "a pour of any size asks for memory in line with its grains" (
+  grains: u16,
+  neck: u16,
+  spread: Spread,
+) {
   set_time_limit(120s)
-  expect_modest_request(1 + Int(grains), Neck(1 + Int(neck)))
+  expect_modest_request(1 + Int(grains), Neck(1 + Int(neck)), spread)
 }

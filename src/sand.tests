@@ -289,19 +289,21 @@ fn Sand.pairs_to_test(self) -> Int {
   pairs
 }
 
-// A grain looks in four and a half buckets. Each may have three full cells, of 1.4 grains each, or
-// in a bed that's less than nine grains deep, ten grains.
-fn most_tests_per_grain(glass: Glass, count: Size) -> Int {
-  if F64(count) < 9.0 * 2.0 * glass.half_neck { 45 } else { 19 }
+// A grain looks in four and a half buckets. By default each may have three full cells, of 1.4
+// grains each, or in a bed that's less than nine grains deep, ten grains. A wider cell has more
+// grains, and gets ten from a shallower bed.
+fn most_tests_per_grain(glass: Glass, count: Size, spread: Spread) -> F64 {
+  wider = F64(100 + spread) / 115.0
+  if F64(count) * wider < 9.0 * 2.0 * glass.half_neck { 45.0 } else { 19.0 * wider * wider }
 }
 
 test "a grain is tested against only a few others, whatever the bed's size and shape" {
   set_time_limit(120s)
-  count = each(1000, 8192, 30_000)
+  (count, spread) = (each(1000, 8192, 30_000), each(0, 15, 40))
 
   // This goes from a heap to a single row.
   glass = Glass.new(F64(count).pow(F64(each(6..=17)) / 16.0), count)
   var rng = random.new(1)
-  sand = Sand.new(glass, laid(glass, count, 15, edit rng), 15, 0.5)
-  expect sand.pairs_to_test() <= most_tests_per_grain(glass, count) * count
+  sand = Sand.new(glass, laid(glass, count, spread, edit rng), spread, 0.5)
+  expect F64(sand.pairs_to_test()) <= most_tests_per_grain(glass, count, spread) * F64(count)
 }

@@ -5,41 +5,7 @@
 # `--scripts` uses far more memory, and fails here.
 set -eu
 
-if [ ! -r /proc/self/status ]; then
-  echo "this needs Linux's /proc" > "$SKIP_FILE"
-  exit 0
-fi
-
-# Runs the program on 4 cores, and sets `used` and `reserved` to its peaks in MB. The kernel keeps
-# the peaks, so only a rise in the last hundredth of a second could be missed. A run that ends before
-# the first look is made again.
-measure() {
-  last=
-  while [ -z "$last" ]; do
-    STET_CORES=4 "$PROGRAM" "$@" > report &
-    pid=$!
-    while peaks=$(grep -E '^Vm(Peak|HWM):' "/proc/$pid/status" 2> /dev/null); do
-      last=$peaks
-      sleep 0.01
-    done
-    wait $pid
-  done
-  used=$(echo "$last" | awk '/^VmHWM/ { print int($2 / 1024) }')
-  reserved=$(echo "$last" | awk '/^VmPeak/ { print int($2 / 1024) }')
-  echo "$*: $used MB used, $reserved MB reserved"
-}
-
-# Runs have to fit under a cap of 1,000,000 KB, or 976 MB, on address space. No cap is set here,
-# since what the runtime reserves for itself depends on the machine. So a small sweep shows how much
-# that is, and the limit is on the rest. It leaves 226 MB for the runtime, which takes 166 under the
-# cap.
-measure sweep
-runtime=$reserved
-
-fits_under_cap() {
-  measure "$@"
-  test $((reserved - runtime)) -le 750
-}
+. "$(dirname "$0")/measuring"
 
 # This takes enough steps to be measured, as does the next.
 fits_under_cap pour --neck 5 --grains 10000 --steps 2000
@@ -80,3 +46,6 @@ fits_under_cap find --from 2 --to 2 --grains 10000
 fits_under_cap find --from 10000 --to 1000000 --by 110000 --grains 10000 --risk 80
 fits_under_cap find --from 10000 --to 10002 --grains 10000 --risk 10
 test "$used" -le 100
+
+# The widest spread lays its bed in narrower columns, which takes the most room at the widest neck.
+fits_under_cap pour --neck 1000000 --grains 1000000 --steps 5 --spread 40

@@ -6,8 +6,8 @@ set -eu
 # Prints the nanoseconds per grain in a step, and leaves the report in the file `report`. It uses one
 # core, since a larger pour can use more of them, which would hide a step that grew too fast.
 step_cost() {
-  STET_CORES=1 timeout 120 "$PROGRAM" pour --neck "$1" --grains "$2" --steps "$3" --timing \
-    > report 2> timing
+  STET_CORES=1 timeout 120 "$PROGRAM" pour --neck "$1" --grains "$2" --steps "$3" \
+    --spread "${4:-15}" --timing > report 2> timing
   sed -E 's/.* ([0-9]+) ns per grain$/\1/' timing
 }
 
@@ -35,3 +35,10 @@ test "$flat" -lt $((6 * small))
 shallow=$(step_cost 30000 1000000 24)
 echo "ns per grain: $shallow for a million in a shallow bed"
 test "$shallow" -lt $((6 * small))
+
+# Nor does the spread of sizes change the cost much.
+for spread in 0 40; do
+  cost=$(step_cost 5 1000000 24 $spread)
+  echo "ns per grain: $cost for a million at a spread of $spread"
+  test "$cost" -lt $((6 * small))
+done
