@@ -5,7 +5,7 @@
 import random
 import ./glass { Glass }
 import ./grain { Spread, max_radius, min_radius }
-import ./grains { prefer_avx512 }
+import ./grains { average_radius, is_in_spread, prefer_avx512 }
 import ./hollow { look_ahead, places_in_view, scan, scan_step }
 import ./pile { Pile }
 
@@ -13,7 +13,7 @@ import ./pile { Pile }
 const level_step: F64 = 0.5
 
 pub fn lay(glass: Glass, count: Size, spread: Spread, edit rng: random.Rng) -> Pile {
-  claim result.discs.size == count + 1
+  claim result.discs.size == count + 1 and has_sizes_in(result, spread)
 
   var pile = Pile.new(glass, count, spread), level = 0.0, radius = random_radius(spread, edit rng)
 
@@ -34,6 +34,10 @@ pub fn lay(glass: Glass, count: Size, spread: Spread, edit rng: random.Rng) -> P
   pile
 }
 
+pub spec fn has_sizes_in(pile: Pile, spread: Spread) -> Bool {
+  every i in 1..pile.discs.size { is_in_spread(pile.discs[i].radius - average_radius, spread) }
+}
+
 // Makes one pass, and returns the radius of the grain that's next.
 simd fn fill_to(
   level: F64,
@@ -43,6 +47,8 @@ simd fn fill_to(
   edit pile: Pile,
   edit rng: random.Rng,
 ) -> F32 {
+  proved require is_in_spread(first_radius - average_radius, spread) and has_sizes_in(pile, spread)
+  claim is_in_spread(result - average_radius, spread) and has_sizes_in(pile, spread)
   claim if old pile.discs.size <= count + 1 { pile.discs.size <= count + 1 }
 
   prefer_avx512()
@@ -70,6 +76,14 @@ simd fn fill_to(
 }
 
 fn random_radius(spread: Spread, edit rng: random.Rng) -> F32 {
+  radius_at(F32(rng.float()), spread)
+}
+
+// The radius that's this share of the way from the smallest to the largest.
+fn radius_at(share: F32, spread: Spread) -> F32 {
+  require 0.0 <= share <= 1.0
+  claim is_in_spread(result - average_radius, spread) by { cases spread }
+
   (smallest, largest) = (min_radius(spread), max_radius(spread))
-  smallest + F32(rng.float()) * (largest - smallest)
+  smallest + share * (largest - smallest)
 }

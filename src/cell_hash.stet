@@ -2,7 +2,7 @@
 // (column + row * stride) mod the number of buckets. So neighbors in a row have consecutive
 // buckets, and their grains are one run in memory. Cells that are far apart may share a bucket.
 import ./grain { Spread, is_within, max_radius }
-import ./grains { Center }
+import ./grains { Center, average_radius, is_in_spread }
 
 // A cell is a little wider than the largest grain, so that even with rounding, grains that touch
 // are in the same cell or in neighboring ones.
@@ -22,6 +22,12 @@ const max_distance = F64((1 << 31) - 2)
 
 // No two grains touch from farther apart than this, even once their radii have been rounded.
 pub spec fn max_reach(spread: Spread) -> F64 { 2.0 * F64(max_radius(spread)) + 1e-6 }
+
+// That's so of any two grains of the spread, whose radii are the average plus these.
+pub proof fn reach_is_covered(a: F32, b: F32, spread: Spread) {
+  require is_in_spread(a, spread), is_in_spread(b, spread)
+  claim 0.0 <= F64(a + b) + F64(2.0 * average_radius) <= max_reach(spread) by { cases spread }
+}
 
 pub type CellHash {
   pub readonly bucket_count: u32,
@@ -106,6 +112,29 @@ proof fn cells_in_reach(hash: CellHash, a: F64, b: F64) {
     b.abs() < max_distance,
     (b - a).abs() <= max_reach(hash.spread) + 1e-6
   claim -1 <= Int(hash.cell_of(b)) - hash.cell_of(a) <= 1
+
+  prove 0.7 <= hash.cells_per_unit <= 0.9996
+  prove (max_reach(hash.spread) + 1e-6) * hash.cells_per_unit <= 0.9996
+  prove (b * hash.cells_per_unit - a * hash.cells_per_unit).abs() <= 0.9999
+}
+
+proof fn within_along_each_axis(dx: F64, dy: F64, reach: F64, most: F64) {
+  require dx.abs() <= 1e10, dy.abs() <= 1e10, 0.0 <= reach <= most, 1.0 <= most <= 1.5
+  require is_within(dx, dy, reach)
+  claim dx.abs() <= most + 1e-6 and dy.abs() <= most + 1e-6
+
+  prove dx * dx <= most * most + 1e-9 and dy * dy <= most * most + 1e-9
+  prove dx.abs() <= 2.0 and dy.abs() <= 2.0
+
+  root_is_within(dx.abs(), most)
+  root_is_within(dy.abs(), most)
+}
+
+proof fn root_is_within(a: F64, most: F64) {
+  require 0.0 <= a <= 2.0, 1.0 <= most <= 1.5, a * a <= most * most + 1e-9
+  claim a <= most + 1e-6
+
+  prove (a - most) * (a + most) <= 1e-8
 }
 
 // Grains that touch are in the same cell or in neighboring ones.
@@ -115,6 +144,7 @@ pub proof fn touching_cells_are_neighbors(hash: CellHash, a: Center, b: Center, 
   claim -1 <= Int(hash.cell_of(b.x)) - hash.cell_of(a.x) <= 1
   claim -1 <= Int(hash.cell_of(b.y)) - hash.cell_of(a.y) <= 1
 
+  within_along_each_axis(b.x - a.x, b.y - a.y, reach, max_reach(hash.spread))
   cells_in_reach(hash, a.x, b.x)
   cells_in_reach(hash, a.y, b.y)
 }

@@ -9,7 +9,11 @@ pub const default_spread: Spread = 15
 
 pub fn min_radius(spread: Spread) -> F32 { 0.5 - max_excess(spread) }
 
-pub fn max_radius(spread: Spread) -> F32 { 0.5 + max_excess(spread) }
+pub fn max_radius(spread: Spread) -> F32 {
+  claim 0.5 <= result <= 0.7
+
+  0.5 + max_excess(spread)
+}
 
 // This is rounded down to a number that both radii can hold exactly, so that rounding puts neither
 // outside the spread.

@@ -1,7 +1,7 @@
 // Many grains, laid out for vector code.
 import parallel
 import ./cell_hash { CellHash }
-import ./grain { AsGrain, Grain }
+import ./grain { AsGrain, Grain, Spread }
 
 // Vector code works on a block of this many grains or contacts at once.
 pub const lanes = 16
@@ -33,6 +33,25 @@ pub spec fn Grains.is_filled_out(self) -> Bool {
 
 pub spec fn Grains.is_hashed(self, hash: CellHash) -> Bool {
   @is_filled_out() and every i in 0..@size { hash.gives(@centers[i], @buckets[i]) }
+}
+
+pub spec fn Grains.are_in_spread(self, spread: Spread) -> Bool {
+  opaque
+
+  @is_filled_out() and every i in 0..@size { is_in_spread(@motions[i].excess, spread) }
+}
+
+// True if a grain with this excess is from 1 - spread / 100 to 1 + spread / 100 wide. The product
+// is exact, since an F32 has only 24 bits.
+pub spec fn is_in_spread(excess: F32, spread: Spread) -> Bool {
+  opaque
+
+  F64(100 - spread) <= 200.0 * F64(average_radius + excess) <= F64(100 + spread)
+}
+
+// The same, of grains that have yet to be stored.
+pub spec fn all_in_spread<T: AsGrain>(items: [T], spread: Spread) -> Bool {
+  every item in items { is_in_spread(item.grain().radius - average_radius, spread) }
 }
 
 // True if these are grain i's, to the last bit.

@@ -6,7 +6,7 @@ import ./glass { Glass }
 import ./grain { Spread, default_spread }
 import ./grains { Grains }
 import ./motion { above_neck }
-import ./sand { Sand }
+import ./sand { Sand, step_keeps_spread }
 
 // The flow has stopped once no grain has got through for this long. In that time a grain could fall
 // over 100 times its width. Pauses from which the flow recovers seldom last half as long.
@@ -43,6 +43,8 @@ pub type Pour {
 }
   claim (@verdict == :drained) == (@above == 0)
   claim @sand.is_ready()
+  // Every grain's width is within the spread, and the grid's cells are sized for the same one.
+  claim @sand.grains.are_in_spread(@sand.spread())
   // The watch has seen every step's count, and the verdict is the jam rule's.
   claim @watch.counts.size == @steps + 1 and @watch.counts.last() == @above
   claim @watch.patience > 0
@@ -55,7 +57,7 @@ pub type Pour {
 
 // Each trial of a seed has its own bed.
 pub fn Pour.new(setup: Setup, neck: Neck, trial: Int) -> Pour {
-  claim result.sand.grains.size == setup.grains
+  claim result.sand.grains.size == setup.grains and result.sand.spread() == setup.spread
   claim result.steps == 0 and result.above == setup.grains
 
   glass = Glass.new(to_float(neck), setup.grains)
@@ -71,6 +73,7 @@ pub fn Pour.new(setup: Setup, neck: Neck, trial: Int) -> Pour {
 pub fn Pour.run(edit self, max_steps: Int? = none) {
   claim @is_over(max_steps, old @steps)
   claim @sand.grains.size == old @sand.grains.size
+  claim @sand.spread() == (old self).sand.spread()
 
   if @sand.is_in_parts() {
     @run_by(max_steps, (edit sand) => sand.step_in_parts())
@@ -92,6 +95,7 @@ fn Pour.run_whole(edit self, max_steps: Int?) {
   claim never allocates
   claim terminates
   claim @is_over(max_steps, old @steps) and @sand.grains.size == old @sand.grains.size
+  claim @sand.spread() == (old self).sand.spread()
 
   @run_by(max_steps, (edit sand) => sand.step_whole())
 }
@@ -101,7 +105,9 @@ inline fn Pour.run_by(edit self, max_steps: Int?, step: fn(edit Sand)) {
     decreases if @verdict == :flowing { @watch.steps_left() + 1 } else { 0 }
 
     if max_steps is some(limit) and @steps >= limit { break }
+    spec before = @sand.grains
     step(edit @sand)
+    proof step_keeps_spread(@sand, before, @sand.spread())
     @steps += 1
     @above = @sand.above
     @verdict = @watch.observe(@above, () => is_at_rest(@sand.grains))

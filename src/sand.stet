@@ -3,7 +3,7 @@ import parallel
 import ./contact { Material }
 import ./glass { Glass }
 import ./grain { AsGrain, Spread }
-import ./grains { Center, Grains, Motion, lanes }
+import ./grains { Center, Grains, Motion, all_in_spread, is_in_spread, lanes }
 import ./grid { Grid, Movers, movers_join }
 import ./motion { above_neck }
 import ./order { place_of }
@@ -40,6 +40,9 @@ pub spec fn Sand.is_ready(self) -> Bool {
     and divide(@parts, @part_size, @grains.size)
     and every k in 0..@parts.size { knows_movers(@parts[k], @grid, @grains.buckets) }
 }
+
+// The spread that the grid's cells are sized for.
+pub spec fn Sand.spread(self) -> Spread { @grid.hash.spread }
 
 spec fn knows_movers(part: Part, grid: Grid, buckets: [u32]) -> Bool {
   part.first <= buckets.size
@@ -88,6 +91,15 @@ pub spec fn Sand.has_stepped_from(self, before: Grains) -> Bool {
     }
 }
 
+pub proof fn step_keeps_spread(sand: Sand, before: Grains, spread: Spread) {
+  require sand.has_stepped_from(before), before.are_in_spread(spread)
+  claim sand.grains.are_in_spread(spread)
+
+  prove every at in 0..before.size { is_in_spread(sand.grains.motions[at].excess, spread) } by {
+    order.place_is_filled(before.buckets[..before.size], at)
+  }
+}
+
 proof fn sorting_is_held(grid: Grid, grains: Grains, before: Grains) {
   require is_sorting(grains, before),
     before.is_hashed(grid.hash),
@@ -113,7 +125,9 @@ proof fn no_movers_is_sorting(grid: Grid, grains: Grains) {
 }
 
 pub fn Sand.new<T: AsGrain>(glass: Glass, laid: [T], spread: Spread, friction: F32) -> Sand {
-  claim result.is_ready() and result.grains.size == laid.size
+  claim result.is_ready() and result.grains.size == laid.size and result.spread() == spread
+  claim if all_in_spread(laid, spread) { result.grains.are_in_spread(spread) }
+
   claim if laid.size < 8192 { not result.is_in_parts() }
 
   Sand.in_parts(glass, laid, spread, friction, (laid.size / min_part_size).clamp(1, max_parts))
@@ -126,7 +140,9 @@ fn Sand.in_parts<T: AsGrain>(
   friction: F32,
   most_parts: Size,
 ) -> Sand {
-  claim result.is_ready() and result.grains.size == laid.size
+  claim result.is_ready() and result.grains.size == laid.size and result.spread() == spread
+  claim if all_in_spread(laid, spread) { result.grains.are_in_spread(spread) }
+
   claim if most_parts == 1 { not result.is_in_parts() }
 
   count = laid.size
@@ -158,6 +174,7 @@ pub fn Sand.step_whole(edit self) {
   require not @is_in_parts()
   proved require @is_ready()
   claim @is_ready() and @has_stepped_from(old @grains) and not @is_in_parts()
+  claim @spread() == (old self).spread()
   claim never allocates
 
   edit part = @parts[0]
@@ -189,7 +206,7 @@ fn sort_whole(edit grid: Grid, edit grains: Grains, edit part: Part, edit strays
     and part.end == grains.size
     and knows_movers(part, grid, grains.buckets)
   claim is_sorting(grains, old grains) and grid.holds(grains)
-  claim part.first == 0 and part.end == grains.size
+  claim part.first == 0 and part.end == grains.size and grid.hash == old grid.hash
 
   proof if part.movers.count == 0 { no_movers_is_sorting(grid, grains) }
   grid.sort(grains.buckets[..grains.size], part.movers.all())
@@ -215,6 +232,7 @@ pub fn Sand.step_in_parts(edit self) {
   require @is_in_parts()
   proved require @is_ready()
   claim @is_ready() and @has_stepped_from(old @grains) and @is_in_parts()
+  claim @spread() == (old self).spread()
 
   @sort_in_parts()
   scene = Scene {
@@ -327,7 +345,7 @@ proof fn aboves_add_up(parts: [Part], size: Int, total: Int, centers: [Center], 
 
 fn Sand.sort_in_parts(edit self) {
   proved require @is_ready()
-  claim is_sorting(@grains, old @grains) and @grid.holds(@grains)
+  claim is_sorting(@grains, old @grains) and @grid.holds(@grains) and @grid.hash == old @grid.hash
   claim divide(@parts, @part_size, @grains.size) and @parts.size == old @parts.size
 
   gather_movers(@parts, @part_size, @grid, @grains, edit @movers)
