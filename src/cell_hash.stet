@@ -26,7 +26,7 @@ pub spec fn max_reach(spread: Spread) -> F64 { 2.0 * F64(max_radius(spread)) + 1
 // That's so of any two grains of the spread, whose radii are the average plus these.
 pub proof fn reach_is_covered(a: F32, b: F32, spread: Spread) {
   require is_in_spread(a, spread), is_in_spread(b, spread)
-  claim 0.0 <= F64(a + b) + F64(2.0 * average_radius) <= max_reach(spread) by { cases spread }
+  claim 0.0 <= F64(a + b) + F64(2.0 * average_radius) <= max_reach(spread)
 }
 
 pub type CellHash {
@@ -123,9 +123,7 @@ proof fn within_along_each_axis(dx: F64, dy: F64, reach: F64, most: F64) {
   require is_within(dx, dy, reach)
   claim dx.abs() <= most + 1e-6 and dy.abs() <= most + 1e-6
 
-  prove dx * dx <= most * most + 1e-9 and dy * dy <= most * most + 1e-9
-  prove dx.abs() <= 2.0 and dy.abs() <= 2.0
-
+  // Neither square is more than their sum.
   root_is_within(dx.abs(), most)
   root_is_within(dy.abs(), most)
 }
@@ -133,8 +131,6 @@ proof fn within_along_each_axis(dx: F64, dy: F64, reach: F64, most: F64) {
 proof fn root_is_within(a: F64, most: F64) {
   require 0.0 <= a <= 2.0, 1.0 <= most <= 1.5, a * a <= most * most + 1e-9
   claim a <= most + 1e-6
-
-  prove (a - most) * (a + most) <= 1e-8
 }
 
 // Grains that touch are in the same cell or in neighboring ones.

@@ -9,7 +9,7 @@ import parallel
 import sorted
 import ./cell_hash { CellHash, is_in_range }
 import ./grain { AsGrain, Spread, is_within }
-import ./grains { Grains, all_in_spread, is_in_spread, lanes, prefer_avx512, unrolled }
+import ./grains { Grains, all_in_spread, lanes, prefer_avx512, unrolled }
 import ./order { below, place_of, tally }
 import ./runs { Runs, is_new_order }
 import ./spare { spare_list }
@@ -191,25 +191,7 @@ pub fn Grid.new<T: AsGrain>(unsorted: [T], spread: Spread) -> (Grid, Grains) {
     order.place_is_in_bucket(hashed, order.origin_of(hashed, place))
   }
 
-  proof if all_in_spread(unsorted, spread) { sizes_are_sorted(unsorted, hashed, grains, spread) }
-
   (grid, grains)
-}
-
-proof fn sizes_are_sorted<T: AsGrain>(
-  unsorted: [T],
-  buckets: [u32],
-  grains: Grains,
-  spread: Spread,
-) {
-  require buckets.size == unsorted.size, grains.size == unsorted.size, grains.is_filled_out()
-  require every i in 0..unsorted.size { grains.has_at(place_of(buckets, i), unsorted[i].grain()) }
-  require all_in_spread(unsorted, spread)
-  claim grains.are_in_spread(spread)
-
-  prove every at in 0..grains.size { is_in_spread(grains.motions[at].excess, spread) } by {
-    order.place_is_filled(buckets, at)
-  }
 }
 
 // From the leftmost center to the rightmost.
