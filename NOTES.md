@@ -54,11 +54,12 @@ laid at a random place over the neck. The rest of that bed is still close to a c
 - Counts are printed with commas. Trial numbers, seeds, widths, millimeters and times have none.
 - A seed's trial has the same sequence of grain sizes at every width.
 - "Sand through" is rounded down, and shows as `<1%` if it's more than none.
-- Grains are stiffer in a taller glass, so a step of a larger pour covers less time.
+- Grains are stiffer in a taller glass, so a step of a larger pour covers less time. The spread changes
+  neither the glass nor the time that a step covers.
 - A pour that reaches `--steps` first has no verdict.
 - A cap on address space, or strict overcommit, counts what's reserved and not what's used. Under a
   1 GB cap on 4 cores, a pour of 10,000 grains reserves about 170 MB, one of 100,000 about 270 MB and
-  one of a million 710 to 760 MB. They use 6, 29 and 75 MB at a narrow neck. A sweep or a `find` of
+  one of a million 710 to 770 MB. They use 6, 29 and 75 MB at a narrow neck. A sweep or a `find` of
   10,000 grains reserves 190 to 430 MB. With no cap, the runtime reserves about 700 MB more for itself.
 - A report is kept until it's printed, at about 65 bytes a width for a sweep and 250 for a `find`. One
   of more than a million widths needn't fit under the cap.

@@ -30,7 +30,8 @@ wider necks. `find` looks for the narrowest neck that you can trust, and says ho
     The narrowest safe neck is 4.50, or 4.50 mm.
 
 **"Safe" means that, with 95% confidence, a pour of this many grains that isn't a false start jams
-with less than the given risk. It promises nothing about more sand.**
+with less than the given risk. It promises nothing about more sand, and a neck is safe only for the
+spread of sizes that was tried.**
 - `--risk` is the percent chance of a jam that you can accept. It sets how many pours have to drain
   for a width to pass: 59 at the default of 5, and 299 at 1.
 - `--start` makes a jam with fewer than that many grains through a false start, which you'd clear with
@@ -48,13 +49,25 @@ are the shortest, longest and mean of the pours that drained.
     $ tmp/hourglass pour --neck 3.5 --trial 2 --grain-mm 0.35
     $ tmp/hourglass pour --neck 5 --grains 1000000 --steps 48 --timing
 
-All three take `--grains`, `--friction` and `--seed`, and `--help` after each lists the rest.
+All three take `--grains`, `--spread`, `--friction` and `--seed`, and `--help` after each lists the rest.
+
+`--spread` is how far a grain's width may be from the average, as a whole percent from 0 to 40. It's 15
+by default, and at 0 the grains are equal. Necks, `--grain-mm` and times still go by the average grain.
+Sand that's sieved to 0.3 to 0.7 mm is within 40% of 0.5 mm:
+
+    $ tmp/hourglass find --to 7 --spread 40 --grain-mm 0.5
+    200 grains, spread 40%, friction 0.50, seed 1, risk 5.00%, 59 pours to pass
+    Neck 7.00 passed: 0.110 to 0.147 s, mean 0.123, 0 false starts
+    Neck 6.50 passed: 0.122 to 0.151 s, mean 0.135, 0 false starts
+    Neck 6.00 passed: 0.140 to 0.175 s, mean 0.154, 0 false starts
+    Neck 5.50 failed: trial 25 jammed with 5 grains through
+    The narrowest safe neck is 6.00, or 3.00 mm.
 
 On a 4-core Xeon with AVX-512, the default sweep of 90 pours takes about 0.7 seconds, and the default
 `find` about 2. The million grains above take about 0.8, of which a third goes on laying the sand.
 From a million grains to 16 million, a step costs 10 to 15 ns a grain, and memory is about 75 bytes a
 grain. A neck so wide that the sand lies in a shallow bed can take two or three times that time, and
-twice the memory.
+twice the memory. Equal grains take about three times as long to lay, and a little more memory.
 
 A pour of up to a million grains, or a sweep or a `find` of up to 10,000 a pour, runs on 4 cores under
 a 1 GB cap on address space (`ulimit -v 1000000`). Under that cap:
@@ -70,14 +83,16 @@ a 1 GB cap on address space (`ulimit -v 1000000`). Under that cap:
 
 A sweep or a `find` runs one pour on each core. Its later pours reuse the memory of earlier ones,
 which has to be cleared, so each of those can use about 1 KB a grain, or 5 KB at the very widest
-necks. Each width in the report takes memory too. A million widths fit under the cap, but a hundred
-million don't.
+necks. Each width in the report takes memory too. Up to a million widths fit under the cap, and more
+may not.
 
 ## The model
-- **Grains** are discs from 0.85 to 1.15 wide, which move and spin. They start as a random packed bed.
+- **Grains** are discs that move and spin. Their widths are drawn evenly from within the spread, so by
+  default from 0.85 to 1.15. They start as a random packed bed. Equal grains pack almost as a crystal,
+  and their trials differ only in where the first grain is laid.
 - **The glass** is two triangular bulbs, sized to hold the sand, whose sides slope at 60 degrees.
 - **A contact,** with a grain or with the glass, is a damped spring that pushes, and a second spring
-  that resists sliding up to Coulomb's limit. Grains rebound at about half speed.
+  that resists sliding up to Coulomb's limit. Average grains rebound at about half speed.
 - **A jam** is sand above the neck, with none getting through for 15 times √(grain width / gravity).
   That's 0.15 seconds for grains of 1 mm. The sand there also has to be at rest, with each grain slower
   than 0.01 √(grain width × gravity), or 1 mm a second. If it keeps shifting, it gets ten such waits.
@@ -97,8 +112,10 @@ Proved, of calls that return:
 - **Sorting never loses or duplicates a grain.** The first sort and each later one, whole or in parts,
   put every grain at a place of its own, unchanged, among those of the bucket that its center hashes
   to. A pour has as many grains as were asked for, and no step changes their number or their sizes.
+- **Every grain's width is within the pour's spread,** exactly, when it's laid and after every step.
+  Passing on the option, and that widths are drawn evenly from all of the spread, are only tested.
 - **The grid names each touching pair exactly once** as a pair to test, even when cells share a
-  bucket, for grains no larger than the largest size. That's because grains that touch are in
+  bucket, at any spread. That's because cells are sized for the pour's spread, grains that touch are in
   neighboring cells, in spite of rounding, and the nine cells around any cell are in nine different
   buckets. The search's path for one pair at a time adds just those of them that touch. The proof
   stops there: its vector path, which finds nearly all the pairs, is only tested, and so is the
@@ -138,12 +155,15 @@ Only tested:
 - Steps agree with checking every pair, and with the textbook on falling, skidding and rolling.
 - Sand stays in the glass and never has more energy than it began with, and an arch that's called a
   jam is at rest and stays up. checks/physics.stet tries that on 41 pours of
-  200 to 9,000 grains, and counts their touching pairs without the grid at every hundredth step.
+  200 to 9,000 grains, each at spreads of 0, 15 and 40, and counts their touching pairs without the
+  grid at every hundredth step.
+- A spread of 15 gives the reports that there were before `--spread`. Its speed was compared by hand.
 - Step time grows in line with the number of grains, and each grain is tested against only a few
   others, in beds from a heap to a single row.
 - The memory that a large pour, a sweep or a `find` uses, and that the address space it reserves would
-  fit under the 1 GB cap (test/memory.sh). No test sets the cap itself, since the runtime's own share
-  depends on the machine. The runs under a real cap were made by hand.
+  fit under the 1 GB cap (test/memory.sh), even with a million widths (test/widths.sh). No test sets
+  the cap itself, since the runtime's own share depends on the machine. The runs under a real cap were
+  made by hand.
 
 Checked at run time, where a failure would be a bug and stops the program: the sand fits in its bulb,
 no grain strays far from the glass, the sort has a place for every grain, and there's room for every
