@@ -108,38 +108,31 @@ may not.
   cores. Each grain's forces are added up in the same order however it's divided.
 
 ## What's proved, and what's tested
-Proved, of calls that return:
-- **Sorting never loses or duplicates a grain.** The first sort and each later one, whole or in parts,
-  put every grain at a place of its own, unchanged, among those of the bucket that its center hashes
-  to. A pour has as many grains as were asked for, and no step changes their number or their sizes.
-- **Every grain's width is within the pour's spread,** exactly, when it's laid and after every step.
-  Passing on the option, and that widths are drawn evenly from all of the spread, are only tested.
-- **The grid names each touching pair exactly once** as a pair to test, even when cells share a
-  bucket, at any spread. That's because cells are sized for the pour's spread, grains that touch are in
-  neighboring cells, in spite of rounding, and the nine cells around any cell are in nine different
-  buckets. The search's path for one pair at a time adds just those of them that touch. The proof
-  stops there: its vector path, which finds nearly all the pairs, is only tested, and so is the
-  code that takes a step through the tiles and borders.
-- **The verdict.** After every step, the count of grains above the neck is right. A pour is drained
-  exactly when that's zero, and otherwise jammed exactly when its count has gone without a new low
-  for the whole wait and each grain above is slower than 0.01, or for ten waits. The wait's length is
-  only tested.
-- **A pour's steps are bounded,** at any size, by ten waits for each grain and ten more. Without
-  `--steps` it can only end as jammed or drained, unless a check below stops it. With it, it
-  never takes more steps than that.
-- **A step allocates nothing and ends,** below 8,192 grains. From there up, that's proved of the work
-  on each part and of the work between the parallel loops. Stet can't check allocation through a
-  parallel loop, or prove that one ends if it may panic, so the loops and the lines that call them
-  are only tested.
-- **A sweep's** widths are all the `--by` steps from `--from` that aren't past `--to`. Each has a row,
-  which adds up each of its trials once. The search behind its last line finds the last row with a
-  jam. Passing on the options, reading a pour's result into a row, and printing are only tested.
-- **`find` calls a neck safe only if** it, and every wider one in the range, drained the required
-  number of pours before any jam but a false start. It names the narrowest that it has seen do so. A
-  width's trials are counted in order, in whatever order they end, and counting stops at the first
-  thing that decides the width. The neck's millimeters are rounded up to a hundredth. All that is of
-  the endings that the search is given. Running the pours, reading their endings, going on until the
-  search is over, the required number itself, the times and printing are only tested.
+Proved, unless a run stops for lack of memory or at one of the run-time checks below:
+- **Sorting never loses or duplicates a grain.** Every sort puts each grain, unchanged, with the others
+  in its cell's bucket. A pour keeps the same number of grains, of the same sizes, from start to end.
+- **Every grain's width is within the pour's spread,** when it's laid and after every step. That the
+  widths are drawn evenly from all of the spread is only tested.
+- **The grid offers each touching pair to the search exactly once,** at any spread, even when cells
+  share a bucket. That the search then finds them all is only tested: its slow path, for one pair at
+  a time, is proved, but nearly all pairs go through its vector code.
+- **The verdict follows the jam rule.** The count of grains above the neck is right after every step,
+  and a pour is drained exactly when that's zero. It's jammed exactly when the count has had no new low
+  for one wait and the sand above the neck is at rest, or for ten waits. The wait's length is only tested.
+- **A pour can't go on forever.** It takes at most about ten waits for each grain, and ends as jammed or
+  drained. With `--steps` it may stop sooner, and never takes more steps than that.
+- **A step allocates nothing and ends,** below 8,192 grains. From there up, that's proved of each
+  part's work, and only tested of the loops that share the parts among the cores.
+- **A sweep leaves out no width or trial.** Every `--by` step from `--from` up to `--to` has a row, which
+  adds up each of its trials once. The widest neck that jammed is picked correctly from those rows.
+- **`find` calls a neck safe only if** it, and every wider `--by` step up to `--to`, drained the required
+  number of pours before any jam but a false start. That says nothing of other widths: with nearly
+  equal grains, a slightly wider neck can jam far more often. Trials are counted in order, whichever
+  ends first. The answer is the narrowest neck that passed, with its millimeters rounded up. The
+  required number, the times, and that the search doesn't stop too soon are only tested.
+
+The code around these rules is only tested. It passes on your options, runs the right pour for each
+trial, reads how that ended, and prints the report. So are the forces, and how they move the grains.
 
 src/order.stet says where a sort has to put each grain, and src/proofs/ has most of the reasons why
 it does.
@@ -153,10 +146,10 @@ Only tested:
 - The bed and the steps match plain versions to the last bit, with the sand whole or in parts, and
   eight pours give the reports that they gave before the program was tuned.
 - Steps agree with checking every pair, and with the textbook on falling, skidding and rolling.
-- Sand stays in the glass and never has more energy than it began with, and an arch that's called a
-  jam is at rest and stays up. checks/physics.stet tries that on 41 pours of
-  200 to 9,000 grains, each at spreads of 0, 15 and 40, and counts their touching pairs without the
-  grid at every hundredth step.
+- Sand stays in the glass and gains no energy, but for a brief error within a collision. An arch that's
+  called a jam is at rest and stays up. checks/physics.stet tries that on 41 pours of 200 to 9,000
+  grains, each at spreads of 0, 15 and 40. It looks at every hundredth step, and also counts the
+  touching pairs without the grid.
 - A spread of 15 gives the reports that there were before `--spread`. Its speed was compared by hand.
 - Step time grows in line with the number of grains, and each grain is tested against only a few
   others, in beds from a heap to a single row.
