@@ -211,6 +211,15 @@ test "no grain is narrower or wider than the spread allows" with scenarios {
   })
 }
 
+test "a neck that jams equal grains isn't safe for nearly equal ones" with scenarios {
+  set_time_limit(120s)
+  spread = each(0, 1)
+  with_tool(() => {
+    expect run_command("find --from 4 --to 4 --risk 10 --spread {spread}").stdout
+      .ends_with("\nNo neck is safe. Try a larger --to.\n")
+  })
+}
+
 test "a spread has to be a whole number from 0 to 40" with scenarios {
   command = each("sweep", "find", "pour --neck 3")
   with_tool(() => {
