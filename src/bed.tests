@@ -50,6 +50,27 @@ test "each seed lays its own bed, even of equal grains" {
   expect laid(glass, 20, spread, 1) != laid(glass, 20, spread, 2)
 }
 
+type SmallSpread = Spread where it < 15
+
+test "below a spread of 15, a seed's trials lay their first grains all over the neck" (
+  seed: Int,
+  neck: Neck,
+  spread: SmallSpread,
+) {
+  count = each(1, 3)
+  glass = Glass.new(neck.width, count)
+  var quarters = [0; 4]
+  for trial in 1..=200 {
+    var rng = random.stream(seed, trial)
+    x = lay(glass, count, spread, edit rng).laid()[0].x
+    expect x.abs() <= glass.half_neck
+    quarters[(4.0 * (x / neck.width + 0.5)).floor().to_int_clamped(0, 3)] += 1
+  }
+
+  // A quarter's fair share is 50, and chance leaves it under 15 about once in 30 billion.
+  expect quarters.all(trials => trials >= 15)
+}
+
 test "widths are drawn evenly from the whole spread" {
   spread = each(1, 15, 40)
   var tenths = [0; 10]

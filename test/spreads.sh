@@ -18,3 +18,17 @@ for spread in 1 5; do
   is_within 150 "$1" "$equal"
   test "$2" -ge 100
 done
+
+# Nowhere does one more percent of spread move the share of jams by over 15 points. Small pours are
+# enough, since it's the bottom of the bed that makes the first arch.
+small_pours() { jams --from 2.5 --to 3.5 --by 1 --grains 40 --trials 400 --spread "$1"; }
+
+last=$(small_pours 0)
+for spread in $(seq 40); do
+  now=$(small_pours "$spread")
+  echo "spread $spread: jams at 2.50 and 3.50 go from $last to $now"
+  set -- $last $now
+  is_within 60 "$1" "$3"
+  is_within 60 "$2" "$4"
+  last=$now
+done
