@@ -1,10 +1,5 @@
 # Notes
 
-## Open question
-Should trials differ at `--spread 0`? They're taken to. Sizes are all that's random in a bed, so equal
-grains would give one pour over and over, and `find` would count it as 59. So there the first grain is
-laid at a random place over the neck. The rest of that bed is still close to a crystal.
-
 ## Rules that must always hold
 1. Sorting never loses or duplicates a grain.
 2. The grid finds exactly the touching pairs that checking every pair would, each once, even when
@@ -31,6 +26,10 @@ laid at a random place over the neck. The rest of that bed is still close to a c
     average, at a `--spread` of s.
 12. With a spread of 15, given or not, every report is the same as before there was a `--spread`, and
     as fast.
+13. At every spread below 15, a seed's trials differ in where their first grain lies, and not only in
+    the grains' sizes. It's laid at a random place over the neck.
+14. At a spread of 0, and from 15 to 40, every report is the same as before rule 13 covered spreads 1
+    to 14, and as fast.
 
 ## Other rules that a user would notice
 - A grain is above the neck while its center is. Flow means a new low in the number of such grains,

@@ -88,8 +88,9 @@ may not.
 
 ## The model
 - **Grains** are discs that move and spin. Their widths are drawn evenly from within the spread, so by
-  default from 0.85 to 1.15. They start as a random packed bed. Equal grains pack almost as a crystal,
-  and their trials differ only in where the first grain is laid.
+  default from 0.85 to 1.15. They start as a random packed bed. Nearly equal grains pack almost as a
+  crystal, so at any spread below 15, each trial's first grain is laid at a random place over the neck.
+  At a spread of 0, that's all that differs from one trial to the next.
 - **The glass** is two triangular bulbs, sized to hold the sand, whose sides slope at 60 degrees.
 - **A contact,** with a grain or with the glass, is a damped spring that pushes, and a second spring
   that resists sliding up to Coulomb's limit. Average grains rebound at about half speed.

@@ -12,16 +12,20 @@ import ./pile { Pile }
 // Each pass across the bulb fills the hollows up to a level that's this much above the last.
 const level_step: F64 = 0.5
 
+// From this spread up, it's left to the sizes to make one bed differ from another.
+const least_varied_spread: Spread = 15
+
 pub fn lay(glass: Glass, count: Size, spread: Spread, edit rng: random.Rng) -> Pile {
   claim result.discs.size == count + 1 and has_sizes_in(result, spread)
 
   var pile = Pile.new(glass, count, spread), level = 0.0, radius = random_radius(spread, edit rng)
 
-  // It's the sizes that make one bed differ from another. Equal grains would all be laid the same
-  // way in every trial, so the first of them is put at a random place over the neck.
-  if spread == 0 and count > 0 {
+  // Grains that are more alike would be laid much the same way in every trial, so the first of them
+  // is put at a random place over the neck.
+  if spread < least_varied_spread and count > 0 {
     x = (2.0 * rng.float() - 1.0) * glass.half_neck
     pile.add(x, pile.landing(x, radius).y, radius)
+    radius = random_radius(spread, edit rng)
   }
 
   while pile.laid().size < count {

@@ -83,6 +83,18 @@ test "widths are drawn evenly from the whole spread" {
   expect tenths.all(count => 160 <= count <= 240)
 }
 
+test "each grain's width is drawn afresh" (seed: Int, neck: Neck, spread: Spread) {
+  glass = Glass.new(neck.width, 4)
+  var repeats = [0; 3]
+  for trial in 1..=5 {
+    var rng = random.stream(seed, trial)
+    radii = lay(glass, 4, spread, edit rng).laid().map(disc => disc.radius)
+    for i in 0..3 { repeats[i] += Int(radii[i] == radii[i + 1]) }
+  }
+
+  expect repeats.all(trials => (trials == 5) == (spread == 0))
+}
+
 test "a seed has the same sequence of sizes at every neck" (seed: Int, neck: Neck, spread: Spread) {
   expect laid(Glass.new(neck.width, 40), 40, spread, seed).map(grain => grain.radius)
     == laid(Glass.new(5.0, 40), 40, spread, seed).map(grain => grain.radius)
@@ -107,5 +119,5 @@ test "the bed matches the plain version to the last bit" (
 test "so does a large one" {
   set_time_limit(120s)
   (neck, count) = each((5.0, 30_000), (1000.0, 5000), (1e6, 1000))
-  expect_plain(neck, count, each(0, 15, 40), 1)
+  expect_plain(neck, count, each(0, 1, 15, 40), 1)
 }

@@ -26,10 +26,11 @@ type Bed { glass: Glass, spread: Spread, columns: List<List<Disc>> }
 pub fn plain_lay(glass: Glass, count: Size, spread: Spread, edit rng: random.Rng) -> List<Grain> {
   var bed = Bed.new(glass, spread), grains = List<Grain>(), level = 0.0
   var radius = random_radius(spread, edit rng)
-  if spread == 0 and count > 0 {
+  if spread < 15 and count > 0 {
     first = bed.landing((2.0 * rng.float() - 1.0) * glass.half_neck, radius)
     bed.add(Disc { x: first.x, y: first.y, radius })
     grains.push(Grain { x: first.x, y: first.y, radius: F32(radius) })
+    radius = random_radius(spread, edit rng)
   }
 
   while grains.size < count {

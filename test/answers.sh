@@ -80,3 +80,15 @@ Grains above the neck: 0
 Grains through: 9,000
 Touching pairs: 13,566
 END
+
+# Spreads of 0, and from 15 up, give the reports that they gave before 1 to 14 had a random first place.
+check_report pour --neck 4 --trial 3 --spread 16 << 'END'
+200 grains, spread 16%, friction 0.50, seed 1, neck 4.00, trial 3
+Drained after 14,206 steps
+Grains above the neck: 0
+Grains through: 200
+Touching pairs: 191
+END
+
+check '12,350 0 207' pour --neck 4 --trial 3 --spread 0
+check '12,191 0 184' pour --neck 4 --trial 3 --spread 40
