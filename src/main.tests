@@ -220,6 +220,43 @@ test "a neck that jams equal grains isn't safe for nearly equal ones" with scena
   })
 }
 
+test "a safe neck comes with a warning at a spread of 9, and not from 10 up" with scenarios {
+  find = "find --from 10000 --to 10000 --grains 1 --risk 50 --grain-mm 0.25"
+  answer = "The narrowest safe neck is 10000.00, or 2500.00 mm. Try a smaller --from."
+  with_tool(() => {
+    expect run_command("{find} --spread 9") == printed([
+      "1 grain, spread 9%, friction 0.50, seed 1, risk 50.00%, 5 pours to pass",
+      "Neck 10000.00 passed: 0.005 to 0.005 s, mean 0.005, 0 false starts",
+      answer,
+      "Nearly equal grains can jam at a wider neck, so trust only the widths that passed.",
+    ])
+
+    for spread in [10, 14] {
+      expect run_command("{find} --spread {spread}") == printed([
+        "1 grain, spread {spread}%, friction 0.50, seed 1, risk 50.00%, 5 pours to pass",
+        "Neck 10000.00 passed: 0.005 to 0.005 s, mean 0.005, 0 false starts",
+        answer,
+      ])
+    }
+
+    expect run_command("{find} --spread 15") == printed([
+      "1 grain, friction 0.50, seed 1, risk 50.00%, 5 pours to pass",
+      "Neck 10000.00 passed: 0.006 to 0.007 s, mean 0.007, 0 false starts",
+      answer,
+    ])
+  })
+}
+
+test "there's no warning when no neck is safe" with scenarios {
+  with_tool(() => {
+    expect run_command("find --from 0.5 --to 0.5 --grains 30 --spread 9") == printed([
+      "30 grains, spread 9%, friction 0.50, seed 1, risk 5.00%, 59 pours to pass",
+      "Neck 0.50 failed: trial 1 jammed with 0 grains through",
+      "No neck is safe. Try a larger --to.",
+    ])
+  })
+}
+
 test "a spread has to be a whole number from 0 to 40" with scenarios {
   command = each("sweep", "find", "pour --neck 3")
   with_tool(() => {

@@ -41,6 +41,24 @@ Neck 4.00 failed: trial 8 jammed with 2 grains through
 The narrowest safe neck is 4.50, or 4.50 mm.
 END
 
+# A neck of 5.60 jams 27 of these pours in 200, though 5.20 and 6.00 pass. So there's a warning.
+check_report find --spread 0 --friction 1 --from 4.4 --to 6 --by 0.8 --risk 10 << 'END'
+200 grains, spread 0%, friction 1.00, seed 1, risk 10.00%, 29 pours to pass
+Neck 6.00 passed: 0.209 to 0.247 s, mean 0.230, 0 false starts
+Neck 5.20 passed: 0.256 to 0.317 s, mean 0.291, 0 false starts
+Neck 4.40 passed: 0.342 to 0.451 s, mean 0.377, 0 false starts
+The narrowest safe neck is 4.40, or 4.40 mm. Try a smaller --from.
+Nearly equal grains can jam at a wider neck, so trust only the widths that passed.
+END
+
+check_report find --spread 0 --friction 1 --from 4 --to 6 --by 1 --risk 20 << 'END'
+200 grains, spread 0%, friction 1.00, seed 1, risk 20.00%, 14 pours to pass
+Neck 6.00 passed: 0.209 to 0.247 s, mean 0.232, 0 false starts
+Neck 5.00 failed: trial 11 jammed with 7 grains through
+The narrowest safe neck is 6.00, or 6.00 mm.
+Nearly equal grains can jam at a wider neck, so trust only the widths that passed.
+END
+
 # The report is the same on any number of cores.
 sand="--grains 80 --seed 2 --grain-mm 1000"
 small="find --from 3 --to 4 --by 0.25 --risk 30 --start 15 $sand"
