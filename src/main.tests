@@ -257,6 +257,28 @@ test "there's no warning when no neck is safe" with scenarios {
   })
 }
 
+// One grain jams a neck of 0.5, and falls through the others.
+test "only a safe neck at a spread below 10 gets the warning, once and last" with scenarios {
+  set_time_limit(120s)
+  warning = "Nearly equal grains can jam at a wider neck, so trust only the widths that passed."
+  (command, names_safe_neck) = each(
+    ("find --from 2 --to 3.5 --by 1.5 --risk 95", true),
+    ("find --from 0.5 --to 2 --by 1.5 --risk 95", true),
+    ("find --from 0.5 --to 3.5 --by 1.5 --risk 95", true),
+    ("find --from 0.5 --to 0.5 --risk 95", false),
+    ("sweep --from 0.5 --to 2 --by 1.5 --trials 1", false),
+    ("pour --neck 2", false),
+  )
+  with_tool(() => {
+    for spread in 0..=40 {
+      report = run_command("{command} --grains 1 --spread {spread}").stdout
+      is_due = names_safe_neck and spread < 10
+      expect report.contains("\nThe narrowest safe neck is ") == names_safe_neck
+      expect report.count(warning) == Int(is_due) and report.ends_with("\n{warning}\n") == is_due
+    }
+  })
+}
+
 test "a spread has to be a whole number from 0 to 40" with scenarios {
   command = each("sweep", "find", "pour --neck 3")
   with_tool(() => {
