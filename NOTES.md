@@ -29,7 +29,9 @@
 13. At every spread below 15, a seed's trials differ in where their first grain lies, and not only in
     the grains' sizes. It's laid at a random place over the neck.
 14. At a spread of 0, and from 15 to 40, every report is the same as before rule 13 covered spreads 1
-    to 14, and as fast.
+    to 14, and as fast. The only exception is rule 15's line.
+15. When the spread is below 10 and `find` names a safe neck, its report ends with "Nearly equal grains
+    can jam at a wider neck, so trust only the widths that passed." No other report has that line.
 
 ## Other rules that a user would notice
 - A grain is above the neck while its center is. Flow means a new low in the number of such grains,

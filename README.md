@@ -31,7 +31,9 @@ wider necks. `find` looks for the narrowest neck that you can trust, and says ho
 
 **"Safe" means that, with 95% confidence, a pour of this many grains that isn't a false start jams
 with less than the given risk. It promises nothing about more sand, and a neck is safe only for the
-spread of sizes that was tried.**
+spread of sizes that was tried. Nor does it mean "this or wider": nearly equal grains can jam at a
+wider neck, so trust only the widths that passed.** When `--spread` is below 10 and `find` names a safe
+neck, the report's last line warns of that.
 - `--risk` is the percent chance of a jam that you can accept. It sets how many pours have to drain
   for a width to pass: 59 at the default of 5, and 299 at 1.
 - `--start` makes a jam with fewer than that many grains through a false start, which you'd clear with

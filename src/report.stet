@@ -1,12 +1,15 @@
 // The text of the reports. Nothing here depends on the clock or the machine.
 import ./find { Search }
-import ./grain { default_spread }
+import ./grain { Spread, default_spread }
 import ./pour { Neck, Pour, Setup }
 import ./scale { GrainMm }
 import ./sweep { Row }
 import ./tally { Risk, Tally }
 
 const bar_width = 20
+
+// Below this spread, the risk of a jam can rise and fall steeply as the neck widens.
+const least_steady_spread: Spread = 10
 
 pub fn of_pour(setup: Setup, neck: Neck, trial: Int, pour: Pour) -> Text {
   outcome = match pour.verdict {
@@ -83,7 +86,12 @@ pub fn of_find(setup: Setup, risk: Risk, grain_mm: GrainMm, search: Search) -> T
     text.add("Neck {tally.neck} {finding(tally, grain_mm)}\n")
   }
 
-  text + advice(search, grain_mm)
+  text.add(advice(search, grain_mm))
+  if setup.spread < least_steady_spread and search.narrowest_safe() is not none {
+    text.add("\nNearly equal grains can jam at a wider neck, so trust only the widths that passed.")
+  }
+
+  text
 }
 
 fn finding(tally: Tally, grain_mm: GrainMm) -> Text {
