@@ -95,10 +95,14 @@ may not.
   At a spread of 0, that's all that differs from one trial to the next.
 - **The glass** is two triangular bulbs, sized to hold the sand, whose sides slope at 60 degrees.
 - **A contact,** with a grain or with the glass, is a damped spring that pushes, and a second spring
-  that resists sliding up to Coulomb's limit. Average grains rebound at about half speed.
+  that resists sliding up to Coulomb's limit. Average grains rebound at about half speed. Since
+  contacts are springs, with little or no friction a few grains can squeeze through a neck that's up to
+  about 5% narrower than they are.
 - **A jam** is sand above the neck, with none getting through for 15 times √(grain width / gravity).
   That's 0.15 seconds for grains of 1 mm. The sand there also has to be at rest, with each grain slower
   than 0.01 √(grain width × gravity), or 1 mm a second. If it keeps shifting, it gets ten such waits.
+- **A pour drains** when no sand is above the neck. Sand that splashes back up through a very wide neck
+  is above it again. A pour's time includes that, so a wider neck can be reported as slower.
 
 ## A step
 - **The grid** (src/grid.stet) counting-sorts the grains by the hash of their cells, at every step.
@@ -154,6 +158,10 @@ Only tested:
   grains, each at spreads of 0, 15 and 40. It looks at every hundredth step, and also counts the
   touching pairs without the grid.
 - A spread of 15 gives the reports that there were before `--spread`. Its speed was compared by hand.
+- Below a spread of 15, a seed's trials lay their first grains all over the neck. One more percent of
+  spread changes the share of pours that jam by no more than 15 points. test/spreads.sh tries that at
+  every spread, with 40 grains at two necks.
+- `find` warns of wider necks exactly when the spread is below 10 and it names a safe neck.
 - Step time grows in line with the number of grains, and each grain is tested against only a few
   others, in beds from a heap to a single row.
 - The memory that a large pour, a sweep or a `find` uses, and that the address space it reserves would
