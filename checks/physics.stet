@@ -1,4 +1,4 @@
-// Checks rules 2, 4, 5 and 11 of NOTES.md on pours that are too large for a plain test, in which
+// Checks rules 2, 4, 5 and 10 of NOTES.md on pours that are too large for a plain test, in which
 // grains fall far and fast, and press hard on each other.
 import parallel
 import /src/glass { Glass }
