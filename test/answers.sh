@@ -1,33 +1,73 @@
 #!/bin/sh
-# Checks that the built program, $PROGRAM, gives the reports that it gave before it was tuned. Sand is
-# chaotic, so a change in how any force is rounded shows up here.
+# Checks that the built program, $PROGRAM, gives exactly these reports. Sand is chaotic, so a change in
+# how any force is rounded shows up here.
 set -eu
 
-# Takes the steps, the grains above the neck and the touching pairs, and then the options.
-check() {
-  expected=$1
-  shift
-  timeout 120 "$PROGRAM" "$@" > report
-  found=$(sed -nE 's/.* after (.*) steps$/\1/p; s/^(Grains above the neck|Touching pairs): //p' report | paste -sd ' ')
-  echo "$*: $found"
-  test "$found" = "$expected"
-}
+. "$(dirname "$0")/reporting"
 
-check '4,920 198 341' pour --neck 3.5 --trial 2
-check '4,864 197 338' pour --neck 4 --trial 7 --friction 1.25 --seed -3
-check '2,867 17 23' pour --neck 0.9 --grains 17 --friction 0
-check '178 0 74' pour --neck 1000000 --grains 300
-check '29,672 0 1,837' pour --neck 9 --grains 1500
-check '2,500 39,282 51,011' pour --neck 150 --grains 40000 --steps 2500
-check '300 79,980 1,718' pour --neck 20000 --grains 100000 --steps 300
-check '60 1,000,000 1,936,964' pour --neck 5 --grains 1000000 --steps 60
+check_report pour --neck 3.5 --trial 2 << 'END'
+200 grains, friction 0.50, seed 1, neck 3.50, trial 2
+Jammed after 4,920 steps
+Grains above the neck: 198
+Grains through: 2
+Touching pairs: 341
+END
 
-# Takes the options, and reads the whole report that's expected.
-check_report() {
-  echo "$*"
-  timeout 120 "$PROGRAM" "$@" > report < /dev/null
-  diff - report
-}
+check_report pour --neck 4 --trial 7 --friction 1.25 --seed -3 << 'END'
+200 grains, friction 1.25, seed -3, neck 4.00, trial 7
+Jammed after 4,864 steps
+Grains above the neck: 197
+Grains through: 3
+Touching pairs: 338
+END
+
+check_report pour --neck 0.9 --grains 17 --friction 0 << 'END'
+17 grains, friction 0.00, seed 1, neck 0.90, trial 1
+Jammed after 2,867 steps
+Grains above the neck: 17
+Grains through: 0
+Touching pairs: 23
+END
+
+check_report pour --neck 1000000 --grains 300 << 'END'
+300 grains, friction 0.50, seed 1, neck 1000000.00, trial 1
+Drained after 178 steps
+Grains above the neck: 0
+Grains through: 300
+Touching pairs: 74
+END
+
+check_report pour --neck 9 --grains 1500 << 'END'
+1,500 grains, friction 0.50, seed 1, neck 9.00, trial 1
+Drained after 29,672 steps
+Grains above the neck: 0
+Grains through: 1,500
+Touching pairs: 1,837
+END
+
+check_report pour --neck 150 --grains 40000 --steps 2500 << 'END'
+40,000 grains, friction 0.50, seed 1, neck 150.00, trial 1
+Stopped, with no verdict, after 2,500 steps
+Grains above the neck: 39,282
+Grains through: 718
+Touching pairs: 51,011
+END
+
+check_report pour --neck 20000 --grains 100000 --steps 300 << 'END'
+100,000 grains, friction 0.50, seed 1, neck 20000.00, trial 1
+Stopped, with no verdict, after 300 steps
+Grains above the neck: 79,980
+Grains through: 20,020
+Touching pairs: 1,718
+END
+
+check_report pour --neck 5 --grains 1000000 --steps 60 << 'END'
+1,000,000 grains, friction 0.50, seed 1, neck 5.00, trial 1
+Stopped, with no verdict, after 60 steps
+Grains above the neck: 1,000,000
+Grains through: 0
+Touching pairs: 1,936,964
+END
 
 check_report pour --neck 5 --grains 10000 --steps 5 << 'END'
 10,000 grains, friction 0.50, seed 1, neck 5.00, trial 1
@@ -81,7 +121,7 @@ Grains through: 9,000
 Touching pairs: 13,566
 END
 
-# Spreads of 0, and from 15 up, give the reports that they gave before 1 to 14 had a random first place.
+# The spread decides the grains' sizes, and below 15 also how the first grain is laid.
 check_report pour --neck 4 --trial 3 --spread 16 << 'END'
 200 grains, spread 16%, friction 0.50, seed 1, neck 4.00, trial 3
 Drained after 14,206 steps
@@ -90,5 +130,18 @@ Grains through: 200
 Touching pairs: 191
 END
 
-check '12,350 0 207' pour --neck 4 --trial 3 --spread 0
-check '12,191 0 184' pour --neck 4 --trial 3 --spread 40
+check_report pour --neck 4 --trial 3 --spread 0 << 'END'
+200 grains, spread 0%, friction 0.50, seed 1, neck 4.00, trial 3
+Drained after 12,350 steps
+Grains above the neck: 0
+Grains through: 200
+Touching pairs: 207
+END
+
+check_report pour --neck 4 --trial 3 --spread 40 << 'END'
+200 grains, spread 40%, friction 0.50, seed 1, neck 4.00, trial 3
+Drained after 12,191 steps
+Grains above the neck: 0
+Grains through: 200
+Touching pairs: 184
+END

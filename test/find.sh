@@ -2,12 +2,7 @@
 # Runs `find` through the built program, $PROGRAM.
 set -eu
 
-# Takes the options, and reads the whole report that's expected.
-check_report() {
-  echo "$*"
-  timeout 120 "$PROGRAM" "$@" > report < /dev/null
-  diff - report
-}
+. "$(dirname "$0")/reporting"
 
 check_report find --to 5 << 'END'
 200 grains, friction 0.50, seed 1, risk 5.00%, 59 pours to pass

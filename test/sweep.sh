@@ -2,6 +2,8 @@
 # Runs the default sweep through the built program, $PROGRAM.
 set -eu
 
+. "$(dirname "$0")/reporting"
+
 timeout 120 "$PROGRAM" sweep > report
 cat report
 
@@ -27,8 +29,7 @@ through=$(awk '/^Grains through:/ { sum += $3 } END { print int(100 * sum / (70 
 # Friction is what lets an arch span a wide neck.
 "$PROGRAM" sweep --from 3 --to 3 --trials 4 --friction 0 | grep -q '^No pour jammed'
 
-"$PROGRAM" sweep --from 0.5 --to 12.5 --by 12 --spread 10 > report
-diff - report << 'END'
+check_report sweep --from 0.5 --to 12.5 --by 12 --spread 10 << 'END'
 200 grains, spread 10%, friction 0.50, seed 1, 10 pours at each width
 
   neck  sand through     jammed
