@@ -9,6 +9,8 @@ fn refused(message: Str) -> CommandResult {
   CommandResult { exit_code: 2, stderr: "hourglass: {message} (see --help)\n" }
 }
 
+// `pour`
+
 test "a pour says how it ended" with scenarios {
   with_tool(() => {
     expect run_command("pour --neck 5 --grains 12") == printed([
@@ -22,14 +24,6 @@ test "a pour says how it ended" with scenarios {
     expect run_command("pour --neck 0.5 --grains 1").stdout.contains("\nJammed after ")
     expect run_command("pour --neck 5 --grains 12 --steps 1").stdout
       .contains("\nStopped, with no verdict, after 1 step\nGrains above the neck: 12\n")
-  })
-}
-
-test "timing a pour leaves its report as it was" with scenarios {
-  with_tool(() => {
-    timed = run_command("pour --neck 5 --grains 3 --timing")
-    expect timed.stdout == run_command("pour --neck 5 --grains 3").stdout
-    expect timed.stderr.ends_with(" ns per grain\n")
   })
 }
 
@@ -47,7 +41,7 @@ test "a pour says how long it took, given the size of its grains" with scenarios
   })
 }
 
-test "the time is one more line, whatever the outcome" with scenarios {
+test "a pour's time is one more line, whatever the outcome" with scenarios {
   (options, time) = each(
     ("--neck 5 --grains 12", "1.062"),
     ("--neck 0.5 --grains 1", "4.791"),
@@ -56,6 +50,14 @@ test "the time is one more line, whatever the outcome" with scenarios {
   with_tool(() => {
     expect run_command("pour {options} --grain-mm 1000").stdout
       == run_command("pour {options}").stdout + "Time: {time} s\n"
+  })
+}
+
+test "timing a pour leaves its report as it was" with scenarios {
+  with_tool(() => {
+    timed = run_command("pour --neck 5 --grains 3 --timing")
+    expect timed.stdout == run_command("pour --neck 5 --grains 3").stdout
+    expect timed.stderr.ends_with(" ns per grain\n")
   })
 }
 
@@ -72,6 +74,8 @@ test "a pour's numbers have to be in range" with scenarios {
   })
 }
 
+// `sweep`
+
 test "a sweep reports which widths jam" with scenarios {
   with_tool(() => {
     expect run_command("sweep --from 0.5 --to 6 --by 5.5 --trials 2 --grains 4 --seed -7")
@@ -87,102 +91,7 @@ test "a sweep reports which widths jam" with scenarios {
   })
 }
 
-test "a sweep needs at least one width and one trial" with scenarios {
-  with_tool(() => {
-    expect run_command("sweep --from 3 --to 2") == refused("--from is above --to")
-    expect run_command("sweep --by 0") == refused("--by: must be above 0, and at most 1000000")
-    expect run_command("sweep --trials 0") == refused("--trials: must be at least 1")
-  })
-}
-
-test "a search ends at the first width that fails" with scenarios {
-  set_time_limit(120s)
-  with_tool(() => {
-    expect run_command("find --from 5 --grains 60 --seed 5 --risk 10") == printed([
-      "60 grains, friction 0.50, seed 5, risk 10.00%, 29 pours to pass",
-      "Neck 6.00 passed: 0.072 to 0.106 s, mean 0.084, 0 false starts",
-      "Neck 5.50 failed: trial 2 jammed with 4 grains through",
-      "The narrowest safe neck is 6.00, or 6.00 mm.",
-    ])
-  })
-}
-
-test "a width that has failed doesn't get the rest of its pours" with scenarios {
-  set_time_limit(120s)
-  with_tool(() => {
-    expect run_command("find --from 0.5 --to 2.5 --risk 0.01") == printed([
-      "200 grains, friction 0.50, seed 1, risk 0.01%, 29,956 pours to pass",
-      "Neck 2.50 failed: trial 1 jammed with 0 grains through",
-      "No neck is safe. Try a larger --to.",
-    ])
-  })
-}
-
-test "a width can fail by false starts alone" with scenarios {
-  set_time_limit(120s)
-  with_tool(() => {
-    expect run_command("find --from 0.5 --to 0.5 --risk 50 --start 1") == printed([
-      "200 grains, friction 0.50, seed 1, risk 50.00%, 5 pours to pass",
-      "Neck 0.50 failed: 5 false starts",
-      "No neck is safe. Try a larger --to.",
-    ])
-  })
-}
-
-test "a search's numbers have to be in range" with scenarios {
-  with_tool(() => {
-    for risk in ["0", "100", "-1"] {
-      expect run_command("find --risk {risk}") == refused("--risk: must be above 0 and below 100")
-    }
-
-    expect run_command("find --start -1") == refused("--start: can't be negative")
-    expect run_command("find --grains 50 --start 50") == refused("--start must be below --grains")
-    expect run_command("find --from 3 --to 2") == refused("--from is above --to")
-    for option in [
-      "--risk 5.001", "--grain-mm 0.005", "--grain-mm 0", "--start 1.5", "--trials 3",
-    ] {
-      result = run_command("find {option}")
-      expect result.exit_code == 2 and result.stdout == ""
-      expect result.stderr.contains(option.cut(' ').0)
-    }
-  })
-}
-
-test "a spread of 15 isn't mentioned, and changes nothing" with scenarios {
-  set_time_limit(120s)
-  with_tool(() => {
-    expect run_command("pour --neck 4 --trial 8 --spread 15 --grain-mm 0.5") == printed([
-      "200 grains, friction 0.50, seed 1, neck 4.00, trial 8",
-      "Jammed after 4,857 steps",
-      "Grains above the neck: 198",
-      "Grains through: 2",
-      "Touching pairs: 319",
-      "Time: 0.114 s",
-    ])
-  })
-}
-
-test "any other spread comes just after the grains" with scenarios {
-  set_time_limit(120s)
-  with_tool(() => {
-    expect run_command("pour --neck 5 --grains 1 --steps 1 --spread 0") == printed([
-      "1 grain, spread 0%, friction 0.50, seed 1, neck 5.00, trial 1",
-      "Stopped, with no verdict, after 1 step",
-      "Grains above the neck: 1",
-      "Grains through: 0",
-      "Touching pairs: 0",
-    ])
-
-    expect run_command("find --from 0.5 --to 0.5 --grains 30 --risk 50 --start 1 --spread 10")
-      == printed([
-        "30 grains, spread 10%, friction 0.50, seed 1, risk 50.00%, 5 pours to pass",
-        "Neck 0.50 failed: 5 false starts",
-        "No neck is safe. Try a larger --to.",
-      ])
-  })
-}
-
-test "no grain is narrower or wider than the spread allows" with scenarios {
+test "a sweep shows no grain that's narrower or wider than the spread allows" with scenarios {
   set_time_limit(120s)
   with_tool(() => {
     expect run_command("sweep --from 0.9 --to 1.1 --by 0.2 --grains 1 --trials 40 --spread 0")
@@ -211,7 +120,51 @@ test "no grain is narrower or wider than the spread allows" with scenarios {
   })
 }
 
-test "a neck that jams equal grains isn't safe for nearly equal ones" with scenarios {
+test "a sweep needs at least one width and one trial" with scenarios {
+  with_tool(() => {
+    expect run_command("sweep --from 3 --to 2") == refused("--from is above --to")
+    expect run_command("sweep --by 0") == refused("--by: must be above 0, and at most 1000000")
+    expect run_command("sweep --trials 0") == refused("--trials: must be at least 1")
+  })
+}
+
+// `find`
+
+test "find ends at the first width that fails" with scenarios {
+  set_time_limit(120s)
+  with_tool(() => {
+    expect run_command("find --from 5 --grains 60 --seed 5 --risk 10") == printed([
+      "60 grains, friction 0.50, seed 5, risk 10.00%, 29 pours to pass",
+      "Neck 6.00 passed: 0.072 to 0.106 s, mean 0.084, 0 false starts",
+      "Neck 5.50 failed: trial 2 jammed with 4 grains through",
+      "The narrowest safe neck is 6.00, or 6.00 mm.",
+    ])
+  })
+}
+
+test "find doesn't run the rest of a failed width's pours" with scenarios {
+  set_time_limit(120s)
+  with_tool(() => {
+    expect run_command("find --from 0.5 --to 2.5 --risk 0.01") == printed([
+      "200 grains, friction 0.50, seed 1, risk 0.01%, 29,956 pours to pass",
+      "Neck 2.50 failed: trial 1 jammed with 0 grains through",
+      "No neck is safe. Try a larger --to.",
+    ])
+  })
+}
+
+test "find can fail a width by false starts alone" with scenarios {
+  set_time_limit(120s)
+  with_tool(() => {
+    expect run_command("find --from 0.5 --to 0.5 --risk 50 --start 1") == printed([
+      "200 grains, friction 0.50, seed 1, risk 50.00%, 5 pours to pass",
+      "Neck 0.50 failed: 5 false starts",
+      "No neck is safe. Try a larger --to.",
+    ])
+  })
+}
+
+test "find fails a neck that jams equal grains for nearly equal ones too" with scenarios {
   set_time_limit(120s)
   spread = each(0, 1)
   with_tool(() => {
@@ -220,45 +173,8 @@ test "a neck that jams equal grains isn't safe for nearly equal ones" with scena
   })
 }
 
-test "a safe neck comes with a warning at a spread of 9, and not from 10 up" with scenarios {
-  find = "find --from 10000 --to 10000 --grains 1 --risk 50 --grain-mm 0.25"
-  answer = "The narrowest safe neck is 10000.00, or 2500.00 mm. Try a smaller --from."
-  with_tool(() => {
-    expect run_command("{find} --spread 9") == printed([
-      "1 grain, spread 9%, friction 0.50, seed 1, risk 50.00%, 5 pours to pass",
-      "Neck 10000.00 passed: 0.005 to 0.005 s, mean 0.005, 0 false starts",
-      answer,
-      "Nearly equal grains can jam at a wider neck, so trust only the widths that passed.",
-    ])
-
-    for spread in [10, 14] {
-      expect run_command("{find} --spread {spread}") == printed([
-        "1 grain, spread {spread}%, friction 0.50, seed 1, risk 50.00%, 5 pours to pass",
-        "Neck 10000.00 passed: 0.005 to 0.005 s, mean 0.005, 0 false starts",
-        answer,
-      ])
-    }
-
-    expect run_command("{find} --spread 15") == printed([
-      "1 grain, friction 0.50, seed 1, risk 50.00%, 5 pours to pass",
-      "Neck 10000.00 passed: 0.006 to 0.007 s, mean 0.007, 0 false starts",
-      answer,
-    ])
-  })
-}
-
-test "there's no warning when no neck is safe" with scenarios {
-  with_tool(() => {
-    expect run_command("find --from 0.5 --to 0.5 --grains 30 --spread 9") == printed([
-      "30 grains, spread 9%, friction 0.50, seed 1, risk 5.00%, 59 pours to pass",
-      "Neck 0.50 failed: trial 1 jammed with 0 grains through",
-      "No neck is safe. Try a larger --to.",
-    ])
-  })
-}
-
 // One grain jams a neck of 0.5, and falls through the others.
-test "only a safe neck at a spread below 10 gets the warning, once and last" with scenarios {
+test "only find warns, once and last, of a safe neck at a spread below 10" with scenarios {
   set_time_limit(120s)
   warning = "Nearly equal grains can jam at a wider neck, so trust only the widths that passed."
   (command, names_safe_neck) = each(
@@ -276,6 +192,61 @@ test "only a safe neck at a spread below 10 gets the warning, once and last" wit
       expect report.contains("\nThe narrowest safe neck is ") == names_safe_neck
       expect report.count(warning) == Int(is_due) and report.ends_with("\n{warning}\n") == is_due
     }
+  })
+}
+
+test "find's numbers have to be in range" with scenarios {
+  with_tool(() => {
+    for risk in ["0", "100", "-1"] {
+      expect run_command("find --risk {risk}") == refused("--risk: must be above 0 and below 100")
+    }
+
+    expect run_command("find --start -1") == refused("--start: can't be negative")
+    expect run_command("find --grains 50 --start 50") == refused("--start must be below --grains")
+    expect run_command("find --from 3 --to 2") == refused("--from is above --to")
+    for option in [
+      "--risk 5.001", "--grain-mm 0.005", "--grain-mm 0", "--start 1.5", "--trials 3",
+    ] {
+      result = run_command("find {option}")
+      expect result.exit_code == 2 and result.stdout == ""
+      expect result.stderr.contains(option.cut(' ').0)
+    }
+  })
+}
+
+// The options that the commands share
+
+test "a report doesn't mention a spread of 15, even if it's given" with scenarios {
+  set_time_limit(120s)
+  with_tool(() => {
+    expect run_command("pour --neck 4 --trial 8 --spread 15 --grain-mm 0.5") == printed([
+      "200 grains, friction 0.50, seed 1, neck 4.00, trial 8",
+      "Jammed after 4,857 steps",
+      "Grains above the neck: 198",
+      "Grains through: 2",
+      "Touching pairs: 319",
+      "Time: 0.114 s",
+    ])
+  })
+}
+
+test "a report gives any spread but 15 just after the grains" with scenarios {
+  set_time_limit(120s)
+  with_tool(() => {
+    expect run_command("pour --neck 5 --grains 1 --steps 1 --spread 0") == printed([
+      "1 grain, spread 0%, friction 0.50, seed 1, neck 5.00, trial 1",
+      "Stopped, with no verdict, after 1 step",
+      "Grains above the neck: 1",
+      "Grains through: 0",
+      "Touching pairs: 0",
+    ])
+
+    expect run_command("find --from 0.5 --to 0.5 --grains 30 --risk 50 --start 1 --spread 10")
+      == printed([
+        "30 grains, spread 10%, friction 0.50, seed 1, risk 50.00%, 5 pours to pass",
+        "Neck 0.50 failed: 5 false starts",
+        "No neck is safe. Try a larger --to.",
+      ])
   })
 }
 

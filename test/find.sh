@@ -54,6 +54,38 @@ The narrowest safe neck is 6.00, or 6.00 mm.
 Nearly equal grains can jam at a wider neck, so trust only the widths that passed.
 END
 
+# These are on either side of where the warning stops, and of where the way of laying changes.
+check_report find --from 10000 --to 10000 --grains 1 --risk 50 --grain-mm 0.25 --spread 9 << 'END'
+1 grain, spread 9%, friction 0.50, seed 1, risk 50.00%, 5 pours to pass
+Neck 10000.00 passed: 0.005 to 0.005 s, mean 0.005, 0 false starts
+The narrowest safe neck is 10000.00, or 2500.00 mm. Try a smaller --from.
+Nearly equal grains can jam at a wider neck, so trust only the widths that passed.
+END
+
+check_report find --from 10000 --to 10000 --grains 1 --risk 50 --grain-mm 0.25 --spread 10 << 'END'
+1 grain, spread 10%, friction 0.50, seed 1, risk 50.00%, 5 pours to pass
+Neck 10000.00 passed: 0.005 to 0.005 s, mean 0.005, 0 false starts
+The narrowest safe neck is 10000.00, or 2500.00 mm. Try a smaller --from.
+END
+
+check_report find --from 10000 --to 10000 --grains 1 --risk 50 --grain-mm 0.25 --spread 14 << 'END'
+1 grain, spread 14%, friction 0.50, seed 1, risk 50.00%, 5 pours to pass
+Neck 10000.00 passed: 0.005 to 0.005 s, mean 0.005, 0 false starts
+The narrowest safe neck is 10000.00, or 2500.00 mm. Try a smaller --from.
+END
+
+check_report find --from 10000 --to 10000 --grains 1 --risk 50 --grain-mm 0.25 --spread 15 << 'END'
+1 grain, friction 0.50, seed 1, risk 50.00%, 5 pours to pass
+Neck 10000.00 passed: 0.006 to 0.007 s, mean 0.007, 0 false starts
+The narrowest safe neck is 10000.00, or 2500.00 mm. Try a smaller --from.
+END
+
+check_report find --from 0.5 --to 0.5 --grains 30 --spread 9 << 'END'
+30 grains, spread 9%, friction 0.50, seed 1, risk 5.00%, 59 pours to pass
+Neck 0.50 failed: trial 1 jammed with 0 grains through
+No neck is safe. Try a larger --to.
+END
+
 # The report is the same on any number of cores.
 sand="--grains 80 --seed 2 --grain-mm 1000"
 small="find --from 3 --to 4 --by 0.25 --risk 30 --start 15 $sand"
