@@ -54,10 +54,18 @@ test "a pour's time is one more line, whatever the outcome" with scenarios {
 }
 
 test "timing a pour leaves its report as it was" with scenarios {
+  set_time_limit(120s)
+  options = each("--neck 5 --grains 3", "--neck 4.5 --trial 2 --spread 14")
   with_tool(() => {
-    timed = run_command("pour --neck 5 --grains 3 --timing")
-    expect timed.stdout == run_command("pour --neck 5 --grains 3").stdout
+    timed = run_command("pour {options} --timing")
+    expect timed.stdout == run_command("pour {options}").stdout
     expect timed.stderr.ends_with(" ns per grain\n")
+  })
+}
+
+test "a pour needs a neck" with scenarios {
+  with_tool(() => {
+    expect run_command("pour --grains 10") == refused("--neck is needed")
   })
 }
 
@@ -87,6 +95,21 @@ test "a sweep reports which widths jam" with scenarios {
         "  6.00          100%        0/2",
         "",
         "The widest neck that jammed was 0.50. From 6.00 up, every pour drained.",
+      ])
+  })
+}
+
+test "a sweep stops short of a --to that no step reaches, and its columns fit" with scenarios {
+  with_tool(() => {
+    expect run_command("sweep --from 999999 --to 1000000 --by 0.6 --grains 3 --trials 2")
+      == printed([
+        "3 grains, friction 0.50, seed 1, 2 pours at each width",
+        "",
+        "     neck  sand through     jammed",
+        "999999.00          100%        0/2",
+        "999999.60          100%        0/2",
+        "",
+        "No pour jammed.",
       ])
   })
 }
@@ -263,5 +286,62 @@ test "a spread has to be a whole number from 0 to 40" with scenarios {
     }
 
     expect run_command("{command} --help").stdout.contains("--spread")
+  })
+}
+
+test "friction has at most two decimal places" with scenarios {
+  command = each("sweep", "find", "pour --neck 3")
+  with_tool(() => {
+    result = run_command("{command} --friction 0.125")
+    expect result.exit_code == 2 and result.stdout == "" and result.stderr.contains("--friction")
+  })
+}
+
+test "each command's help lists its options in order" with scenarios {
+  with_tool(() => {
+    expect run_command("sweep --help") == printed([
+      "usage: hourglass sweep [options]",
+      "run several pours at each of a range of widths",
+      "  --from N      the narrowest neck (2.00 by default)",
+      "  --to N        the widest neck (6.00 by default)",
+      "  --by N        the gap between widths (0.50 by default)",
+      "  --trials N    how many pours to run at each width (10 by default)",
+      "  --grains N    how many grains to pour (1 to 1000000000) (200 by default)",
+      "  --spread N    the percent that a grain may be from the average width (0 to 40) (15 by default)",
+      "  --friction N  the coefficient of friction (0.50 by default)",
+      "  --seed N      chooses the grains' sizes and places (1 by default)",
+      "  -h, --help",
+    ])
+
+    expect run_command("find --help") == printed([
+      "usage: hourglass find [options]",
+      "find the narrowest safe neck, in millimeters and seconds",
+      "  --from N      the narrowest neck (2.00 by default)",
+      "  --to N        the widest neck (6.00 by default)",
+      "  --by N        the gap between widths (0.50 by default)",
+      "  --grains N    how many grains to pour (1 to 1000000000) (200 by default)",
+      "  --spread N    the percent that a grain may be from the average width (0 to 40) (15 by default)",
+      "  --friction N  the coefficient of friction (0.50 by default)",
+      "  --seed N      chooses the grains' sizes and places (1 by default)",
+      "  --risk N      the percent chance of a jam that you can accept (5.00 by default)",
+      "  --start N     a jam with fewer grains through is a false start (0 by default)",
+      "  --grain-mm N  an average grain's width in millimeters (1.00 by default)",
+      "  -h, --help",
+    ])
+
+    expect run_command("pour --help") == printed([
+      "usage: hourglass pour [options]",
+      "run one pour",
+      "  --neck N      the neck's width (required)",
+      "  --grains N    how many grains to pour (1 to 1000000000) (200 by default)",
+      "  --spread N    the percent that a grain may be from the average width (0 to 40) (15 by default)",
+      "  --friction N  the coefficient of friction (0.50 by default)",
+      "  --seed N      chooses the grains' sizes and places (1 by default)",
+      "  --trial N     which of the seed's pours to run (1 by default)",
+      "  --steps N     stop after this many steps",
+      "  --grain-mm N  an average grain's width in millimeters, to report the time",
+      "  --timing      print the time per step on standard error",
+      "  -h, --help",
+    ])
   })
 }

@@ -145,3 +145,20 @@ Grains above the neck: 0
 Grains through: 200
 Touching pairs: 184
 END
+
+check_report pour --neck 4.5 --trial 2 --spread 14 << 'END'
+200 grains, spread 14%, friction 0.50, seed 1, neck 4.50, trial 2
+Drained after 9,437 steps
+Grains above the neck: 0
+Grains through: 200
+Touching pairs: 173
+END
+
+check_report pour --neck 80 --grains 20000 --spread 40 --steps 1500 --grain-mm 0.5 << 'END'
+20,000 grains, spread 40%, friction 0.50, seed 1, neck 80.00, trial 1
+Stopped, with no verdict, after 1,500 steps
+Grains above the neck: 19,808
+Grains through: 192
+Touching pairs: 26,404
+Time: 0.013 s
+END

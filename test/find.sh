@@ -54,6 +54,17 @@ The narrowest safe neck is 6.00, or 6.00 mm.
 Nearly equal grains can jam at a wider neck, so trust only the widths that passed.
 END
 
+check_report find --from 3 --to 5 --grains 60 --risk 25 --start 10 --spread 5 --grain-mm 0.33 << 'END'
+60 grains, spread 5%, friction 0.50, seed 1, risk 25.00%, 11 pours to pass
+Neck 5.00 passed: 0.053 to 0.067 s, mean 0.059, 0 false starts
+Neck 4.50 passed: 0.064 to 0.078 s, mean 0.069, 0 false starts
+Neck 4.00 passed: 0.071 to 0.088 s, mean 0.078, 0 false starts
+Neck 3.50 passed: 0.090 to 0.138 s, mean 0.104, 7 false starts
+Neck 3.00 failed: 11 false starts
+The narrowest safe neck is 3.50, or 1.16 mm.
+Nearly equal grains can jam at a wider neck, so trust only the widths that passed.
+END
+
 # These are on either side of where the warning stops, and of where the way of laying changes.
 check_report find --from 10000 --to 10000 --grains 1 --risk 50 --grain-mm 0.25 --spread 9 << 'END'
 1 grain, spread 9%, friction 0.50, seed 1, risk 50.00%, 5 pours to pass

@@ -39,5 +39,19 @@ check_report sweep --from 0.5 --to 12.5 --by 12 --spread 10 << 'END'
 The widest neck that jammed was 0.50. From 12.50 up, every pour drained.
 END
 
+# A wider neck can jam though a narrower one didn't.
+check_report sweep --from 3 --to 5 --trials 3 --grains 60 --friction 0.8 --seed -10 << 'END'
+60 grains, friction 0.80, seed -10, 3 pours at each width
+
+  neck  sand through     jammed
+  3.00            7%        3/3  ####################
+  3.50           35%        2/3  ##############
+  4.00          100%        0/3
+  4.50           68%        1/3  #######
+  5.00          100%        0/3
+
+The widest neck that jammed was 4.50. From 5.00 up, every pour drained.
+END
+
 # Trials of equal grains aren't one pour over and over, so at some width only some of them jam.
 "$PROGRAM" sweep --from 3.5 --to 3.5 --trials 40 --spread 0 | grep -E ' ([1-9]|[1-3][0-9])/40 '
