@@ -1,4 +1,4 @@
-// The plain version of laying the bed, which the tuned one has to match to the last bit.
+// The plain version of laying the bed, which the real one has to match to the last bit.
 import random
 import ./glass { Glass }
 import ./grain { Grain, Spread, max_radius, min_radius }

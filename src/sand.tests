@@ -1,10 +1,9 @@
 import random
 import sim
+import ./all_pairs_sand { AllPairsSand }
 import ./bed
-import ./glass { Touch }
+import ./exact_sand { ExactSand }
 import ./grain { Grain }
-import ./plain { ExactSand }
-import ./plain_glass { each_touch }
 
 const roomy = Glass { half_neck: 5.0, bulb_height: 20.0 }
 
@@ -133,60 +132,21 @@ test "a pour keeps its grains, stays inside the glass and gains no energy" {
   }
 }
 
-// The plain version of a step. Grains stay in order, every pair is checked, and shears are kept in
-// a Map, where a wall has a negative number.
-type PlainSand { grains: List<Grain>, shears: Map<(Int, Int), F32> = Map() }
-
-fn PlainSand.step(edit self, glass: Glass, material: Material) {
-  var moved = List<Grain>(), shears = Map<(Int, Int), F32>()
-  dt = material.time_step
-  for i, a in @grains {
-    var contacts = List<(Int, Touch, Grain)>()
-    fixed = Grain { x: 0.0, y: 0.0, radius: 0.0 }
-    each_touch(glass, a, (wall, touch) => contacts.push((-1 - Int(wall), touch, fixed)))
-    for j, b in @grains {
-      if j == i or not a.touches(b) { continue }
-      distance = (b.x - a.x).hypot(b.y - a.y)
-      (nx, ny) = (F32((b.x - a.x) / distance), F32((b.y - a.y) / distance))
-      contacts.push((j, Touch { nx, ny, overlap: a.radius + b.radius - F32(distance) }, b))
-    }
-
-    var grain = Grain { ..a, vy: a.vy - dt }
-    for (j, touch, b) in contacts {
-      (tx, ty) = (-touch.ny, touch.nx)
-      closing = (a.vx - b.vx) * touch.nx + (a.vy - b.vy) * touch.ny
-      own_surface = a.vx * tx + a.vy * ty + a.spin * a.radius
-      other_surface = b.vx * tx + b.vy * ty - b.spin * b.radius
-      shear = @shears.get((i, j)) else 0.0
-      force = material.force(touch.overlap, closing, other_surface - own_surface, shear)
-      shears[(i, j)] = force.shear
-      grain.vx += dt * (force.rub * tx - force.push * touch.nx) / a.mass()
-      grain.vy += dt * (force.rub * ty - force.push * touch.ny) / a.mass()
-      grain.spin += dt * force.rub * a.radius / (a.mass() * a.radius * a.radius / 2.0)
-    }
-
-    moved.push(Grain { ..grain, x: a.x + F64(dt * grain.vx), y: a.y + F64(dt * grain.vy) })
-  }
-
-  @grains = moved
-  @shears = shears
-}
-
 // The two round differently, and sand is chaotic, so they can only be compared for a short time.
-test "steps agree with the plain version, over several batches of pairs" {
+test "steps agree with the model that checks all pairs, over several batches of pairs" {
   glass = Glass.new(4.0, 120)
   var rng = random.new(each(1..4))
   grains = laid(glass, 120, 15, edit rng)
     .map(grain => Grain { ..grain, vx: F32(rng.normal()), spin: F32(rng.normal()) })
 
-  var sand = Sand.new(glass, grains, 15, 0.5), plain = PlainSand { grains }
+  var sand = Sand.new(glass, grains, 15, 0.5), model = AllPairsSand { grains }
   for step in 0..40 {
     sand.step()
-    plain.step(glass, sand.material)
+    model.step(glass, sand.material)
     if step == 0 { expect sand.touching_pairs > 192 }
   }
 
-  expected = plain.grains.sorted_by(grain => grain.radius)
+  expected = model.grains.sorted_by(grain => grain.radius)
   for i, grain in sand.grains.list().sorted_by(grain => grain.radius) {
     expect grain.x.is_near(expected[i].x, 1e-5) and grain.y.is_near(expected[i].y, 1e-5)
     expect grain.vx.is_near(expected[i].vx, 1e-3) and grain.vy.is_near(expected[i].vy, 1e-3)
@@ -212,7 +172,7 @@ fn expect_exact(
   }
 }
 
-test "a real pour matches the exact plain version to the last bit" {
+test "a real pour matches the exact model to the last bit" {
   set_time_limit(120s)
   (neck, count, steps) = each((6.0, 24, 1200), (2.5, 200, 100), (0.5, 1, 100), (1e6, 40, 300))
   (glass, spread) = (Glass.new(neck, count), each(0, 15, 40))

@@ -1,8 +1,9 @@
-// A plain version of the step, which the tuned one has to match to the last bit.
+// A slow model of the step, which the real one has to match to the last bit. It checks that the
+// vector code and the division into parts change no answer.
 //
 // Sand is chaotic, so the order in which a grain's forces are added up decides how a pour ends.
-// That order is spelled out here. This shares only the contact model and the glass with the tuned
-// code.
+// That order is spelled out here, and it follows the grid's. For a model that has no grid, see
+// all_pairs_sand.tests. This shares only the contact model and the glass with the real step.
 import ./contact { Material }
 import ./glass { Glass, Touch }
 import ./grain { Grain, Spread, max_radius }
