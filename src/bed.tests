@@ -1,18 +1,14 @@
-import ./grain { AsGrain, Grain }
+import ./grain { Grain }
 import ./pile { preload }
 import ./plain_bed { plain_lay }
 import ./plain_glass { each_touch }
+import ./sample_beds { laid }
 
 table Neck | width: F64 {
   pinhole  | 0.01
   narrow   | 1.0
   ordinary | 3.0
   wide     | 40.0
-}
-
-fn laid(glass: Glass, count: Size, spread: Spread, seed: Int) -> List<Grain> {
-  var rng = random.new(seed)
-  lay(glass, count, spread, edit rng).laid().map(disc => disc.grain())
 }
 
 test "every grain is laid in the upper bulb, clear of the others" (

@@ -1,15 +1,11 @@
 import random
 import sim
 import ./all_pairs_sand { AllPairsSand }
-import ./bed
 import ./exact_sand { ExactSand }
 import ./grain { Grain }
+import ./sample_beds { laid, laid_by }
 
 const roomy = Glass { half_neck: 5.0, bulb_height: 20.0 }
-
-fn laid(glass: Glass, count: Size, spread: Spread, edit rng: random.Rng) -> List<Grain> {
-  bed.lay(glass, count, spread, edit rng).laid().map(disc => disc.grain())
-}
 
 fn Sand.step(edit self) {
   if @is_in_parts() { @step_in_parts() } else { @step_whole() }
@@ -117,8 +113,7 @@ test "a pour keeps its grains, stays inside the glass and gains no energy" {
   set_time_limit(120s)
   (neck, friction): (F64, F32) = each((0.5, 0.5), (2.5, 0.0), (4.0, 0.5), (12.0, 2.0))
   (glass, spread) = (Glass.new(neck, 30), each(0, 15, 40))
-  var rng = random.new(1)
-  var sand = Sand.new(glass, laid(glass, 30, spread, edit rng), spread, friction)
+  var sand = Sand.new(glass, laid(glass, 30, spread, 1), spread, friction)
   radii = sand.grains.list().map(grain => grain.radius).sorted()
   preloaded = 30.0 * 0.01
   most_energy = sand.energy() + preloaded
@@ -136,7 +131,7 @@ test "a pour keeps its grains, stays inside the glass and gains no energy" {
 test "steps agree with the model that checks all pairs, over several batches of pairs" {
   glass = Glass.new(4.0, 120)
   var rng = random.new(each(1..4))
-  grains = laid(glass, 120, 15, edit rng)
+  grains = laid_by(glass, 120, 15, edit rng)
     .map(grain => Grain { ..grain, vx: F32(rng.normal()), spin: F32(rng.normal()) })
 
   var sand = Sand.new(glass, grains, 15, 0.5), model = AllPairsSand { grains }
@@ -176,14 +171,13 @@ test "a real pour matches the exact model to the last bit" {
   set_time_limit(120s)
   (neck, count, steps) = each((6.0, 24, 1200), (2.5, 200, 100), (0.5, 1, 100), (1e6, 40, 300))
   (glass, spread) = (Glass.new(neck, count), each(0, 15, 40))
-  var rng = random.new(1)
-  expect_exact(glass, laid(glass, count, spread, edit rng), spread, 0.5, steps)
+  expect_exact(glass, laid(glass, count, spread, 1), spread, 0.5, steps)
 }
 
 // A bed whose grains are thrown about, so that many change their cells and contacts at each step.
 fn shaken(glass: Glass, count: Size, spread: Spread, seed: Int, speed: F32) -> List<Grain> {
   var rng = random.new(seed)
-  laid(glass, count, spread, edit rng).map(grain => Grain {
+  laid_by(glass, count, spread, edit rng).map(grain => Grain {
     ..grain,
     vx: speed * F32(rng.normal()),
     vy: speed * F32(rng.normal()),
@@ -263,7 +257,6 @@ test "a grain is tested against only a few others, whatever the bed's size and s
 
   // This goes from a heap to a single row.
   glass = Glass.new(F64(count).pow(F64(each(6..=17)) / 16.0), count)
-  var rng = random.new(1)
-  sand = Sand.new(glass, laid(glass, count, spread, edit rng), spread, 0.5)
+  sand = Sand.new(glass, laid(glass, count, spread, 1), spread, 0.5)
   expect F64(sand.pairs_to_test()) <= most_tests_per_grain(glass, count, spread) * F64(count)
 }
