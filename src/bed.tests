@@ -112,7 +112,7 @@ test "the bed matches the plain version to the last bit" (
   expect_plain(F64(hundredths % 4000 + 1) / 100.0, 2 * Int(count), spread, seed)
 }
 
-test "so does a large one" {
+test "a large bed matches the plain version to the last bit" {
   set_time_limit(120s)
   (neck, count) = each((5.0, 30_000), (1000.0, 5000), (1e6, 1000))
   expect_plain(neck, count, each(0, 1, 15, 40), 1)

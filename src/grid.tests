@@ -72,7 +72,7 @@ fn sort_again(edit grid: Grid, edit grains: Grains, moved: [Grain], range_size: 
   }
 }
 
-test "so does sorting again, however many grains have moved and however far" (
+test "sorting again keeps every grain once, however many have moved and however far" (
   seed: Int,
   count: u8,
   range_size: u8,

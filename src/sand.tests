@@ -45,7 +45,7 @@ test "a glancing collision keeps the momentum, and sets both grains spinning" {
   expect b.vx > 0.5 and a.spin < -0.1 and b.spin < -0.1
 }
 
-test "the largest grains rebound from each other too" {
+test "the largest grains rebound from each other" {
   grains = [
     Grain { x: -0.01, y: 5.0, radius: 0.699, vx: 1.0 },
     Grain { x: 1.39, y: 5.0, radius: 0.699, vx: -1.0 },
@@ -185,7 +185,7 @@ fn shaken(glass: Glass, count: Size, spread: Spread, seed: Int, speed: F32) -> L
   })
 }
 
-test "so does a shaken bed" (
+test "a shaken bed matches the exact model" (
   seed: Int,
   count: u8,
   neck: u8,
@@ -199,7 +199,7 @@ test "so does a shaken bed" (
   expect_exact(glass, grains, spread, F32(friction) / 100.0, 12)
 }
 
-test "and so does one that's divided into parts" (
+test "a shaken bed in parts matches the exact model" (
   seed: Int,
   count: u8,
   neck: u8,
@@ -211,7 +211,7 @@ test "and so does one that's divided into parts" (
   expect_exact(glass, shaken(glass, count, spread, seed, 12.0), spread, 0.5, 12, 2 + parts % 15)
 }
 
-test "and one whose parts have several tiles" {
+test "a bed whose parts have several tiles matches the exact model" {
   set_time_limit(120s)
   (neck, parts) = each((5.0, 1), (5.0, 3), (200.0, 1), (200.0, 16), (300.0, 2), (1e6, 2))
   (glass, spread) = (Glass.new(neck, 2100), each(15, 40))
@@ -224,7 +224,7 @@ test "a step allocates nothing, whole or in parts" {
   for _ in 0..10 { expect sim.bytes_allocated(() => sand.step()) == 0 }
 }
 
-test "nor does a step of sand that's large enough to be put in parts" {
+test "a step allocates nothing in sand that's large enough to be put in parts" {
   set_time_limit(120s)
   glass = Glass.new(40.0, 2 * min_part_size)
   var sand = Sand.new(glass, shaken(glass, 2 * min_part_size, 15, 1, 12.0), 15, 0.5)

@@ -67,13 +67,18 @@ table Cloud | width: F64 | height: F64 {
   column    | 1.5        | 200.0
 }
 
-test "it does so in clouds of every shape" (seed: Int, count: u8, cloud: Cloud, spread: Spread) {
+test "the grid finds just the touching pairs in clouds of every shape" (
+  seed: Int,
+  count: u8,
+  cloud: Cloud,
+  spread: Spread,
+) {
   grains = scatter(seed, count, cloud.width, cloud.height, spread)
   expect ask_grid(grains, spread) == check_every_pair(grains)
 }
 
 // Moving the clump through a whole patch puts it in every bucket, including those that wrap around.
-test "it does so wherever a clump is, when another shares its buckets" {
+test "the grid finds just the touching pairs wherever two clumps share their buckets" {
   spread = each(0, 15, 40)
   hash = CellHash.new(each(16, 32, 64), sand_width: 3.0, spread: spread)
   cell_width = 1.0 / hash.cells_per_unit
@@ -101,7 +106,7 @@ test "the largest grains are found when they barely touch, across any edge of a 
   expect ask_grid(grains, spread).size == Int(gap < 0.0)
 }
 
-test "it does so over several tiles, near the origin or far from it" {
+test "the grid finds just the touching pairs over several tiles, near the origin or far from it" {
   set_time_limit(120s)
   (width, height) = each((32.0, 32.0), (900.0, 1.5), (1.5, 900.0), (11.0, 11.0), (150.0, 150.0))
   (far, spread) = (each(0.0, 5e5), each(15, 40))
@@ -109,7 +114,7 @@ test "it does so over several tiles, near the origin or far from it" {
   expect ask_grid(grains, spread) == check_every_pair(grains)
 }
 
-test "it does so when a tile has more neighbors than there's room to trace" {
+test "the grid finds just the touching pairs when a tile has too many neighbors to trace" {
   set_time_limit(120s)
   spread = 15
   lone = scatter(1, tile_size, 2.0, 0.5, spread)

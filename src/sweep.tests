@@ -26,7 +26,7 @@ test "a sweep adds up the same pours that run alone" {
   expect expected[0].jams == 5 and 0 < expected[1].jams < 5 and expected[2].jams == 0
 }
 
-test "it does so when each share of the work has several pours" {
+test "a sweep adds up the pours that run alone when each share of the work has several" {
   set_time_limit(120s)
   (setup, trials) = (Setup { grains: 8, friction: 0.5, seed: 3 }, 2 * parts + 7)
   expected = row_alone(setup, 1.9, trials)
