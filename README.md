@@ -107,7 +107,7 @@ may not.
 ## A step
 - **The grid** (src/grid.stet) counting-sorts the grains by the hash of their cells, at every step.
   Few grains change cells, so the rest are moved in long runs, or not at all (src/runs.stet).
-- **The search** (src/search.stet) tests 16 grains at a time against the cells around them. It's in
+- **The search** (src/pair_search.stet) tests 16 grains at a time against the cells around them. It's in
   F32 with a margin, so it also finds a few pairs that nearly touch.
 - **The forces** (src/forces.stet, src/walls.stet) are worked out for 16 contacts at a time, with the
   exact test of touching. Static friction carries over from the last step (src/shear_log.stet).

@@ -7,7 +7,7 @@ import ./tally { Ending, Rule, Tally }
 
 pub data Trial { neck: Neck, number: Int }
 
-pub type Search {
+pub type NeckSearch {
   widths: List<Neck>,
   pub readonly rule: Rule,
   // The wider widths, which all passed, and then the one that the search is at.
@@ -47,15 +47,15 @@ spec fn counts_its_own(tally: Tally, recorded: [(Trial, Ending)]) -> Bool {
   every k, ending in tally.endings { was_recorded(recorded, tally.neck, k + 1, ending) }
 }
 
-pub fn Search.new(take widths: List<Neck>, rule: Rule) -> Search {
+pub fn NeckSearch.new(take widths: List<Neck>, rule: Rule) -> NeckSearch {
   proved require widths.size > 0 and is_rising(widths)
   claim result.widths == old widths and result.rule == rule and result.recorded.is_empty()
 
   current = Tally.new(widths[widths.size - 1], rule)
-  Search { widths, rule, current }
+  NeckSearch { widths, rule, current }
 }
 
-pub fn Search.record(edit self, trial: Trial, ending: Ending) {
+pub fn NeckSearch.record(edit self, trial: Trial, ending: Ending) {
   claim identical(@recorded, old @recorded + [(trial, ending)])
   claim @widths == old @widths and @rule == old @rule
 
@@ -73,7 +73,7 @@ pub fn Search.record(edit self, trial: Trial, ending: Ending) {
 // The next trials that the search will need if each one drains, up to `most` of them. That leaves
 // out those that have ended, and all that come after a failure that's already known. There are none
 // once the search is over.
-pub fn Search.upcoming(self, most: Int) -> List<Trial> {
+pub fn NeckSearch.upcoming(self, most: Int) -> List<Trial> {
   var trials = List<Trial>(), forecast = @current, widths_passed = @passed.size
   while trials.size < most and forecast.outcome == :undecided {
     trial = next_trial(forecast)
@@ -88,7 +88,7 @@ pub fn Search.upcoming(self, most: Int) -> List<Trial> {
   trials
 }
 
-pub fn Search.narrowest_safe(self) -> Neck? {
+pub fn NeckSearch.narrowest_safe(self) -> Neck? {
   // No neck is called safe unless it and every wider one has earned that.
   claim if result is some(safe) {
     @widths.has(safe) and every neck in @widths {
@@ -107,7 +107,7 @@ pub fn Search.narrowest_safe(self) -> Neck? {
 }
 
 // True if enough of its trials drained, and none jammed but a false start.
-spec fn Search.is_clean(self, tally: Tally) -> Bool {
+spec fn NeckSearch.is_clean(self, tally: Tally) -> Bool {
   tally.endings.count(ending => ending is :drained(_)) >= @rule.pours_to_pass
     and every ending in tally.endings {
       if ending is :jammed(through) { through < @rule.start }

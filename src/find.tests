@@ -1,9 +1,11 @@
 import ./tally { Outcome }
 
 // It takes 3 pours to pass, and a jam with fewer than 10 grains through is a false start.
-fn small_search() -> Search { Search.new([4, 5, 6], Rule { pours_to_pass: 3, start: 10 }) }
+fn small_search() -> NeckSearch {
+  NeckSearch.new([4, 5, 6], Rule { pours_to_pass: 3, start: 10 })
+}
 
-fn Search.next_up(self, most: Int) -> Text {
+fn NeckSearch.next_up(self, most: Int) -> Text {
   @upcoming(most).map(trial => "{trial.neck}/{trial.number}").join(" ")
 }
 
@@ -89,7 +91,7 @@ test "trials that end in any order give the plain search's answer" (
 ) {
   widths: List<Neck> = [1, 2, 3, 4]
   rule = Rule { pours_to_pass, start: start - 1 }
-  var search = Search.new(widths, rule), ended = List<Trial>()
+  var search = NeckSearch.new(widths, rule), ended = List<Trial>()
   loop {
     wanted = search.upcoming(at_once)
     if wanted.is_empty() { break }

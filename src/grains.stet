@@ -6,7 +6,7 @@ import ./grain { AsGrain, Grain, Spread }
 // Vector code works on a block of this many grains or contacts at once.
 pub const lanes = 16
 
-pub type Row = [F32; lanes]
+pub type Floats = [F32; lanes]
 
 pub data Center { x: F64 = 0.0, y: F64 = 0.0 }
 
@@ -183,7 +183,7 @@ pub fn Grains.view(self) -> View {
   View { first: 0, total: @size, centers: @centers, motions: @motions, buckets: @buckets }
 }
 
-pub inline fn zeros() -> Row { [0.0; lanes] }
+pub inline fn zeros() -> Floats { [0.0; lanes] }
 
 // A bit for each of a block's first `count` lanes.
 pub inline fn first_lanes(count: Size) -> u32 { (u32(1) << min(count, lanes)) - 1 }

@@ -10,7 +10,7 @@ import sorted
 import ./cell_hash { CellHash, is_in_range }
 import ./grain { AsGrain, Spread, is_within }
 import ./grains { Grains, all_in_spread, lanes, prefer_avx512, unrolled }
-import ./order { below, place_of, tally }
+import ./order { below, place_of, count_in }
 import ./runs { Runs, is_new_order }
 import ./spare { spare_list }
 
@@ -223,7 +223,7 @@ fn find_origins<T: AsGrain>(unsorted: [T], hash: CellHash, edit starts: [u32]) -
   // Each bucket is filled from the entry after its own, which so becomes the next one's start.
   edit nexts = starts[1..]
   for i, item in unsorted {
-    invariant every bucket in 0..nexts.size { nexts[bucket] == tally(buckets[..i], bucket) }
+    invariant every bucket in 0..nexts.size { nexts[bucket] == count_in(buckets[..i], bucket) }
     invariant every j in 0..i { is_in_range(unsorted[j].grain().x, unsorted[j].grain().y) }
 
     grain = item.grain()
@@ -237,7 +237,7 @@ fn find_origins<T: AsGrain>(unsorted: [T], hash: CellHash, edit starts: [u32]) -
   var origins = List.filled(unsorted.size.round_up(lanes), u32(0))
   for i, item in unsorted {
     invariant every bucket in 0..nexts.size {
-      nexts[bucket] == below(buckets, bucket) + tally(buckets[..i], bucket)
+      nexts[bucket] == below(buckets, bucket) + count_in(buckets[..i], bucket)
     }
 
     invariant every j in 0..i { origins[place_of(buckets, j)] == j }
@@ -350,7 +350,7 @@ fn count_band(
   while next < arrivals.size {
     invariant every k in 0..starts.size {
       starts[k]
-        == tally(buckets[from..to], lowest + k)
+        == count_in(buckets[from..to], lowest + k)
           + came_into(arrivals[..next], movers, lowest + k, from, to)
     }
 
@@ -360,7 +360,7 @@ fn count_band(
     next += 1
   }
 
-  prove every k in 0..starts.size { starts[k] == tally(buckets, lowest + k) } by {
+  prove every k in 0..starts.size { starts[k] == count_in(buckets, lowest + k) } by {
     band_tally(buckets, movers, arrivals, lowest, lowest + starts.size, from, to, next, lowest + k)
   }
 
@@ -383,7 +383,7 @@ fn count_band(
 // Counts the grains in each of the buckets from `lowest` on.
 simd fn count(buckets: [u32], lowest: Size, edit counts: [u32]) {
   proved require buckets.size < 1 << 32
-  claim every k in 0..counts.size { counts[k] == tally(buckets, lowest + k) }
+  claim every k in 0..counts.size { counts[k] == count_in(buckets, lowest + k) }
 
   prefer_avx512()
   for at in 0..counts.size by lanes { counts[at..at + lanes].copy_from([u32(0); lanes]) }
@@ -392,7 +392,7 @@ simd fn count(buckets: [u32], lowest: Size, edit counts: [u32]) {
   spec var done = 0
   unrolled(buckets.size, lowest, (k, first) => {
     invariant done == k and first == lowest
-    invariant every c in 0..counts.size { counts[c] == tally(buckets[..done], lowest + c) }
+    invariant every c in 0..counts.size { counts[c] == count_in(buckets[..done], lowest + c) }
 
     if 0 <= buckets[k] - first < counts.size { counts[buckets[k] - first] +%= 1 }
     spec done += 1

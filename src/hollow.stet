@@ -6,7 +6,7 @@
 // halving would end. Wherever rounding or a third disc might change the answer, it leaves that to
 // the rule.
 import masks
-import ./grains { Row, lanes, zeros }
+import ./grains { Floats, lanes, zeros }
 import ./pile { Disc, Landing, Pile, preload }
 
 pub const scan_step: F64 = 0.25
@@ -62,7 +62,7 @@ const height_doubt: F32 = 4e-4
 
 // The discs, as circles that the grain's center can't enter. They're measured from where the scan
 // starts and from the level. `doubt` is more than rounding has moved any of them.
-data Circles { xs: Row, ys: Row, reaches: Row, doubt: F32 }
+data Circles { xs: Floats, ys: Floats, reaches: Floats, doubt: F32 }
 
 // What the rule would find, scanning from x. `places` is how many are in view.
 pub inline fn look_ahead(pile: Pile, places: Int, x: F64, radius: F32, level: F64) -> Outlook {

@@ -1,7 +1,7 @@
 import cli
 import cores
 import io
-import ./find { Search }
+import ./find { NeckSearch }
 import ./grain { Spread, default_spread }
 import ./pool
 import ./pour { Friction, GrainCount, Neck, Pour, Setup }
@@ -87,7 +87,7 @@ fn run_find(options: FindOptions) {
 
   rule = Rule { pours_to_pass: tally.pours_to_pass(options.risk), start: options.start }
   widths = sweep.necks(options.from, options.to, options.by)
-  search = pool.run(setup, Search.new(widths, rule), at_once: cores.count())
+  search = pool.run(setup, NeckSearch.new(widths, rule), at_once: cores.count())
   Console.print(report.of_find(setup, options.risk, options.grain_mm, search))
 }
 

@@ -9,7 +9,7 @@ pub spec fn below(buckets: [u32], bucket: Int) -> Int {
   buckets.count(other => other < bucket)
 }
 
-pub spec fn tally(buckets: [u32], bucket: Int) -> Int {
+pub spec fn count_in(buckets: [u32], bucket: Int) -> Int {
   claim 0 <= result <= buckets.size
 
   buckets.count(other => other == bucket)
@@ -20,14 +20,14 @@ pub spec fn place_of(buckets: [u32], i: Int) -> Int {
   opaque
 
   if 0 <= i < buckets.size {
-    below(buckets, buckets[i]) + tally(buckets[..i], buckets[i])
+    below(buckets, buckets[i]) + count_in(buckets[..i], buckets[i])
   } else {
     i
   }
 }
 
 pub proof fn below_next(buckets: [u32], bucket: Int) {
-  claim below(buckets, bucket + 1) == below(buckets, bucket) + tally(buckets, bucket)
+  claim below(buckets, bucket + 1) == below(buckets, bucket) + count_in(buckets, bucket)
 }
 
 pub proof fn below_rises(buckets: [u32], low: Int, high: Int) {
@@ -41,7 +41,7 @@ pub proof fn place_is_in_bucket(buckets: [u32], i: Int) {
   claim 0 <= below(buckets, buckets[i]) <= place_of(buckets, i)
   claim place_of(buckets, i) < below(buckets, Int(buckets[i]) + 1) <= buckets.size
   claim place_of(buckets, i)
-    == below(buckets, Int(buckets[i]) + 1) - tally(buckets[i..], buckets[i])
+    == below(buckets, Int(buckets[i]) + 1) - count_in(buckets[i..], buckets[i])
 }
 
 // Places go by bucket, and then by the order that the grains were in.
@@ -54,8 +54,8 @@ pub proof fn places_keep_order(buckets: [u32], i: Int, j: Int) {
   place_is_in_bucket(buckets, i)
   if buckets[i] < buckets[j] { below_rises(buckets, Int(buckets[i]) + 1, buckets[j]) }
   if buckets[i] == buckets[j] and i < j {
-    prove tally(buckets[..j], buckets[i])
-      == tally(buckets[..i], buckets[i]) + tally(buckets[i..j], buckets[i])
+    prove count_in(buckets[..j], buckets[i])
+      == count_in(buckets[..i], buckets[i]) + count_in(buckets[i..j], buckets[i])
   }
 }
 

@@ -11,7 +11,7 @@ import ./grains { Center, Grains, Motion, View, lanes }
 import ./grid { Grid, Movers, movers_join }
 import ./motion { above_neck, are_home, have_moved, move_grains }
 import ./runs { Inbox, Runs }
-import ./search { Search, tile_size }
+import ./pair_search { PairSearch, tile_size }
 import ./shear_log { ShearLog, Strays }
 import ./spare { spare_list }
 import ./walls { WallBatch }
@@ -88,7 +88,7 @@ pub type Part {
   pub readonly touching: Size = 0,
   // The rest is scratch space.
   pub readonly inbox: Inbox,
-  search: Search,
+  search: PairSearch,
   batch: Batch,
   gathered: Gathered,
   walls: WallBatch,
@@ -111,7 +111,7 @@ pub fn Part.new(first: Size, end: Size) -> Part {
     wall_log: ShearLog.new(Wall.all.size * (size + tile)),
     movers: Movers.new(size),
     inbox: Inbox.new(first, end),
-    search: Search.new(),
+    search: PairSearch.new(),
     batch: Batch.new(tile),
     gathered: Gathered.new(),
     walls: WallBatch.new(first, end),

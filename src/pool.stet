@@ -1,7 +1,7 @@
 // Runs the pours that a search needs, on all cores. Each takes a few steps at a turn, so that one
 // that's no longer needed can be dropped partway.
 import parallel
-import ./find { Search, Trial }
+import ./find { NeckSearch, Trial }
 import ./pour { Pour, Setup }
 import ./tally { Ending }
 
@@ -9,7 +9,7 @@ import ./tally { Ending }
 const steps_per_turn = 256
 
 type Pool {
-  search: Search,
+  search: NeckSearch,
   at_once: Int,
   // The trials that are taking a turn, and the jobs that are between turns.
   busy: Set<Trial> = Set(),
@@ -20,7 +20,7 @@ type Pool {
 type Job { setup: Setup, trial: Trial, pour: Pour? = none }
 
 // Returns the search once it's over. No more than `at_once` pours are in memory at a time.
-pub fn run(setup: Setup, take search: Search, at_once: Int) -> Search {
+pub fn run(setup: Setup, take search: NeckSearch, at_once: Int) -> NeckSearch {
   require at_once >= 1
 
   pool = parallel.work_through(

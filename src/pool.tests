@@ -6,7 +6,7 @@ const setup = Setup { grains: 8, friction: 0.5, seed: 3 }
 
 // In a test, `run` takes one turn at a time. So this stands in for the cores, and ends their turns
 // in a random order.
-fn run_shuffled(take search: Search, at_once: Int, seed: Int) -> Search {
+fn run_shuffled(take search: NeckSearch, at_once: Int, seed: Int) -> NeckSearch {
   var pool = Pool { search, at_once }, out = List<Job>(), rng = random.new(seed)
   loop {
     while out.size < at_once and pool.next_job(setup) is some(job) {
@@ -43,7 +43,7 @@ fn summary(tally: Tally) -> (Outcome, Int, Int, Int, Times) {
 test "pours that take turns count the same as pours that run alone" {
   set_time_limit(120s)
   rule = Rule { pours_to_pass: 4, start: each(0, 7) }
-  search = run_shuffled(Search.new([0.5, 1.9, 2.4, 6], rule), each(1, 2, 4, 16), each(1, 2))
+  search = run_shuffled(NeckSearch.new([0.5, 1.9, 2.4, 6], rule), each(1, 2, 4, 16), each(1, 2))
   expect search.passed.size > 0 and search.current.outcome != :undecided
   for tally in search.passed + [search.current] {
     expect summary(tally) == summary(tally_alone(tally.neck, rule))
@@ -51,7 +51,11 @@ test "pours that take turns count the same as pours that run alone" {
 }
 
 test "a pour that's under way is dropped once its width has failed" {
-  var pool = Pool { search: Search.new([1.9], Rule { pours_to_pass: 59, start: 0 }), at_once: 2 }
+  var pool = Pool {
+    search: NeckSearch.new([1.9], Rule { pours_to_pass: 59, start: 0 }),
+    at_once: 2,
+  }
+
   first = pool.next_job(setup) else panic("trial 1 is wanted")
   second = pool.next_job(setup) else panic("trial 2 is wanted")
   pool.take_back(second.after_turn())

@@ -1,5 +1,5 @@
 // The text of the reports. Nothing here depends on the clock or the machine.
-import ./find { Search }
+import ./find { NeckSearch }
 import ./grain { Spread, default_spread }
 import ./pour { Neck, Pour, Setup }
 import ./scale { GrainMm }
@@ -79,7 +79,7 @@ fn conclusion(rows: [Row]) -> Text {
     + "From {rows[clear].neck} up, every pour drained."
 }
 
-pub fn of_find(setup: Setup, risk: Risk, grain_mm: GrainMm, search: Search) -> Text {
+pub fn of_find(setup: Setup, risk: Risk, grain_mm: GrainMm, search: NeckSearch) -> Text {
   pours = counted(search.rule.pours_to_pass, "pour")
   var text = "{describe(setup)}, risk {risk}%, {pours} to pass\n"
   for tally in search.passed + [search.current] {
@@ -110,7 +110,7 @@ fn finding(tally: Tally, grain_mm: GrainMm) -> Text {
   }
 }
 
-fn advice(search: Search, grain_mm: GrainMm) -> Text {
+fn advice(search: NeckSearch, grain_mm: GrainMm) -> Text {
   neck = search.narrowest_safe() else return "No neck is safe. Try a larger --to."
   answer = "The narrowest safe neck is {neck}, or {scale.millimeters(neck, grain_mm)} mm."
   if search.current.outcome == :passed { "{answer} Try a smaller --from." } else { answer }

@@ -6,7 +6,7 @@ import ./contacts { Contacts, first_wall }
 import ./forces { Load, far_apart, press }
 import ./glass { Glass, Touch, Wall, slope_nx, slope_ny }
 import ./grains { Center, Motion, View, average_radius, first_lanes, lanes, prefer_avx512, zeros }
-import ./search { Outlines, tile_size }
+import ./pair_search { Outlines, tile_size }
 
 const left_wall = first_wall + u32(Int(Wall.left))
 const right_wall = first_wall + u32(Int(Wall.right))

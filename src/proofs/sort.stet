@@ -272,7 +272,7 @@ proof fn next_stayer(buckets: [u32], movers: [Mover], from: Int, to: Int) {
 
 // Adding up the buckets' counts gives their starts.
 proof fn tallies_add_up(buckets: [u32], counts: [u32], lowest: Int) {
-  require every k in 0..counts.size { counts[k] == tally(buckets, lowest + k) }
+  require every k in 0..counts.size { counts[k] == count_in(buckets, lowest + k) }
   claim every k in 0..counts.size + 1 {
     below(buckets, lowest) + counts[..k].sum() == below(buckets, lowest + k)
   }
@@ -341,8 +341,8 @@ proof fn band_tally(
     is_band(buckets, movers, lowest, end, from, to)
   require lowest <= bucket < end, 0 <= seen <= arrivals.size
   require seen == arrivals.size or movers[arrivals[seen]].bucket >= end
-  claim tally(buckets, bucket)
-    == tally(buckets[from..to], bucket) + came_into(arrivals[..seen], movers, bucket, from, to)
+  claim count_in(buckets, bucket)
+    == count_in(buckets[from..to], bucket) + came_into(arrivals[..seen], movers, bucket, from, to)
 
   count_movers(buckets, movers, 0, from, other => other == bucket)
   count_movers(buckets, movers, to, buckets.size, other => other == bucket)
@@ -357,10 +357,10 @@ proof fn band_tally(
     == came_into(arrivals[..seen], movers, bucket, from, to)
   prove came_into(arrivals, movers, bucket, from, to)
     == movers.count(mover => mover.bucket == bucket and not (from <= mover.index < to))
-  prove tally(buckets, bucket)
-    == tally(buckets[0..from], bucket)
-      + tally(buckets[from..to], bucket)
-      + tally(buckets[to..buckets.size], bucket)
+  prove count_in(buckets, bucket)
+    == count_in(buckets[0..from], bucket)
+      + count_in(buckets[from..to], bucket)
+      + count_in(buckets[to..buckets.size], bucket)
 }
 
 proof fn band_start(

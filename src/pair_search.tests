@@ -26,7 +26,7 @@ fn ask_grid(grains: [Grain], spread: Spread) -> List<(Int, Int)> {
   // Each grain's index is kept in its spin.
   numbered = List.filled_by(grains.size, i => Grain { ..grains[i], spin: F32(i) })
   (grid, sorted) = Grid.new(numbered, spread)
-  var search = Search.new()
+  var search = PairSearch.new()
   var found = Contacts.new(grains.size * grains.size + slots * lanes)
   for from in 0..grains.size by tile_size {
     search.find_pairs(grid, sorted.view(), from, min(from + tile_size, grains.size), edit found)

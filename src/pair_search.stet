@@ -6,7 +6,7 @@
 import masks
 import ./contacts { Contacts }
 import ./grain { is_within }
-import ./grains { Row, View, average_radius, lanes, prefer_avx512, zeros }
+import ./grains { Floats, View, average_radius, lanes, prefer_avx512, zeros }
 import ./grid { Grid, times_in }
 
 // The most grains that one search covers. All that's worked on for a tile stays in the nearest
@@ -61,7 +61,7 @@ data Block {
 }
 
 // Scratch space for a search.
-pub type Search {
+pub type PairSearch {
   // After a search, these start with its tile.
   pub readonly outlines: Outlines = Outlines {},
   blocks: [Block; tile_size / lanes] = [Block {}; tile_size / lanes],
@@ -70,12 +70,12 @@ pub type Search {
   notes: [u32; slots * tile_size + lanes] = [0; slots * tile_size + lanes],
 }
 
-pub fn Search.new() -> Search { Search {} }
+pub fn PairSearch.new() -> PairSearch { PairSearch {} }
 
 // Adds the pairs whose first grain is in the tile from..to, in order of that grain and then of how
 // far ahead the second is. Every pair that touches is there once. So are a few that nearly touch,
 // which the forces leave out.
-pub fn Search.find_pairs(
+pub fn PairSearch.find_pairs(
   edit self,
   grid: Grid,
   grains: View,
@@ -260,13 +260,13 @@ simd fn test_blocks(
 // `low`. The slots are the digits of a float, since shifting one in is then a single instruction.
 inline fn Outlines.test(
   self,
-  x: Row,
-  y: Row,
-  radius: Row,
+  x: Floats,
+  y: Floats,
+  radius: Floats,
   origin: Int,
   low: Int,
   high: Int,
-  edit hits: Row,
+  edit hits: Floats,
 ) {
   if high <= low { return }
   if not (0 <= low
