@@ -3,7 +3,9 @@
 import parallel
 import /src/glass { Glass }
 import /src/grain { Grain, Spread }
-import /src/pour { Friction, GrainCount, Neck, Pour, Setup }
+import /src/neck { Neck }
+import /src/pour { Pour }
+import /src/setup { Friction, GrainCount, Setup }
 
 data Case {
   grains: GrainCount,

@@ -2,7 +2,7 @@
 //
 // Trials may end in any order, but each is counted only when its turn comes. So the answer doesn't
 // depend on how many run at once.
-import ./pour { Neck }
+import ./neck { Neck }
 import ./tally { Ending, Rule, Tally }
 
 pub data Trial { neck: Neck, number: Int }

@@ -2,20 +2,14 @@ import cli
 import cores
 import io
 import ./find { NeckSearch }
-import ./grain { Spread, default_spread }
+import ./neck { Neck, NeckRange }
 import ./pool
-import ./pour { Friction, GrainCount, Neck, Pour, Setup }
+import ./pour { Pour }
 import ./report
 import ./scale { GrainMm }
+import ./setup { Setup }
 import ./sweep
 import ./tally { Risk, Rule }
-
-const default_from: Neck = 2
-const default_to: Neck = 6
-const default_by: Neck = 0.5
-const default_grains = 200
-const default_friction: Friction = 0.5
-const default_seed = 1
 
 type Positive = Int where it >= 1, "must be at least 1"
 type Count = Int where it >= 0, "can't be negative"
@@ -28,77 +22,48 @@ type Command =
   | pour(PourOptions)    // run one pour
 
 data SweepOptions {
-  from: Neck = default_from,              // the narrowest neck
-  to: Neck = default_to,                  // the widest neck
-  by: Neck = default_by,                  // the gap between widths
-  trials: Positive = 10,                  // how many pours to run at each width
-  grains: GrainCount = default_grains,    // how many grains to pour
-  spread: Spread = default_spread,        // the percent that a grain may be from the average width
-  friction: Friction = default_friction,  // the coefficient of friction
-  seed: Int = default_seed,               // chooses the grains' sizes and places
-} where from <= to, "--from is above --to"
+  necks: NeckRange,
+  trials: Positive = 10,  // how many pours to run at each width
+  setup: Setup,
+} where necks.from <= necks.to, "--from is above --to"
 
 data FindOptions {
-  from: Neck = default_from,              // the narrowest neck
-  to: Neck = default_to,                  // the widest neck
-  by: Neck = default_by,                  // the gap between widths
-  grains: GrainCount = default_grains,    // how many grains to pour
-  spread: Spread = default_spread,        // the percent that a grain may be from the average width
-  friction: Friction = default_friction,  // the coefficient of friction
-  seed: Int = default_seed,               // chooses the grains' sizes and places
-  risk: Risk = 5,                         // the percent chance of a jam that you can accept
-  start: Count = 0,                       // a jam with fewer grains through is a false start
-  grain_mm: GrainMm = 1,                  // an average grain's width in millimeters
-} where from <= to, "--from is above --to", start < grains, "--start must be below --grains"
+  necks: NeckRange,
+  setup: Setup,
+  risk: Risk = 5,         // the percent chance of a jam that you can accept
+  start: Count = 0,       // a jam with fewer grains through is a false start
+  grain_mm: GrainMm = 1,  // an average grain's width in millimeters
+}
+  where necks.from <= necks.to, "--from is above --to",
+    start < setup.grains, "--start must be below --grains"
 
 data PourOptions {
   neck: Neck,  // the neck's width
-  grains: GrainCount = default_grains,  // how many grains to pour
-  spread: Spread = default_spread,  // the percent that a grain may be from the average width
-  friction: Friction = default_friction,  // the coefficient of friction
-  seed: Int = default_seed,  // chooses the grains' sizes and places
+  setup: Setup,
   trial: Positive = 1,  // which of the seed's pours to run
-  steps: Positive?,  // stop after this many steps
-  grain_mm: GrainMm?,  // an average grain's width in millimeters, to report the time
-  timing: Bool,  // print the time per step on standard error
+  steps: Positive?,     // stop after this many steps
+  grain_mm: GrainMm?,   // an average grain's width in millimeters, to report the time
+  timing: Bool,         // print the time per step on standard error
 }
 
 Command is cli.Cli
 
 fn run_sweep(options: SweepOptions) {
-  setup = Setup {
-    grains: options.grains,
-    spread: options.spread,
-    friction: options.friction,
-    seed: options.seed,
-  }
-
-  rows = sweep.run(setup, sweep.necks(options.from, options.to, options.by), options.trials)
+  setup = options.setup
+  rows = sweep.run(setup, options.necks.widths(), options.trials)
   Console.print(report.of_sweep(setup, options.trials, rows))
 }
 
 fn run_find(options: FindOptions) {
-  setup = Setup {
-    grains: options.grains,
-    spread: options.spread,
-    friction: options.friction,
-    seed: options.seed,
-  }
-
+  setup = options.setup
   rule = Rule { pours_to_pass: tally.pours_to_pass(options.risk), start: options.start }
-  widths = sweep.necks(options.from, options.to, options.by)
+  widths = options.necks.widths()
   search = pool.run(setup, NeckSearch.new(widths, rule), at_once: cores.count())
   Console.print(report.of_find(setup, options.risk, options.grain_mm, search))
 }
 
 fn run_pour(options: PourOptions) {
-  setup = Setup {
-    grains: options.grains,
-    spread: options.spread,
-    friction: options.friction,
-    seed: options.seed,
-  }
-
+  setup = options.setup
   var pour = Pour.new(setup, options.neck, options.trial)
   start = Clock.monotonic()
   pour.run(options.steps)

@@ -2,7 +2,8 @@
 // that's no longer needed can be dropped partway.
 import parallel
 import ./find { NeckSearch, Trial }
-import ./pour { Pour, Setup }
+import ./pour { Pour }
+import ./setup { Setup }
 import ./tally { Ending }
 
 // That's about a millisecond for 200 grains, and a small share of a jam's wait at any size.

@@ -1,15 +1,15 @@
 import random
-import ./pour { Neck }
+import ./neck { Neck }
 import ./tally { Outcome, Rule, Tally, Times }
 
-const setup = Setup { grains: 8, friction: 0.5, seed: 3 }
+const eight_grains = Setup { grains: 8, friction: 0.5, seed: 3 }
 
 // In a test, `run` takes one turn at a time. So this stands in for the cores, and ends their turns
 // in a random order.
 fn run_shuffled(take search: NeckSearch, at_once: Int, seed: Int) -> NeckSearch {
   var pool = Pool { search, at_once }, out = List<Job>(), rng = random.new(seed)
   loop {
-    while out.size < at_once and pool.next_job(setup) is some(job) {
+    while out.size < at_once and pool.next_job(eight_grains) is some(job) {
       expect not out.any(other => other.trial == job.trial)
       out.push(job)
     }
@@ -28,7 +28,7 @@ fn run_shuffled(take search: NeckSearch, at_once: Int, seed: Int) -> NeckSearch 
 fn tally_alone(neck: Neck, rule: Rule) -> Tally {
   var tally = Tally.new(neck, rule)
   while tally.outcome == :undecided {
-    var pour = Pour.new(setup, neck, tally.trials + 1)
+    var pour = Pour.new(eight_grains, neck, tally.trials + 1)
     pour.run()
     tally.count(if pour.above == 0 { :drained(pour.time()) } else { :jammed(8 - pour.above) })
   }
@@ -56,12 +56,12 @@ test "a pour that's under way is dropped once its width has failed" {
     at_once: 2,
   }
 
-  first = pool.next_job(setup) else panic("trial 1 is wanted")
-  second = pool.next_job(setup) else panic("trial 2 is wanted")
+  first = pool.next_job(eight_grains) else panic("trial 1 is wanted")
+  second = pool.next_job(eight_grains) else panic("trial 2 is wanted")
   pool.take_back(second.after_turn())
   expect pool.paused.size == 1
 
   pool.search.record(first.trial, :jammed(0))
-  expect pool.next_job(setup) is none
+  expect pool.next_job(eight_grains) is none
   expect pool.paused.is_empty()
 }

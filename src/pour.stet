@@ -3,10 +3,12 @@ import random
 import ./bed
 import ./flow { FlowWatch, Verdict, most_waits, verdict_on }
 import ./glass { Glass }
-import ./grain { Spread, default_spread }
 import ./grains { Grains }
+import ./hundredths { to_float }
 import ./motion { above_neck }
+import ./neck { Neck }
 import ./sand { Sand, step_keeps_spread }
+import ./setup { Setup }
 
 // The flow has stopped once no grain has got through for this long. In that time a grain could fall
 // over 100 times its width. Pauses from which the flow recovers seldom last half as long.
@@ -15,24 +17,6 @@ const jam_time: F64 = 15.0
 // A grain that's slower than this is at rest. On an arch that gives way after a longer pause, some
 // grain has been seen to keep moving at over twice this speed.
 const rest_speed: F32 = 0.01
-
-pub type Hundredths = Decimal(2)
-
-// In average grain widths. The upper limit keeps every cell's coordinates well within 32 bits.
-pub type Neck = Hundredths where 0 < it <= 1_000_000, "must be above 0, and at most 1000000"
-
-// With more grains, their contacts couldn't be numbered in 32 bits.
-pub type GrainCount = Int where 1 <= it <= 1_000_000_000
-
-pub type Friction = Hundredths where it >= 0, "can't be negative"
-
-// What all the pours of a sweep have in common.
-pub data Setup {
-  grains: GrainCount,
-  spread: Spread = default_spread,
-  friction: Friction,
-  seed: Int,
-}
 
 pub type Pour {
   pub readonly sand: Sand,
@@ -139,5 +123,3 @@ pub fn Pour.touching_pairs(self) -> Size { @sand.touching_pairs }
 
 // The time that all its steps cover, in the sand's own units.
 pub fn Pour.time(self) -> F64 { F64(@steps) * F64(@sand.material.time_step) }
-
-pub fn to_float(number: Hundredths) -> F64 { F64(number.units) / 100.0 }

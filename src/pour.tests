@@ -1,4 +1,6 @@
 import sim
+import ./grain { Spread }
+import ./setup { Friction, GrainCount }
 
 fn finished(grains: GrainCount, neck: Neck, friction: Friction = 0.5, trial: Int = 1) -> Pour {
   var pour = Pour.new(Setup { grains, friction, seed: 1 }, neck, trial)

@@ -1,8 +1,10 @@
 // The text of the reports. Nothing here depends on the clock or the machine.
 import ./find { NeckSearch }
 import ./grain { Spread, default_spread }
-import ./pour { Neck, Pour, Setup }
+import ./neck { Neck }
+import ./pour { Pour }
 import ./scale { GrainMm }
+import ./setup { Setup }
 import ./sweep { Row }
 import ./tally { Risk, Tally }
 

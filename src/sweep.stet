@@ -1,22 +1,14 @@
 // Runs several pours at each of a range of neck widths, on all cores.
 import parallel
-import ./pour { Hundredths, Neck, Pour, Setup }
+import ./neck { Neck }
+import ./pour { Pour }
+import ./setup { Setup }
 
 // The trials of one width are shared among the cores in this many parts.
 const parts = 32
 
 // What the pours at one width came to.
 pub data Row { neck: Neck, jams: Int = 0, grains_through: Int = 0 }
-
-// The widths from `from` up to `to`, which is included if a whole number of steps reaches it.
-pub fn necks(from: Neck, to: Neck, step: Neck) -> List<Neck> {
-  require from <= to
-  claim result.size > 0
-    and every k in 0..result.size { result[k].units == from.units + k * step.units }
-  claim 0 <= to.units - result[result.size - 1].units < step.units
-
-  List.filled_by((to - from).units / step.units + 1, i => Neck(from + step * i))
-}
 
 // Trials are numbered from 1. Each is the same pour as it would be alone.
 pub fn run(setup: Setup, widths: [Neck], trials: Int) -> List<Row> {

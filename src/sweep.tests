@@ -1,10 +1,3 @@
-test necks {
-  2, 3, 0.5     => [2, 2.5, 3]
-  2, 2.9, 0.5   => [2, 2.5]
-  0.1, 0.3, 0.1 => [0.1, 0.2, 0.3]
-  4, 4, 9       => [4]
-}
-
 // The row for one width, from pours that are run one after another.
 fn row_alone(setup: Setup, neck: Neck, trials: Int) -> Row {
   var row = Row { neck }

@@ -1,5 +1,6 @@
 // Decides whether one width is safe, from how its trials end.
-import ./pour { Hundredths, Neck }
+import ./hundredths { Hundredths }
+import ./neck { Neck }
 
 // A width that's as risky as the user can accept passes with no more than this chance.
 const max_false_pass: F64 = 0.05
