@@ -59,6 +59,6 @@ fn Job.ending(self) -> Ending? {
   match pour.verdict {
     :flowing => none
     :drained => :drained(pour.time())
-    :jammed => :jammed(@setup.grains - pour.above)
+    :jammed => :jammed(pour.through())
   }
 }

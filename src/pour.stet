@@ -119,6 +119,9 @@ fn is_at_rest(grains: Grains) -> Bool {
   true
 }
 
+// The number of grains that aren't above the neck.
+pub fn Pour.through(self) -> Int { @sand.grains.size - @above }
+
 pub fn Pour.touching_pairs(self) -> Size { @sand.touching_pairs }
 
 // The time that all its steps cover, in the sand's own units.

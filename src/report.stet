@@ -24,7 +24,7 @@ pub fn of_pour(setup: Setup, neck: Neck, trial: Int, pour: Pour) -> Text {
     {describe(setup)}, neck {neck}, trial {trial}
     {outcome} after {counted(pour.steps, "step")}
     Grains above the neck: {pour.above.with_commas()}
-    Grains through: {(setup.grains - pour.above).with_commas()}
+    Grains through: {pour.through().with_commas()}
     Touching pairs: {pour.touching_pairs().with_commas()}
     """
 }

@@ -73,7 +73,7 @@ fn run_share(setup: Setup, neck: Neck, done: Int, last: Int) -> Row {
 fn trial_row(setup: Setup, neck: Neck, index: Int) -> Row? {
   var pour = Pour.new(setup, neck, index + 1)
   pour.run()
-  Row { neck, jams: Int(pour.verdict == :jammed), grains_through: setup.grains - pour.above }
+  Row { neck, jams: Int(pour.verdict == :jammed), grains_through: pour.through() }
 }
 
 fn Row.add(edit self, other: Row) {
