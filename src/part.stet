@@ -160,10 +160,48 @@ pub fn Part.press_border(edit self, scene: Scene, grains: View, edit border: Bor
   )
 }
 
-// Adds up the forces on the part's grains, and moves them. The slices hold just those grains.
-// `borders` has every part's, and this one's is number `own`. A part that has all the grains needs
-// none.
-pub fn Part.step(
+// Adds up the forces on the grains, and moves them, for a part that has all of the sand.
+pub fn Part.step_whole(
+  edit self,
+  scene: Scene,
+  edit centers: [Center],
+  edit motions: [Motion],
+  edit spins: [F32],
+  edit buckets: [u32],
+) {
+  proved require scene.grid.is_sound()
+  proved require @end - @first <= min(centers.size, min(motions.size, buckets.size))
+  spec were_home = are_home(scene.grid, old buckets, old @first, old @first, old @end)
+
+  // Every grain is moved once.
+  claim @has_moved(scene.grid, @end, centers, motions, old motions, buckets, were_home)
+  claim never allocates
+  claim terminates
+
+  // The last pairs may reach round to the first grains, so all are pressed before any grain moves.
+  @begin_step()
+  grains = View { first: @first, total: scene.total, centers, motions, buckets }
+  for from in @first..@end by tile_size {
+    @press_tile(scene, grains, from, min(from + tile_size, @end))
+  }
+
+  @move(
+    scene,
+    @first,
+    @end,
+    proof_only(old motions),
+    proof_only(were_home),
+    edit centers,
+    edit motions,
+    edit spins,
+    edit buckets,
+  )
+  @end_step()
+}
+
+// The same, for one of several parts. The slices hold just its grains. `borders` has every part's,
+// and this one's is number `own`.
+pub fn Part.step_among(
   edit self,
   scene: Scene,
   borders: [Border],
@@ -175,7 +213,7 @@ pub fn Part.step(
 ) {
   proved require scene.grid.is_sound()
   proved require @end - @first <= min(centers.size, min(motions.size, buckets.size))
-  proved require borders.is_empty() or (own < borders.size and borders[own].fits(@end))
+  proved require own < borders.size and borders[own].fits(@end)
 
   // This is a condition of the claim, since a parallel loop's pass can't prove it beforehand.
   spec were_home = are_home(scene.grid, old buckets, old @first, old @first, old @end)
@@ -185,48 +223,22 @@ pub fn Part.step(
   claim never allocates
   claim terminates
 
+  // Each stretch of grains moves as soon as it has all its forces, while it's still in the cache.
   @begin_step()
-  for border in borders[..own] { add_border(border, border.reach, @first, @end, edit @window) }
-
-  // Pairs that reach into the second lap come last, so grains that they reach can't move until
-  // then.
-  inside_end = if borders.is_empty() { @end } else { borders[own].first }
-  lapped_end = if borders.is_empty() or borders[own].reach > scene.total + @first {
-    @end
-  } else {
-    min(borders[borders.size - 1].reach - scene.total, @end)
-  }
-
-  var from = @first, moved = @first
+  var from = @first
   while from < @end {
-    invariant @first == old @first and @end == old @end and @first <= moved <= from <= @end
-    invariant if from == @end { moved == @end } else { from % lanes == 0 and moved % lanes == 0 }
+    invariant @first == old @first and @end == old @end and @first <= from and @is_stop(from)
 
-    to = if from < inside_end { min(from + tile_size, inside_end) } else { @end }
-    if from < inside_end {
-      @press_tile(
-        scene,
-        View { first: @first, total: scene.total, centers, motions, buckets },
-        from,
-        to,
-      )
+    grains = View { first: @first, total: scene.total, centers, motions, buckets }
+    to = if from == @first {
+      @press_first_stretch(scene, grains, borders, own)
     } else {
-      add_border(borders[own], @end, @first, @end, edit @window)
-      @pair_log.record_last(borders[own].batch.pairs, u32(scene.total))
-      @touching += borders[own].touching
-    }
-
-    from = to
-    if to < lapped_end { continue }
-    if moved == @first and not borders.is_empty() {
-      for border in borders[own + 1..] {
-        add_border(border, border.reach - scene.total, @first, @end, edit @window)
-      }
+      @press_next(scene, grains, borders[own], from)
     }
 
     @move(
       scene,
-      moved,
+      from,
       to,
       proof_only(old motions),
       proof_only(were_home),
@@ -235,11 +247,10 @@ pub fn Part.step(
       edit spins,
       edit buckets,
     )
-    moved = to
+    from = to
   }
 
-  @pair_log.end_step()
-  @wall_log.end_step()
+  @end_step()
 }
 
 // True if its grains before `to` have had their move, and `movers` and `above` are theirs.
@@ -289,6 +300,66 @@ fn Part.begin_step(edit self) {
   @wall_log.begin_step()
   (@window.first, @window.end) = (@first, @first)
   (@movers.count, @above, @touching) = (0, 0, 0)
+}
+
+fn Part.end_step(edit self) {
+  @pair_log.end_step()
+  @wall_log.end_step()
+}
+
+// True if a stretch of its grains can end here, which is at a whole block or at its own end.
+spec fn Part.is_stop(self, at: Int) -> Bool { at == @end or (at < @end and at % lanes == 0) }
+
+// Adds the other parts' forces, and its own as far as it has to before any grain can move. Returns
+// where that is. The order is that of the pairs: earlier parts', its own, and then later parts'.
+fn Part.press_first_stretch(
+  edit self,
+  scene: Scene,
+  grains: View,
+  borders: [Border],
+  own: Size,
+) -> Size {
+  proved require @first < @end and own < borders.size and borders[own].fits(@end)
+  claim @first < result and @is_stop(result)
+
+  for border in borders[..own] { add_border(border, border.reach, @first, @end, edit @window) }
+
+  lapped_end = @lapped_end(borders, own, scene.total)
+  var to = @press_next(scene, grains, borders[own], @first)
+  while to < lapped_end { to = @press_next(scene, grains, borders[own], to) }
+
+  for border in borders[own + 1..] {
+    add_border(border, border.reach - scene.total, @first, @end, edit @window)
+  }
+
+  to
+}
+
+// Pairs that reach into the second lap come last, so the grains that they reach can't move until
+// then. This is where those grains end. If its own border reaches them, the whole part has to wait.
+fn Part.lapped_end(self, borders: [Border], own: Size, total: Size) -> Int {
+  claim result <= @end
+
+  if borders[own].reach - total > @first { return @end }
+  min(borders[borders.size - 1].reach - total, @end)
+}
+
+// Adds the forces of the tile that starts at `from`, or of its own border once it has come to that.
+// Returns where they end.
+fn Part.press_next(edit self, scene: Scene, grains: View, border: Border, from: Size) -> Size {
+  proved require from < @end and from % lanes == 0 and border.fits(@end)
+  claim from < result and @is_stop(result)
+
+  if from < border.first {
+    to = min(from + tile_size, border.first)
+    @press_tile(scene, grains, from, to)
+    return to
+  }
+
+  add_border(border, @end, @first, @end, edit @window)
+  @pair_log.record_last(border.batch.pairs, u32(scene.total))
+  @touching += border.touching
+  @end
 }
 
 // Adds a border's forces on the grains in first..end, all of which are before `reach`.

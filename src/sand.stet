@@ -188,10 +188,8 @@ pub fn Sand.step_whole(edit self) {
     total: grains.size,
   }
 
-  part.step(
+  part.step_whole(
     scene,
-    [],
-    0,
     edit grains.centers,
     edit grains.motions,
     edit grains.spins,
@@ -311,7 +309,7 @@ fn step_parts(
       parts[done].end <= k * size and is_up_to_date(parts[done], scene.grid, centers, buckets)
     }
 
-    parts[k].step(
+    parts[k].step_among(
       scene,
       borders,
       k,
