@@ -101,7 +101,7 @@ data Outcome { top_speed: F32, is_jammed: Bool }
 fn check(case: Case) -> Outcome {
   setup = Setup { grains: case.grains, spread: case.spread, friction: case.friction, seed: 1 }
   var pour = Pour.new(setup, case.neck, case.trial)
-  glass = pour.sand.glass
+  glass = pour.sand.scene.glass
   start = pour.sand.grains.list()
   radii = start.map(grain => grain.radius).sorted()
   is_in_spread = radii.all(radius => (200.0 * F64(radius) - 100.0).abs() <= F64(case.spread))
@@ -140,7 +140,7 @@ fn check(case: Case) -> Outcome {
 fn check_jam(case: Case, pour: Pour) {
   var sand = copy pour.sand
   must(is_slower(sand.grains.list(), 0.01), case, "sand that's still shifting isn't called jammed")
-  for _ in 0..(30.0 / sand.material.time_step).to_int_clamped() {
+  for _ in 0..(30.0 / sand.scene.material.time_step).to_int_clamped() {
     if sand.is_in_parts() { sand.step_in_parts() } else { sand.step_whole() }
     must(sand.above >= pour.above, case, "a jam stays up")
   }

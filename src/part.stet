@@ -24,14 +24,9 @@ pub fn max_contacts(grain_count: Size) -> Size {
   max_pairs(grain_count) + Wall.all.size * grain_count
 }
 
-// What a step reads, besides the grains.
-pub data Scene {
-  glass: Glass,
-  material: Material,
-  grid: read Grid,
-  strays: read Strays,
-  total: Size,
-}
+// What all the parts read during a step, besides the grains. `total` is the number of those. Each
+// step's sort brings `grid` and `strays` up to date first.
+pub data Scene { glass: Glass, material: Material, grid: Grid, strays: Strays, total: Size }
 
 // Some pairs, and each one's force on its first grain.
 data Batch { pairs: Contacts, forces: List<Load> }

@@ -48,7 +48,7 @@ pub fn Pour.new(setup: Setup, neck: Neck, trial: Int) -> Pour {
   var rng = random.stream(setup.seed, trial)
   pile = bed.lay(glass, setup.grains, setup.spread, edit rng)
   sand = Sand.new(glass, pile.laid(), setup.spread, F32(to_float(setup.friction)))
-  patience = (jam_time / F64(sand.material.time_step)).ceil().to_int(1, 1 << 40)
+  patience = (jam_time / F64(sand.scene.material.time_step)).ceil().to_int(1, 1 << 40)
     else panic("a time step is a small positive number")
   Pour { sand, watch: FlowWatch.new(setup.grains, patience), above: setup.grains }
 }
@@ -125,4 +125,4 @@ pub fn Pour.through(self) -> Int { @sand.grains.size - @above }
 pub fn Pour.touching_pairs(self) -> Size { @sand.touching_pairs }
 
 // The time that all its steps cover, in the sand's own units.
-pub fn Pour.time(self) -> F64 { F64(@steps) * F64(@sand.material.time_step) }
+pub fn Pour.time(self) -> F64 { F64(@steps) * F64(@sand.scene.material.time_step) }

@@ -40,7 +40,7 @@ test "a pour that's paused goes on to the same end" {
 
 test "a jam is declared after 15 units of time with no flow" {
   pour = finished(3, 0.5)
-  expect (F64(pour.steps) * F64(pour.sand.material.time_step)).is_near(15.0, 0.01)
+  expect (F64(pour.steps) * F64(pour.sand.scene.material.time_step)).is_near(15.0, 0.01)
 }
 
 // In each of these, the flow pauses for over 15 units of time while the sand shifts.

@@ -18,16 +18,13 @@ const min_part_size = 4096
 pub type Sand {
   // Their order changes at each step.
   pub readonly grains: Grains,
-  pub readonly glass: Glass,
-  pub readonly material: Material,
+  pub readonly scene: Scene,
   // What the last step counted: the pairs that touch, and the grains centered above the neck.
   pub readonly touching_pairs: Size = 0,
   pub readonly above: Size = 0,
-  grid: Grid,
   part_size: Size,
   parts: List<Part>,
-  // The rest is scratch space for a step. All but `strays` is empty if there's only one part.
-  strays: Strays,
+  // The rest is scratch space for a step. It's empty if there's only one part.
   movers: Movers,
   borders: List<Border>,
   strays_by_part: List<Strays>,
@@ -35,14 +32,15 @@ pub type Sand {
 
 // True between steps: each grain has been hashed, and is at home in the grid or is a part's mover.
 pub spec fn Sand.is_ready(self) -> Bool {
-  @grains.is_hashed(@grid.hash)
-    and @grid.spans(@grains.size)
+  @grains.is_hashed(@scene.grid.hash)
+    and @scene.grid.spans(@grains.size)
+    and @scene.total == @grains.size
     and divide(@parts, @part_size, @grains.size)
-    and every k in 0..@parts.size { knows_movers(@parts[k], @grid, @grains.buckets) }
+    and every k in 0..@parts.size { knows_movers(@parts[k], @scene.grid, @grains.buckets) }
 }
 
 // The spread that the grid's cells are sized for.
-pub spec fn Sand.spread(self) -> Spread { @grid.hash.spread }
+pub spec fn Sand.spread(self) -> Spread { @scene.grid.hash.spread }
 
 spec fn knows_movers(part: Part, grid: Grid, buckets: [u32]) -> Bool {
   part.first <= buckets.size
@@ -152,15 +150,18 @@ fn Sand.in_parts<T: AsGrain>(
   (grid, grains) = Grid.new(laid, spread)
   Sand {
     grains,
-    glass,
-    material: Material.new(glass.bulb_height, friction),
-    grid,
+    scene: Scene {
+      glass,
+      material: Material.new(glass.bulb_height, friction),
+      grid,
+      strays: Strays.new(max_contacts(count)),
+      total: count,
+    },
     part_size,
     parts: List.filled_by(
       part_count,
       k => Part.new(k * part_size, min((k + 1) * part_size, count)),
     ),
-    strays: Strays.new(max_contacts(count)),
     movers: Movers.new(if part_count == 1 { 0 } else { count }),
     borders: List.filled_by(shared_parts, _ => Border.new(part_size)),
     strays_by_part: List.filled_by(shared_parts, _ => Strays.new(max_contacts(part_size))),
@@ -179,17 +180,9 @@ pub fn Sand.step_whole(edit self) {
 
   edit part = @parts[0]
   edit grains = @grains
-  sort_whole(edit @grid, edit grains, edit part, edit @strays)
-  scene = Scene {
-    glass: @glass,
-    material: @material,
-    grid: @grid,
-    strays: @strays,
-    total: grains.size,
-  }
-
+  sort_whole(edit @scene.grid, edit grains, edit part, edit @scene.strays)
   part.step_whole(
-    scene,
+    @scene,
     edit grains.centers,
     edit grains.motions,
     edit grains.spins,
@@ -233,18 +226,10 @@ pub fn Sand.step_in_parts(edit self) {
   claim @spread() == (old self).spread()
 
   @sort_in_parts()
-  scene = Scene {
-    glass: @glass,
-    material: @material,
-    grid: @grid,
-    strays: @strays,
-    total: @grains.size,
-  }
-
-  press_borders(scene, @grains, @part_size, edit @parts, edit @borders)
+  press_borders(@scene, @grains, @part_size, edit @parts, edit @borders)
   edit grains = @grains
   step_parts(
-    scene,
+    @scene,
     @borders,
     @part_size,
     edit @parts,
@@ -343,17 +328,19 @@ proof fn aboves_add_up(parts: [Part], size: Int, total: Int, centers: [Center], 
 
 fn Sand.sort_in_parts(edit self) {
   proved require @is_ready()
-  claim is_sorting(@grains, old @grains) and @grid.holds(@grains) and @grid.hash == old @grid.hash
+  claim is_sorting(@grains, old @grains)
+    and @scene.grid.holds(@grains)
+    and @scene.grid.hash == old @scene.grid.hash
   claim divide(@parts, @part_size, @grains.size) and @parts.size == old @parts.size
 
-  gather_movers(@parts, @part_size, @grid, @grains, edit @movers)
-  @grid.sort_in_bands(@grains.buckets[..@grains.size], @movers.all())
-  follow_runs(@grid.runs, @grains, @part_size, edit @parts, edit @strays_by_part)
-  gather_strays(@strays_by_part, edit @strays)
+  gather_movers(@parts, @part_size, @scene.grid, @grains, edit @movers)
+  @scene.grid.sort_in_bands(@grains.buckets[..@grains.size], @movers.all())
+  follow_runs(@scene.grid.runs, @grains, @part_size, edit @parts, edit @strays_by_part)
+  gather_strays(@strays_by_part, edit @scene.strays)
 
   edit grains = @grains
   deliver(
-    @grid.runs,
+    @scene.grid.runs,
     proof_only(grains),
     @parts,
     @part_size,
@@ -362,7 +349,7 @@ fn Sand.sort_in_parts(edit self) {
     edit grains.spins,
     edit grains.buckets,
   )
-  proof sorting_is_held(@grid, grains, old @grains)
+  proof sorting_is_held(@scene.grid, grains, old @grains)
 }
 
 fn gather_movers(parts: [Part], size: Size, grid: Grid, grains: Grains, edit movers: Movers) {

@@ -12,7 +12,7 @@ fn Sand.step(edit self) {
 }
 
 fn Sand.run_for(edit self, time: F32) {
-  for _ in 0..(time / @material.time_step).round().to_int_clamped() { @step() }
+  for _ in 0..(time / @scene.material.time_step).round().to_int_clamped() { @step() }
 }
 
 fn after(time: F32, grains: [Grain], friction: F32, glass: Glass = roomy) -> List<Grain> {
@@ -137,7 +137,7 @@ test "steps agree with the model that checks all pairs, over several batches of 
   var sand = Sand.new(glass, grains, 15, 0.5), model = AllPairsSand { grains }
   for step in 0..40 {
     sand.step()
-    model.step(glass, sand.material)
+    model.step(glass, sand.scene.material)
     if step == 0 { expect sand.touching_pairs > 192 }
   }
 
@@ -236,7 +236,7 @@ test "a step allocates nothing in sand that's large enough to be put in parts" {
 fn Sand.pairs_to_test(self) -> Int {
   var pairs = 0
   for i, bucket in @grains.buckets[..@grains.size] {
-    near = @grid.neighbors(bucket)
+    near = @scene.grid.neighbors(bucket)
     pairs += near.own_end - (i + 1) + (near.above_end - near.above_start)
   }
 
