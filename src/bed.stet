@@ -5,9 +5,10 @@
 import random
 import ./glass { Glass }
 import ./grain { Spread, max_radius, min_radius }
-import ./grains { average_radius, is_in_spread, prefer_avx512 }
+import ./grains { average_radius, is_in_spread }
 import ./hollow { look_ahead, places_in_view, scan, scan_step }
 import ./pile { Pile }
+import ./vector_code { prefer_avx512 }
 
 // Each pass across the bulb fills the hollows up to a level that's this much above the last.
 const level_step: F64 = 0.5

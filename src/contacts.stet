@@ -1,6 +1,6 @@
 // A list of contacts, laid out for vector code.
-import ./grains { lanes }
 import ./spare { spare_list }
+import ./vector_code { lanes }
 
 // A contact's second body is a wall if its number is this plus the wall's.
 pub const first_wall: u32 = 1 << 31

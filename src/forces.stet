@@ -4,7 +4,8 @@ import ./contact { Material }
 import ./contacts { Contacts, Upcoming }
 import ./glass { Touch }
 import ./grain { is_within }
-import ./grains { Center, Motion, View, average_radius, first_lanes, lanes, unrolled, zeros }
+import ./grains { Center, Motion, View, average_radius }
+import ./vector_code { first_lanes, lanes, unrolled, zeros }
 
 // The force on a grain from one contact, or from several. `rub` acts at its rim, and so turns it.
 // `spare` only fills out a vector, and may hold anything.

@@ -9,10 +9,11 @@ import parallel
 import sorted
 import ./cell_hash { CellHash, is_in_range }
 import ./grain { AsGrain, Spread, is_within }
-import ./grains { Grains, all_in_spread, lanes, prefer_avx512, unrolled }
+import ./grains { Grains, all_in_spread }
 import ./order { below, place_of, count_in }
 import ./runs { Runs, is_new_order }
 import ./spare { spare_list }
+import ./vector_code { lanes, prefer_avx512, unrolled }
 
 // A grain that has changed its bucket. It's rising if the new one is the higher.
 pub data Mover { index: u32 = 0, bucket: u32 = 0, is_rising: Bool = false }

@@ -6,8 +6,8 @@
 // halving would end. Wherever rounding or a third disc might change the answer, it leaves that to
 // the rule.
 import masks
-import ./grains { Floats, lanes, zeros }
 import ./pile { Disc, Landing, Pile, preload }
+import ./vector_code { Floats, lanes, zeros }
 
 pub const scan_step: F64 = 0.25
 const halvings = 9

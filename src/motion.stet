@@ -2,8 +2,9 @@
 import masks
 import ./cell_hash { is_in_range }
 import ./forces { Load }
+import ./grains { Center, Motion, average_radius }
 import ./grid { Grid, Mover, Movers, movers_join }
-import ./grains { Center, Motion, average_radius, first_lanes, lanes, zeros }
+import ./vector_code { first_lanes, lanes, zeros }
 
 const gravity: F32 = 1.0
 

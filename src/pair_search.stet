@@ -6,8 +6,9 @@
 import masks
 import ./contacts { Contacts }
 import ./grain { is_within }
-import ./grains { Floats, View, average_radius, lanes, prefer_avx512, zeros }
+import ./grains { View, average_radius }
 import ./grid { Grid, times_in }
+import ./vector_code { Floats, lanes, prefer_avx512, zeros }
 
 // The most grains that one search covers. All that's worked on for a tile stays in the nearest
 // cache.

@@ -7,13 +7,14 @@ import ./contact { Material }
 import ./contacts { Contacts }
 import ./forces { Gathered, Load, add_forces, add_some_forces, press_pairs }
 import ./glass { Glass, Wall }
-import ./grains { Center, Grains, Motion, View, lanes }
+import ./grains { Center, Grains, Motion, View }
 import ./grid { Grid, Movers, movers_join }
 import ./motion { above_neck, are_home, have_moved, move_grains }
-import ./runs { Inbox, Runs }
 import ./pair_search { PairSearch, tile_size }
+import ./runs { Inbox, Runs }
 import ./shear_log { ShearLog, Strays }
 import ./spare { spare_list }
+import ./vector_code { lanes }
 import ./walls { WallBatch }
 
 // Discs in a plane have fewer than three contacts for each disc, unless they're badly squashed. A

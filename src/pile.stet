@@ -1,8 +1,8 @@
 // The grains that have been laid so far, by column, and where another would land on them.
 import ./glass { Glass }
 import ./grain { AsGrain, Grain, Spread, max_radius, min_radius }
-import ./grains { lanes }
 import ./spare { passing_list }
+import ./vector_code { lanes }
 
 // Grains are pressed together by this much, which is about what the sand's weight will do.
 pub const preload: F64 = 0.001

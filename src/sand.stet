@@ -3,13 +3,14 @@ import parallel
 import ./contact { Material }
 import ./glass { Glass }
 import ./grain { AsGrain, Spread }
-import ./grains { Center, Grains, Motion, all_in_spread, is_in_spread, lanes }
+import ./grains { Center, Grains, Motion, all_in_spread, is_in_spread }
 import ./grid { Grid, Movers, movers_join }
 import ./motion { above_neck }
 import ./order { place_of }
 import ./part { Border, Part, Scene, max_contacts }
 import ./runs { Runs }
 import ./shear_log { Strays }
+import ./vector_code { lanes }
 
 // More parts would share the cores out more evenly, but each has its border and its scratch space.
 const max_parts = 16

@@ -5,9 +5,9 @@
 import masks
 import sorted
 import ./contacts { Contacts, Upcoming, first_wall }
-import ./grains { first_lanes, lanes, prefer_avx512 }
 import ./runs { Run, Runs }
 import ./spare { spare_list }
+import ./vector_code { first_lanes, lanes, prefer_avx512 }
 
 data Stray { bodies: u64 = 0, shear: F32 = 0.0 }
 

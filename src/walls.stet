@@ -5,8 +5,9 @@ import ./contact { Material }
 import ./contacts { Contacts, first_wall }
 import ./forces { Load, far_apart, press }
 import ./glass { Glass, Touch, Wall, slope_nx, slope_ny }
-import ./grains { Center, Motion, View, average_radius, first_lanes, lanes, prefer_avx512, zeros }
+import ./grains { Center, Motion, View, average_radius }
 import ./pair_search { Outlines, tile_size }
+import ./vector_code { first_lanes, lanes, prefer_avx512, zeros }
 
 const left_wall = first_wall + u32(Int(Wall.left))
 const right_wall = first_wall + u32(Int(Wall.right))
