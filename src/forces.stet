@@ -11,6 +11,9 @@ import ./vector_code { first_lanes, lanes, unrolled, zeros }
 // `spare` only fills out a vector, and may hold anything.
 pub data Load { x: F32 = 0.0, y: F32 = 0.0, rub: F32 = 0.0, spare: F32 = 0.0 }
 
+// The sum of its fields' sizes, for src/spare.stet.
+pub const load_bytes = 4 + 4 + 4 + 4
+
 pub inline fn Load.add(edit self, other: Load) {
   self = Load {
     x: @x + other.x,

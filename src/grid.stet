@@ -18,13 +18,16 @@ import ./vector_code { lanes, prefer_avx512, unrolled }
 // A grain that has changed its bucket. It's rising if the new one is the higher.
 pub data Mover { index: u32 = 0, bucket: u32 = 0, is_rising: Bool = false }
 
+// The sum of its fields' sizes, for src/spare.stet.
+const mover_bytes = 4 + 4 + 1
+
 // Movers in order of index.
 pub data Movers { list: List<Mover>, count: Size = 0 }
 
 pub spec fn Movers.listed(self) -> [Mover] { @list[..min(@count, @list.size)] }
 
 pub fn Movers.new(capacity: Size) -> Movers {
-  Movers { list: spare_list(capacity, Mover {}, item_bytes: 9) }
+  Movers { list: spare_list(capacity, Mover {}, mover_bytes) }
 }
 
 pub fn Movers.add(edit self, mover: Mover) {

@@ -5,7 +5,7 @@
 // in the order of the pairs, so the answers don't depend on how the grains are divided.
 import ./contact { Material }
 import ./contacts { Contacts }
-import ./forces { Gathered, Load, add_forces, add_some_forces, press_pairs }
+import ./forces { Gathered, Load, add_forces, add_some_forces, load_bytes, press_pairs }
 import ./glass { Glass, Wall }
 import ./grains { Center, Grains, Motion, View }
 import ./grid { Grid, Movers, movers_join }
@@ -35,7 +35,7 @@ data Batch { pairs: Contacts, forces: List<Load> }
 fn Batch.new(grain_count: Size) -> Batch {
   Batch {
     pairs: Contacts.new(max_pairs(grain_count)),
-    forces: spare_list(max_pairs(grain_count) + lanes, Load {}, item_bytes: 16),
+    forces: spare_list(max_pairs(grain_count) + lanes, Load {}, load_bytes),
   }
 }
 
@@ -111,7 +111,7 @@ pub fn Part.new(first: Size, end: Size) -> Part {
     batch: Batch.new(tile),
     gathered: Gathered.new(),
     walls: WallBatch.new(first, end),
-    window: Window { loads: spare_list(size.round_up(lanes), Load {}, item_bytes: 16) },
+    window: Window { loads: spare_list(size.round_up(lanes), Load {}, load_bytes) },
   }
 }
 

@@ -7,11 +7,20 @@ import ./vector_code { lanes }
 // Grains are pressed together by this much, which is about what the sand's weight will do.
 pub const preload: F64 = 0.001
 
-// A column is narrower than any grain, so each grain in it is above those laid before it.
-fn column_width(spread: Spread) -> F64 { min(2.0 * F64(min_radius(spread)) - 0.01, 0.75) }
+// This is a round number that's under the narrowest grain at the default spread, which is 0.85. It
+// changes only the speed, and not the bed. With narrower columns a look ahead sees fewer places
+// (src/hollow.stet), which is a little slower, and wider ones measure no faster.
+const widest_column: F64 = 0.75
+
+// A column is narrower than any grain, so each grain in it is above those laid before it. The
+// hundredth that's taken off more than covers `preload` and rounding.
+fn column_width(spread: Spread) -> F64 { min(2.0 * F64(min_radius(spread)) - 0.01, widest_column) }
 
 // `below` is the index of the next disc down its column.
 pub data Disc { x: F64, y: F64, radius: F32, below: u32 }
+
+// The sum of its fields' sizes, for src/spare.stet.
+const disc_bytes = 8 + 8 + 4 + 4
 
 pub Disc is AsGrain {
   fn grain(self) -> Grain { Grain { x: @x, y: @y, radius: @radius } }
@@ -48,7 +57,7 @@ pub fn Pile.new(glass: Glass, capacity: Size, spread: Spread) -> Pile {
   left_edge = -glass.half_width(glass.bulb_height) - 2.0
   count = 2 * column_at(-left_edge, columns_per_unit) + 2 + lanes
   nothing = List.filled(2 * count, F32(0))
-  var discs = passing_list<Disc>(capacity + 1, item_bytes: 24)
+  var discs = passing_list<Disc>(capacity + 1, disc_bytes)
   discs.push(bedrock)
   Pile {
     glass,

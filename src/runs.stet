@@ -6,6 +6,9 @@ import ./spare { spare_list }
 // and the other runs keep their order.
 pub data Run { from: u32 = 0, end: u32 = 0, shift: i32 = 0, is_mover: Bool = false }
 
+// The sum of its fields' sizes, for src/spare.stet.
+const run_bytes = 4 + 4 + 4 + 1
+
 // The runs are in order of `from`, and each starts where the last ends.
 pub type Runs {
   list: List<Run>,
@@ -66,7 +69,7 @@ const sample_gap = 64
 
 pub fn Runs.new(grain_count: Size) -> Runs {
   Runs {
-    list: spare_list(grain_count, Run {}, item_bytes: 13),
+    list: spare_list(grain_count, Run {}, run_bytes),
     samples: List.filled(grain_count.ceil_div(sample_gap), u32(0)),
   }
 }
@@ -119,6 +122,9 @@ data Incomer {
   index: u32 = 0,
 }
 
+// The sum of its fields' sizes, for src/spare.stet.
+const incomer_bytes = 16 + 16 + 4 + 4 + 4
+
 // Reorders the grains in first..end in place. It holds those that can't just slide to their new
 // indexes, which are the movers and any that come from outside that range.
 pub type Inbox {
@@ -167,7 +173,7 @@ spec fn Inbox.are_genuine(self, places: [Int], grains: Grains) -> Bool {
 }
 
 pub fn Inbox.new(first: Size, end: Size) -> Inbox {
-  Inbox { first, end, list: spare_list(end - first, Incomer {}, item_bytes: 44) }
+  Inbox { first, end, list: spare_list(end - first, Incomer {}, incomer_bytes) }
 }
 
 pub fn Inbox.collect(edit self, runs: Runs, grains: Grains) {

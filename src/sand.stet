@@ -127,6 +127,8 @@ pub fn Sand.new<T: AsGrain>(glass: Glass, laid: [T], spread: Spread, friction: F
   claim result.is_ready() and result.grains.size == laid.size and result.spread() == spread
   claim if all_in_spread(laid, spread) { result.grains.are_in_spread(spread) }
 
+  // It takes two parts of `min_part_size` to divide the sand, which is 8,192 grains. README.md
+  // gives that number, so the claim has its own, and fails if the constant is lowered.
   claim if laid.size < 8192 { not result.is_in_parts() }
 
   Sand.in_parts(glass, laid, spread, friction, (laid.size / min_part_size).clamp(1, max_parts))

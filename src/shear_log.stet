@@ -11,11 +11,14 @@ import ./vector_code { first_lanes, lanes, prefer_avx512 }
 
 data Stray { bodies: u64 = 0, shear: F32 = 0.0 }
 
+// The sum of its fields' sizes, for src/spare.stet.
+const stray_bytes = 8 + 4
+
 // The contacts that a sort has taken out of their turn.
 pub type Strays { list: List<Stray>, count: Size = 0 }
 
 pub fn Strays.new(capacity: Size) -> Strays {
-  Strays { list: spare_list(capacity, Stray {}, item_bytes: 12) }
+  Strays { list: spare_list(capacity, Stray {}, stray_bytes) }
 }
 
 pub fn Strays.clear(edit self) { @count = 0 }
