@@ -4,7 +4,8 @@
 pub type Verdict = flowing | jammed | drained
 
 // Sand that's still shifting may yet bring its arch down, so it's given this many waits. The limit
-// is only there so that every pour ends, as even sand with no friction settles in about three.
+// is there so that every pour ends. Some do reach it: with no friction, 10,000 grains can still be
+// trembling by then.
 pub const most_waits = 10
 
 // Only a new low counts as flow, so a grain that rattles in the neck can't keep a pour going.
@@ -15,6 +16,7 @@ pub type FlowWatch {
   // For proofs, the count at the start and after each step.
   pub readonly counts: ProofOnly<List<Int>>,
 }
+  claim @patience > 0
   claim 0 <= @quiet_steps <= most_waits * @patience and @quiet_steps < @counts.size
   claim every count in @counts { count >= @fewest_above }
   // The low was first reached just before the quiet steps, unless there were more than it counts.
@@ -42,6 +44,8 @@ pub spec fn verdict_on(counts: [Int], patience: Int, is_at_rest: Bool) -> Verdic
 
 // `patience` is the number of steps with no flow that makes a jam of sand that's at rest.
 pub fn FlowWatch.new(above: Size, patience: Size) -> FlowWatch {
+  proved require patience > 0
+
   FlowWatch { patience, fewest_above: above, counts: proof_only([above]) }
 }
 
@@ -53,17 +57,14 @@ pub spec fn FlowWatch.steps_left(self) -> Int {
 // `is_at_rest` is only called once the flow has stopped, since it may look at every grain.
 pub fn FlowWatch.observe(edit self, above: Size, is_at_rest: fn() -> Bool) -> Verdict {
   claim @counts == old @counts + [above]
-  claim if @patience > 0 { result == verdict_on(@counts, @patience, is_at_rest()) }
-  claim (result == :drained) == (above == 0)
-  claim (result == :jammed)
-    == (above > 0
-      and above >= old @fewest_above
-      and old @quiet_steps + 1 >= (if is_at_rest() { @patience } else { most_waits * @patience }))
-
-  // Sand that has just got through isn't called jammed, and has the full wait ahead of it again.
-  claim if above < old @fewest_above { result != :jammed and @quiet_steps == 0 }
-  claim @quiet_steps <= old @quiet_steps + 1
+  claim result == verdict_on(@counts, @patience, is_at_rest())
   claim @fewest_above == min(above, old @fewest_above) and @patience == old @patience
+
+  // These don't rest on `verdict_on`, so they'd catch a slip in it. Only a glass with no sand above
+  // the neck has drained. Sand that has just got through isn't called jammed, and has the full wait
+  // ahead of it again.
+  claim (result == :drained) == (above == 0)
+  claim if above < old @fewest_above { result != :jammed and @quiet_steps == 0 }
 
   // No pour goes on forever.
   claim if result == :flowing { 0 <= @steps_left() < (old self).steps_left() }
