@@ -1,4 +1,3 @@
-import ./grain { Grain }
 import ./pile { preload }
 import ./plain_bed { plain_lay }
 import ./plain_glass { each_touch }

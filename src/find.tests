@@ -47,7 +47,7 @@ fn scripted(script: [u8; 32], trial: Trial) -> Ending {
 
 data Finding { neck: Neck, outcome: Outcome, trials: Int, total_time: F64 }
 
-// The search in the ticket's words, one trial after another.
+// A slow model of the search, which runs one trial after another.
 fn plain_search(widths: [Neck], rule: Rule, script: [u8; 32]) -> List<Finding> {
   var findings = List<Finding>()
   for neck in reverse widths {

@@ -24,8 +24,7 @@ pub inline fn Load.add(edit self, other: Load) {
 }
 
 // Adds what a contact does to its second grain, given what it does to its first. Multiplying by 1
-// or
-// -1 rounds nothing, and makes this one instruction.
+// or -1 rounds nothing, and makes this one instruction.
 pub inline fn Load.add_reaction(edit self, other: Load) {
   self = Load {
     x: other.x.mul_add(-1.0, @x),

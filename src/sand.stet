@@ -4,7 +4,7 @@ import ./contact { Material }
 import ./glass { Glass }
 import ./grain { AsGrain, Spread }
 import ./grains { Center, Grains, Motion, all_in_spread, is_in_spread }
-import ./grid { Grid, Movers, movers_join }
+import ./grid { Grid, Movers }
 import ./motion { above_neck }
 import ./order { place_of }
 import ./part { Border, Part, Scene, max_contacts }
