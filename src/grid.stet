@@ -227,7 +227,10 @@ fn find_origins<T: AsGrain>(unsorted: [T], hash: CellHash, edit starts: [u32]) -
   // Each bucket is filled from the entry after its own, which so becomes the next one's start.
   edit nexts = starts[1..]
   for i, item in unsorted {
+    // Each entry counts its bucket's grains so far.
     invariant every bucket in 0..nexts.size { nexts[bucket] == count_in(buckets[..i], bucket) }
+
+    // All of those are near enough to be hashed.
     invariant every j in 0..i { is_in_range(unsorted[j].grain().x, unsorted[j].grain().y) }
 
     grain = item.grain()
@@ -518,6 +521,7 @@ fn place_movers(
     }
 
     for k in first..end {
+      // The movers that arrive before this one have their places.
       invariant are_placed(arrivals, k, movers, buckets, places)
 
       proof mover_place(buckets, movers, arrivals, first, k, end, movers[arrivals[k]])
@@ -543,8 +547,10 @@ fn make_runs(buckets: [u32], movers: [Mover], arrivals: [u32], places: [u32], ed
   grain_count = buckets.size
   var from: Size = 0, to: Size = 0, left: Size = 0, arrived: Size = 0
   while from < grain_count {
-    // The runs so far are right, and the next grain that stayed takes the next place that's free.
+    // The runs so far are right.
     invariant follows(runs, buckets, movers, from)
+
+    // The next grain that stayed takes the next place that's free.
     invariant is_level(buckets, movers, from, to)
     invariant every k in 0..movers.size { (k < left) == (movers[k].index < from) }
     invariant every k in 0..movers.size { (k < arrived) == (places[arrivals[k]] < to) }

@@ -117,6 +117,7 @@ pub simd fn move_grains(
     prove above_neck(centers[..end])
       == above_neck(were[..at]) + above_neck(centers[at..at + lanes][..end - at])
 
+    // The earlier blocks' movers and this one's are together all the movers so far.
     proof if were_home {
       movers_join(
         grid,

@@ -52,6 +52,8 @@ pub proof fn places_keep_order(buckets: [u32], i: Int, j: Int) {
   }
 
   place_is_in_bucket(buckets, i)
+
+  // A lower bucket ends before a higher one starts.
   if buckets[i] < buckets[j] { below_rises(buckets, Int(buckets[i]) + 1, buckets[j]) }
   if buckets[i] == buckets[j] and i < j {
     prove count_in(buckets[..j], buckets[i])
